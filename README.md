@@ -1,0 +1,3 @@
+# Freight or Fuel
+
+A bush flying game for the terminal. SPEC.md says what it's to be.

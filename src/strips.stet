@@ -1,0 +1,87 @@
+// The country: its airstrips, and the lanes that a plane can fly between them in a day.
+
+// A weight. The plane burns a pound of fuel a mile, so this measures distances too.
+pub type Pounds = Int where it >= 0
+
+pub const strip_count = 12
+
+// The strips, from south to north. `limit` is the most fuel and freight that can take off there,
+// and `pump_price` is in dollars a pound.
+pub table Strip | title: Str     | limit: Pounds | pump_price: Int? {
+  anvil_bay     | "Anvil Bay"    | 900           | 1
+  brant_spit    | "Brant Spit"   | 750           | none
+  cinder_town   | "Cinder Town"  | 750           | 2
+  dogleg        | "Dogleg"       | 800           | none
+  eider_lake    | "Eider Lake"   | 650           | none
+  fiddler_bar   | "Fiddler Bar"  | 700           | none
+  grubstake     | "Grubstake"    | 600           | none
+  hardtack      | "Hardtack"     | 550           | none
+  icebox_pass   | "Icebox Pass"  | 650           | none
+  jawbone       | "Jawbone"      | 500           | none
+  kettle_ridge  | "Kettle Ridge" | 500           | none
+  last_lantern  | "Last Lantern" | 450           | none
+}
+
+pub data Lane { south: Strip, north: Strip, miles: Pounds }
+
+pub const lanes: List<Lane> = [
+  Lane { south: :anvil_bay, north: :brant_spit, miles: 90 },
+  Lane { south: :anvil_bay, north: :cinder_town, miles: 120 },
+  Lane { south: :anvil_bay, north: :dogleg, miles: 100 },
+  Lane { south: :brant_spit, north: :dogleg, miles: 110 },
+  Lane { south: :brant_spit, north: :eider_lake, miles: 110 },
+  Lane { south: :cinder_town, north: :dogleg, miles: 100 },
+  Lane { south: :cinder_town, north: :grubstake, miles: 150 },
+  Lane { south: :dogleg, north: :fiddler_bar, miles: 100 },
+  Lane { south: :eider_lake, north: :fiddler_bar, miles: 100 },
+  Lane { south: :eider_lake, north: :hardtack, miles: 120 },
+  Lane { south: :fiddler_bar, north: :grubstake, miles: 110 },
+  Lane { south: :fiddler_bar, north: :icebox_pass, miles: 120 },
+  Lane { south: :grubstake, north: :jawbone, miles: 150 },
+  Lane { south: :hardtack, north: :kettle_ridge, miles: 120 },
+  Lane { south: :icebox_pass, north: :kettle_ridge, miles: 110 },
+  Lane { south: :icebox_pass, north: :last_lantern, miles: 130 },
+  Lane { south: :jawbone, north: :last_lantern, miles: 130 },
+]
+
+pub fn Strip.has_pump(self) -> Bool { @pump_price is not none }
+
+// Each title begins with a different letter, which stands for the strip on the chart.
+pub fn Strip.initial(self) -> Str { @title.first_bytes(1) }
+
+// Returns none if no lane joins the two.
+pub fn Strip.miles_to(self, other: Strip) -> Pounds? {
+  lane = try lanes.first_where(
+    lane => (lane.south == self and lane.north == other)
+      or (lane.south == other and lane.north == self)
+  )
+  lane.miles
+}
+
+pub fn Strip.neighbors(self) -> List<Strip> {
+  Strip.all.filter(other => @miles_to(other) is not none)
+}
+
+// The fewest flights between two strips, whatever the weather, the weight and the fuel.
+pub fn Strip.flights_to(self, other: Strip) -> Int { fewest_flights[Int(self)][Int(other)] }
+
+pub fn Strip.flights_to_pump(self) -> Int { fewest_flights_to_pump[Int(self)] }
+
+const fewest_flights: List<List<Int>> = Strip.all.map(strip => count_flights_from([strip]))
+
+const fewest_flights_to_pump: List<Int> =
+  count_flights_from(Strip.all.filter(strip => strip.has_pump()))
+
+// For each strip, counts the flights from the nearest of `starts`.
+fn count_flights_from(starts: [Strip]) -> List<Int> {
+  var flights: List<Int> = Strip.all.map(strip => if starts.has(strip) { 0 } else { strip_count })
+  for _ in 0..strip_count {
+    for lane in lanes {
+      (south, north) = (Int(lane.south), Int(lane.north))
+      flights[south] = min(flights[south], flights[north] + 1)
+      flights[north] = min(flights[north], flights[south] + 1)
+    }
+  }
+
+  flights
+}
