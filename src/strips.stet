@@ -7,19 +7,19 @@ pub const strip_count = 12
 
 // The strips, from south to north. `limit` is the most fuel and freight that can take off there,
 // and `pump_price` is in dollars a pound.
-pub table Strip | title: Str     | limit: Pounds | pump_price: Int? {
-  anvil_bay     | "Anvil Bay"    | 900           | 1
-  brant_spit    | "Brant Spit"   | 750           | none
-  cinder_town   | "Cinder Town"  | 750           | 2
-  dogleg        | "Dogleg"       | 800           | none
-  eider_lake    | "Eider Lake"   | 650           | none
-  fiddler_bar   | "Fiddler Bar"  | 700           | none
-  grubstake     | "Grubstake"    | 600           | none
-  hardtack      | "Hardtack"     | 550           | none
-  icebox_pass   | "Icebox Pass"  | 650           | none
-  jawbone       | "Jawbone"      | 500           | none
-  kettle_ridge  | "Kettle Ridge" | 500           | none
-  last_lantern  | "Last Lantern" | 450           | none
+pub table Strip | title: Str     | limit: Pounds | pump_price: Int? | east: Int {
+  anvil_bay     | "Anvil Bay"    | 900           | 1                | 45
+  brant_spit    | "Brant Spit"   | 750           | none             | 10
+  cinder_town   | "Cinder Town"  | 750           | 2                | 88
+  dogleg        | "Dogleg"       | 800           | none             | 54
+  eider_lake    | "Eider Lake"   | 650           | none             | 18
+  fiddler_bar   | "Fiddler Bar"  | 700           | none             | 46
+  grubstake     | "Grubstake"    | 600           | none             | 78
+  hardtack      | "Hardtack"     | 550           | none             | 5
+  icebox_pass   | "Icebox Pass"  | 650           | none             | 52
+  jawbone       | "Jawbone"      | 500           | none             | 95
+  kettle_ridge  | "Kettle Ridge" | 500           | none             | 24
+  last_lantern  | "Last Lantern" | 450           | none             | 70
 }
 
 pub data Lane { south: Strip, north: Strip, miles: Pounds }
