@@ -1,0 +1,95 @@
+import ./samples { fair_season, flour, stormy_season }
+import ./weather { last_day }
+
+test "a delivery on its last day is paid in full, and counts toward the score" {
+  var season = fair_season()
+  season.accept(flour(300, :dogleg, due: 1))
+  season.set_fuel(150)
+  season.fly(:dogleg)
+  expect (season.day, season.at, season.fuel.aboard) == (2, :dogleg, 50)
+  expect season.loads.is_empty() and season.score() == 500 - 150 + 100
+}
+
+test "a late delivery pays half, and an abandoned one nothing" {
+  var season = fair_season()
+  season.accept(flour(300, :dogleg, due: 1))
+  season.accept(flour(100, :dogleg, due: 9))
+  season.abandon(1)
+  season.set_fuel(100)
+  season.wait()
+  season.fly(:dogleg)
+  expect (season.earned, season.kept, season.broken) == (250, 0, 2)
+  expect season.score() == 250 - 100 - 600
+}
+
+test "the plane takes off at the limit, and not a pound over" {
+  var season = fair_season()
+  season.accept(flour(300, :eider_lake, due: 9))
+  season.set_fuel(601)
+  expect season.fly(:brant_spit) fails :overweight(1)
+  season.set_fuel(600)
+  season.fly(:brant_spit)
+
+  // It can land on a short strip with more than it can lift from there.
+  expect season.fly(:eider_lake) fails :overweight(60)
+  season.set_fuel(450)
+  season.fly(:eider_lake)
+  expect season.fuel.stored_at(:brant_spit) == 60
+}
+
+test "freight that's over the limit by itself is refused" {
+  var season = fair_season()
+  season.accept(flour(500, :dogleg, due: 9))
+  expect season.accept(flour(410, :dogleg, due: 9)) fails :overweight(10)
+}
+
+test "cans are used before the pump, and the bush has only cans" {
+  var season = fair_season()
+  season.set_fuel(100)
+  season.set_fuel(0)
+  season.set_fuel(199)
+  expect season.spent == 199
+  season.fly(:dogleg)
+  expect season.set_fuel(100) fails :short_of_fuel(1)
+  expect season.fly(:anvil_bay) fails :short_of_fuel(1)
+  expect season.fly(:jawbone) fails :no_lane
+}
+
+test "a storm stops landings and takeoffs until it has passed" {
+  var here = stormy_season(:anvil_bay, 1, 1), there = stormy_season(:dogleg, 1, 1)
+  expect here.fly(:dogleg) fails :closed(:anvil_bay)
+  there.set_fuel(100)
+  expect there.fly(:dogleg) fails :closed(:dogleg)
+  there.wait()
+  there.fly(:dogleg)
+}
+
+test "a fuel drop gets a dry plane moving" {
+  var season = fair_season()
+  season.set_fuel(100)
+  season.fly(:dogleg)
+  season.call_for_fuel()
+  expect (season.day, season.spent, season.fuel.bought) == (4, 850, 250)
+  season.set_fuel(150)
+  season.fly(:anvil_bay)
+  expect strips.lanes.all(lane => lane.miles <= drop_pounds)
+}
+
+test "the season's end breaks the promises that are still aboard" {
+  var season = fair_season()
+  season.accept(flour(100, :dogleg, due: last_day))
+  for _ in 0..last_day { season.wait() }
+  expect season.is_over() and season.score() == -300
+  expect season.wait() fails :season_over
+  expect season.call_for_fuel() fails :season_over
+}
+
+test "a plane that winter catches in the bush is recovered, for one fee" {
+  var weather = Weather.fair()
+  weather.close(:dogleg, 3, last_day, :winter)
+  var season = Season(weather)
+  season.set_fuel(100)
+  season.fly(:dogleg)
+  season.call_for_fuel()
+  expect season.is_over() and season.spent == 100 + drop_price + recovery_fee
+}
