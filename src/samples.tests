@@ -16,3 +16,20 @@ pub fn stormy_season(strip: Strip, first_day: Int, length: Int) -> Season {
   weather.close(strip, first_day, length, :storm)
   Season(weather)
 }
+
+// Day 5 at Anvil Bay, after a round trip that left 500 pounds of fuel at Fiddler Bar.
+pub fn stocked_season() -> Season {
+  var season = fair_season()
+  season.set_fuel(900)
+  season.fly(:dogleg)
+  season.fly(:fiddler_bar)
+  season.set_fuel(200)
+  season.fly(:dogleg)
+  season.fly(:anvil_bay)
+  season
+}
+
+pub fn carrying(take season: Season, loads: [Load]) -> Season {
+  for load in loads { season.accept(load) }
+  season
+}

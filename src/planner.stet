@@ -1,0 +1,150 @@
+// Finds routes. It first looks for stops that work with the fullest tanks, and then cuts the fuel
+// down to what they need. Whatever it finds has to pass `routes.achieves`.
+import ./loads { Load }
+import ./routes { Aim, Step, achieves }
+import ./season { Season }
+import ./strips { Pounds, Strip, strip_count }
+import ./weather { Weather, forecast_days }
+
+// Looks for the quickest route, and the shortest of those.
+pub fn find_route(season: Season, aim: Aim) -> List<Step>? {
+  claim if result is some(route) { achieves(season, route, aim) }
+
+  stops = try search(Trip(season, aim), season.weather, aim)
+  route_along(season, stops, aim)
+}
+
+// Works out the fuel for `stops`, which says where the plane is at the end of each day.
+pub fn route_along(season: Season, stops: [Strip], aim: Aim) -> List<Step>? {
+  claim if result is some(route) { achieves(season, route, aim) }
+
+  route = try with_least_fuel(Trip(season, aim), stops)
+  if achieves(season, route, aim) { route } else { none }
+}
+
+// More fuel than can take off from any strip.
+const brim = 1000
+
+const neighbors: List<List<Strip>> = Strip.all.map(strip => strip.neighbors())
+
+// The parts of a season that decide where the plane can go next.
+type Trip { day: Int, at: Strip, fuel: Pounds, cans: [Pounds; strip_count], loads: List<Load> }
+
+// A load that may be late is given until the end of the forecast.
+fn Trip.new(season: Season, aim: Aim) -> Trip {
+  var loads = season.loads
+  for edit load in loads {
+    if aim is not :keep_promises or load.due < season.day { load.due = season.day + forecast_days }
+  }
+
+  Trip { day: season.day, at: season.at, fuel: season.fuel.aboard, cans: season.fuel.cans, loads }
+}
+
+// Loads up to `most` pounds of fuel, or unloads what's over the strip's limit.
+fn Trip.refuel(edit self, most: Pounds) {
+  room = max(@at.limit - @loads.sum(load => load.weight), 0)
+  stored = @cans[Int(@at)]
+  takeoff = min(room, @fuel + if @at.has_pump() { most } else { min(most, stored) })
+
+  // What the cans don't cover comes from the pump.
+  @cans[Int(@at)] = max(stored + @fuel - takeoff, 0)
+  @fuel = takeoff
+}
+
+// Spends a day getting to `to`, or waiting if it's already there. Returns none if fuel is short.
+fn Trip.advance(edit self, to: Strip, most_fuel: Pounds) -> Step? {
+  @day += 1
+  if to == @at { return :wait }
+
+  miles = try @at.miles_to(to)
+  @refuel(most_fuel)
+  step = Step.fly(to, @fuel)
+  @fuel = try Pounds.of(@fuel - miles)
+  @at = to
+  @loads.retain(load => load.to != to)
+  step
+}
+
+// Whether the trip can't end by `final_day`, even with fair weather and all the fuel that it wants.
+fn Trip.is_hopeless(self, aim: Aim, final_day: Int) -> Bool {
+  if aim is :retreat { return false }
+  @loads.any(load => {
+    soonest = @day + @at.flights_to(load.to) - 1
+    soonest > load.due or soonest + load.to.flights_to_pump() > final_day
+  })
+}
+
+// How a trip got to where it is.
+type Track { stops: List<Strip> = [], miles: Int = 0 }
+
+// A breadth-first search, a day at a time. It always loads all the fuel that it can, so it misses a
+// route that only works by leaving cans that the plane could have lifted.
+fn search(start: Trip, weather: Weather, aim: Aim) -> List<Strip>? {
+  final_day = start.day + forecast_days - 1
+  var trips = Map.of_pairs([(start, Track {})])
+  for _ in 0..forecast_days {
+    if shortest_finished(trips, aim) is some(stops) { return stops }
+    trips = after_a_day(trips, weather)
+    trips.retain((trip, _) => not trip.is_hopeless(aim, final_day))
+  }
+
+  shortest_finished(trips, aim)
+}
+
+fn shortest_finished(trips: Map<Trip, Track>, aim: Aim) -> List<Strip>? {
+  finished = trips.filter_map((trip, track) => {
+    if trip.at.has_pump() and (aim is :retreat or trip.loads.is_empty()) {
+      some(track)
+    } else {
+      none
+    }
+  })
+
+  (try finished.min_by(track => track.miles)).stops
+}
+
+fn after_a_day(trips: Map<Trip, Track>, weather: Weather) -> Map<Trip, Track> {
+  var reached = Map<Trip, Track>()
+  for trip, track in trips {
+    for to in open_stops(trip, weather) {
+      var next = trip
+      if next.advance(to, brim) is none { continue }
+      miles = track.miles + (trip.at.miles_to(to) else 0)
+      if reached.get(next) is some(known) and known.miles <= miles { continue }
+      reached[next] = Track { stops: track.stops + [to], miles }
+    }
+  }
+
+  reached
+}
+
+// Where the weather lets the day end. Staying put comes last, so a route doesn't wait before it
+// must.
+fn open_stops(trip: Trip, weather: Weather) -> List<Strip> {
+  if not weather.is_open(trip.at, trip.day) { return [trip.at] }
+  neighbors[Int(trip.at)].filter(to => weather.is_open(to, trip.day)) + [trip.at]
+}
+
+// Cuts down what's loaded at each stop, starting with the last. So the route buys what it can
+// before it leaves, and draws on the pilot's hard-won cans only for the rest.
+fn with_least_fuel(start: Trip, stops: [Strip]) -> List<Step>? {
+  var loadings: List<Pounds> = List.filled(stops.size, brim)
+  for day in reverse 0..stops.size {
+    var low = 0, enough = brim
+    while low < enough {
+      middle = (low + enough) / 2
+      loadings[day] = middle
+      if steps_along(start, stops, loadings) is none { low = middle + 1 } else { enough = middle }
+    }
+
+    loadings[day] = enough
+  }
+
+  steps_along(start, stops, loadings)
+}
+
+fn steps_along(take trip: Trip, stops: [Strip], loadings: [Pounds]) -> List<Step>? {
+  var steps = List<Step>()
+  for day, stop in stops { steps.push(try trip.advance(stop, loadings[day])) }
+  steps
+}

@@ -1,0 +1,62 @@
+import ./samples { carrying, fair_season, flour, stocked_season, stormy_season }
+
+fn route_for(season: Season, loads: [Load]) -> List<Step>? {
+  find_route(carrying(season, loads), :keep_promises)
+}
+
+expect route_for(fair_season(), []) is some([])
+
+test "a route buys just the fuel that it burns" {
+  expect route_for(fair_season(), [flour(720, :brant_spit, due: 1)])
+    is some([:fly(:brant_spit, 180), :fly(:anvil_bay, 90)])
+  expect route_for(fair_season(), [flour(721, :brant_spit, due: 1)]) is none
+}
+
+test "a route waits out a storm if the deadline allows" {
+  season = stormy_season(:brant_spit, 1, 1)
+  expect route_for(season, [flour(100, :brant_spit, due: 2)])
+    is some([:wait, :fly(:brant_spit, 180), :fly(:anvil_bay, 90)])
+  expect route_for(season, [flour(100, :brant_spit, due: 1)]) is none
+}
+
+test "the more urgent load goes first, whichever was taken first" {
+  loads = [flour(100, :brant_spit, due: 2), flour(100, :dogleg, due: 1)]
+  expect route_for(fair_season(), loads)
+    is some([:fly(:dogleg, 300), :fly(:brant_spit, 200), :fly(:anvil_bay, 90)])
+}
+
+test "a route leaves cans at a short strip, and collects them on the way back" {
+  expect route_for(fair_season(), [flour(490, :eider_lake, due: 2)]) is some([
+    :fly(:brant_spit, 400),
+    :fly(:eider_lake, 260),
+    :fly(:brant_spit, 150),
+    :fly(:anvil_bay, 90),
+  ])
+}
+
+test "cans open up a distant job, and only what's needed is taken from them" {
+  load = flour(240, :kettle_ridge, due: 9)
+  expect route_for(fair_season(), [load]) is none
+
+  season = carrying(stocked_season(), [load])
+  route = find_route(season, :keep_promises) else panic("no route")
+  after = routes.rehearse(season, route) else panic("refused")
+
+  // The round trip burns 860 pounds, and 660 fit beside the load.
+  expect after.kept == 1 and after.fuel.bought - season.fuel.bought == 660
+  expect after.fuel.cans.sum() == 500 - 200
+}
+
+test "cans are no use if the strip is too short to lift them" {
+  // It's 460 miles from Fiddler Bar to Kettle Ridge and back, and the limit there is 700.
+  expect route_for(stocked_season(), [flour(241, :kettle_ridge, due: 9)]) is none
+}
+
+test "an overdue load is still delivered, and a doomed one only by a late route" {
+  var season = carrying(fair_season(), [flour(100, :fiddler_bar, due: 2)])
+  season.wait()
+  expect find_route(season, :keep_promises) is none
+  expect find_route(season, :deliver_late)?.size == 4
+  season.wait()
+  expect find_route(season, :keep_promises)?.size == 4
+}
