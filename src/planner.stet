@@ -1,5 +1,7 @@
 // Finds routes. It first looks for stops that work with the fullest tanks, and then cuts the fuel
 // down to what they need. Whatever it finds has to pass `routes.achieves`.
+part obstacles
+
 import ./loads { Load }
 import ./routes { Aim, Step, achieves }
 import ./season { Season }
@@ -10,15 +12,8 @@ import ./weather { Weather, forecast_days }
 pub fn find_route(season: Season, aim: Aim) -> List<Step>? {
   claim if result is some(route) { achieves(season, route, aim) }
 
-  stops = try search(Trip(season, aim), season.weather, aim)
-  route_along(season, stops, aim)
-}
-
-// Works out the fuel for `stops`, which says where the plane is at the end of each day.
-pub fn route_along(season: Season, stops: [Strip], aim: Aim) -> List<Step>? {
-  claim if result is some(route) { achieves(season, route, aim) }
-
-  route = try with_least_fuel(Trip(season, aim), stops)
+  start = Trip(season, aim)
+  route = try with_least_fuel(start, try search(start, season.weather, aim))
   if achieves(season, route, aim) { route } else { none }
 }
 
@@ -28,7 +23,15 @@ const brim = 1000
 const neighbors: List<List<Strip>> = Strip.all.map(strip => strip.neighbors())
 
 // The parts of a season that decide where the plane can go next.
-type Trip { day: Int, at: Strip, fuel: Pounds, cans: [Pounds; strip_count], loads: List<Load> }
+type Trip {
+  day: Int,
+  at: Strip,
+  fuel: Pounds,
+  cans: [Pounds; strip_count],
+  loads: List<Load>,
+  // Pretends that every strip has a pump. This is only for explaining why there's no route.
+  has_endless_fuel: Bool = false,
+}
 
 // A load that may be late is given until the end of the forecast.
 fn Trip.new(season: Season, aim: Aim) -> Trip {
@@ -44,7 +47,8 @@ fn Trip.new(season: Season, aim: Aim) -> Trip {
 fn Trip.refuel(edit self, most: Pounds) {
   room = max(@at.limit - @loads.sum(load => load.weight), 0)
   stored = @cans[Int(@at)]
-  takeoff = min(room, @fuel + if @at.has_pump() { most } else { min(most, stored) })
+  supply = if @at.has_pump() or @has_endless_fuel { most } else { min(most, stored) }
+  takeoff = min(room, @fuel + supply)
 
   // What the cans don't cover comes from the pump.
   @cans[Int(@at)] = max(stored + @fuel - takeoff, 0)
@@ -74,7 +78,7 @@ fn Trip.is_hopeless(self, aim: Aim, final_day: Int) -> Bool {
   })
 }
 
-// How a trip got to where it is.
+// How a trip got to where it is. `stops` has where the plane was at the end of each day.
 type Track { stops: List<Strip> = [], miles: Int = 0 }
 
 // A breadth-first search, a day at a time. It always loads all the fuel that it can, so it misses a
@@ -134,7 +138,11 @@ fn with_least_fuel(start: Trip, stops: [Strip]) -> List<Step>? {
     while low < enough {
       middle = (low + enough) / 2
       loadings[day] = middle
-      if steps_along(start, stops, loadings) is none { low = middle + 1 } else { enough = middle }
+      if steps_along(copy start, stops, loadings) is none {
+        low = middle + 1
+      } else {
+        enough = middle
+      }
     }
 
     loadings[day] = enough

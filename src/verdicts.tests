@@ -1,0 +1,25 @@
+import ./planner { Shortage }
+import ./samples { carrying, fair_season, flour, stocked_season, stormy_season }
+
+test "a job that's short of fuel says where to leave cans, and is reachable once they're there" {
+  load = flour(240, :kettle_ridge, due: 9)
+  expect judge(fair_season(), load) == :out_of_reach(:fuel([
+    Shortage { strip: :dogleg, pounds: 100 },
+    Shortage { strip: :fiddler_bar, pounds: 100 },
+  ]))
+  expect judge(stocked_season(), load) is :reachable(_)
+}
+
+test "a heavier job needs the chain to go a strip farther" {
+  expect judge(stocked_season(), flour(300, :kettle_ridge, due: 9))
+    == :out_of_reach(:fuel([Shortage { strip: :icebox_pass, pounds: 60 }]))
+}
+
+test "the other obstacles are told apart" {
+  expect judge(stormy_season(:dogleg, 1, 3), flour(100, :dogleg, due: 3)) == :out_of_reach(:weather)
+  expect judge(fair_season(), flour(600, :kettle_ridge, due: 9)) == :out_of_reach(:weight)
+
+  busy = carrying(fair_season(), [flour(300, :brant_spit, due: 1)])
+  expect judge(busy, flour(100, :dogleg, due: 1)) == :out_of_reach(:deadlines)
+  expect judge(busy, flour(601, :dogleg, due: 9)) == :no_room
+}
