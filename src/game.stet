@@ -1,0 +1,122 @@
+// A season as the player meets it: the offers that are waiting, and a route for what's aboard.
+import random
+import ./loads { Load }
+import ./planner
+import ./routes { Aim, Step, achieves }
+import ./season { Season }
+import ./strips { Pounds, Strip, strip_count }
+import ./verdicts { Verdict, can_deliver, judge }
+import ./weather { Weather }
+
+pub type Action =
+  | accept
+  | refuse
+  | set_fuel(Pounds)
+  | follow_plan
+  | fly(Strip)
+  | wait
+  | abandon(index: Size)
+  | call_for_fuel
+
+// An action that has nothing to act on.
+pub type Missing = offer | route | load
+
+pub data Offer { load: Load, verdict: Verdict }
+pub data Plan { aim: Aim, route: List<Step> }
+
+pub type Game {
+  pub readonly seed: Int,
+  pub readonly season: Season,
+  pub readonly offer: Offer?,
+  // The rest of today's offers, which the player can't see until this one is answered.
+  queue: List<Load>,
+  // This is none if no route was found even to a pump.
+  pub readonly plan: Plan?,
+}
+  // **Reachable means that there's a route,** from how things stand now and not how they once did.
+  claim if @offer is some(offer) and offer.verdict is :reachable(route) {
+    can_deliver(@season, offer.load, route)
+  }
+
+  claim if @plan is some(plan) { achieves(@season, plan.route, plan.aim) }
+
+pub fn Game.new(seed: Int) -> Game {
+  var rng = random.new(seed)
+  season = Season(Weather.generate(edit rng))
+  Game.from(seed, season, todays_offers(seed, season))
+}
+
+// `known_route` is a route that may still work, in case the search finds none.
+pub fn Game.from(
+  seed: Int,
+  take season: Season,
+  take offers: List<Load>,
+  known_route: [Step] = [],
+) -> Game {
+  var offer: Offer? = none
+  if not offers.is_empty() {
+    load = offers.remove(0)
+    offer = Offer { load, verdict: judge(season, load) }
+  }
+
+  plan = make_plan(season, known_route)
+  Game { seed, season, offer, queue: offers, plan }
+}
+
+// Offers that haven't been answered lapse when the day ends.
+pub fn Game.act(edit self, action: Action) {
+  claim if fails { identical(self, old self) }
+
+  var season = @season
+  var offers = @offers()
+  var route: List<Step> = copy @plan?.route else []
+  match action {
+    :accept => {
+      offer = @offer else fail Missing.offer
+      season.accept(offers.remove(0))
+      if offer.verdict is :reachable(found) { route = found }
+    }
+    :refuse => {
+      if offers.is_empty() { fail Missing.offer }
+      offers.remove(0)
+    }
+    :set_fuel(amount) => season.set_fuel(amount)
+    :follow_plan => {
+      if route.is_empty() { fail Missing.route }
+      routes.follow(edit season, route.remove(0))
+    }
+    :fly(to) => season.fly(to)
+    :wait => season.wait()
+    :abandon(index) => {
+      if index >= season.loads.size { fail Missing.load }
+      season.abandon(index)
+    }
+    :call_for_fuel => season.call_for_fuel()
+  }
+
+  if season.day != @season.day { offers = todays_offers(@seed, season) }
+  self = Game.from(@seed, season, offers, route)
+}
+
+fn Game.offers(self) -> List<Load> {
+  if @offer is some(offer) { [offer.load] + @queue } else { [] }
+}
+
+// These depend only on the seed, the day and the strip, so two plays of a seed get the same
+// chances.
+fn todays_offers(seed: Int, season: Season) -> List<Load> {
+  if season.is_over() { return [] }
+  var rng = random.stream(seed, season.day * strip_count + Int(season.at))
+  loads.offers(season.at, season.day, edit rng)
+}
+
+fn make_plan(season: Season, known_route: [Step]) -> Plan? {
+  claim if result is some(plan) { achieves(season, plan.route, plan.aim) }
+
+  for aim in Aim.all {
+    if planner.find_route(season, aim) is some(route) { return Plan { aim, route } }
+    if achieves(season, known_route, aim) { return Plan { aim, route: known_route } }
+  }
+
+  none
+}
