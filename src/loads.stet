@@ -3,12 +3,12 @@ import random
 import ./strips { Pounds, Strip }
 import ./weather { last_day }
 
-// `cents` is the pay for each pound, on a trip of one flight. `slack` is the most days that a
+// `cents` is the pay for each pound, on a trip of 100 miles. `slack` is the most days that a
 // deadline allows beyond the fewest that the trip could take.
 pub table Kind | title: Str   | cents: Int | slack: Int {
-  mail         | "Mail"       | 130        | 5
-  groceries    | "Groceries"  | 80         | 4
-  passengers   | "Passengers" | 100        | 2
+  mail         | "Mail"       | 130        | 6
+  groceries    | "Groceries"  | 80         | 5
+  passengers   | "Passengers" | 100        | 3
 }
 
 // `is_from_town` marks what's only offered at a strip that has a pump.
@@ -35,7 +35,7 @@ pub data Load { cargo: Cargo, weight: Pounds, to: Strip, due: Int, pay: Int }
 
 // The day's offers at a strip, in the order that they're made.
 pub fn offers(from: Strip, day: Int, edit rng: random.Rng) -> List<Load> {
-  count = if from.has_pump() { rng.between(3, 5) } else { rng.between(0, 2) }
+  count = if from.has_pump() { rng.between(4, 6) } else { rng.between(0, 2) }
   List
     .filled_by(count, _ => offer(from, day, edit rng))
     .filter(load => day + from.flights_to(load.to) - 1 <= load.due)
@@ -61,17 +61,21 @@ fn offer(from: Strip, day: Int, edit rng: random.Rng) -> Load {
 // sends them to town or next door.
 fn demand(from: Strip, to: Strip) -> F64 {
   if to == from { return 0.0 }
-  if from.has_pump() {
-    return if to.flights_to_pump() <= 2 { 3.0 } else { 2.0 }
-  }
+  if from.has_pump() { return 1.0 }
 
   if to.has_pump() { 8.0 } else if from.flights_to(to) == 1 { 4.0 } else { 0.5 }
 }
 
-// The usual pay in dollars. It climbs much faster than the distance, so a chain of cans can pay
-// off.
+// The usual pay in dollars.
 fn fare(kind: Kind, weight: Pounds, from: Strip, to: Strip) -> Int {
-  flights = from.flights_to(to)
-  farther_out = max(to.flights_to_pump() - from.flights_to_pump(), 0)
-  40 * flights + weight * kind.cents * (1 + flights + farther_out * farther_out) / 300
+  miles = from.distance_to(to)
+  usual = miles / 2 + weight * kind.cents * (200 + miles) / 30_000
+  if from.has_pump() { usual + outback_premium(weight, to) } else { usual }
+}
+
+// Few pilots can take a load that crowds out the fuel for its round trip, so each such pound pays
+// extra. This is what makes a chain of cans worth building.
+fn outback_premium(weight: Pounds, to: Strip) -> Int {
+  dollars_a_pound = 18
+  dollars_a_pound * max(weight + 2 * to.distance_to_pump() - Strip.anvil_bay.limit, 0)
 }

@@ -27,6 +27,8 @@ test "nothing is offered after the season" {
   expect offers(:anvil_bay, last_day + 1, edit rng).is_empty()
 }
 
-// Four times as far pays over six times as much.
-expect fare(:groceries, 300, :anvil_bay, :dogleg) == 280
-expect fare(:groceries, 300, :anvil_bay, :kettle_ridge) == 1840
+expect fare(:groceries, 300, :anvil_bay, :dogleg) == 290
+
+// The round trip to Kettle Ridge takes 860 of the plane's 900 pounds.
+expect outback_premium(40, :kettle_ridge) == 0
+expect outback_premium(140, :kettle_ridge) == 1800

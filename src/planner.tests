@@ -48,8 +48,9 @@ test "cans open up a distant job, and only what's needed is taken from them" {
 }
 
 test "cans are no use if the strip is too short to lift them" {
-  // It's 460 miles from Fiddler Bar to Kettle Ridge and back, and the limit there is 700.
-  expect route_for(stocked_season(), [flour(241, :kettle_ridge, due: 9)]) is none
+  // It's 460 miles from Fiddler Bar to Kettle Ridge and back, and the limit there is 800.
+  expect route_for(stocked_season(), [flour(340, :kettle_ridge, due: 9)]) is not none
+  expect route_for(stocked_season(), [flour(341, :kettle_ridge, due: 9)]) is none
 }
 
 test "an overdue load is still delivered, and a doomed one only by a late route" {

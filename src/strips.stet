@@ -11,10 +11,10 @@ pub table Strip | title: Str     | limit: Pounds | pump_price: Int? | east: Int 
   anvil_bay     | "Anvil Bay"    | 900           | 1                | 45
   brant_spit    | "Brant Spit"   | 750           | none             | 10
   cinder_town   | "Cinder Town"  | 750           | 2                | 88
-  dogleg        | "Dogleg"       | 800           | none             | 54
+  dogleg        | "Dogleg"       | 850           | none             | 54
   eider_lake    | "Eider Lake"   | 650           | none             | 18
-  fiddler_bar   | "Fiddler Bar"  | 700           | none             | 46
-  grubstake     | "Grubstake"    | 600           | none             | 78
+  fiddler_bar   | "Fiddler Bar"  | 800           | none             | 46
+  grubstake     | "Grubstake"    | 700           | none             | 78
   hardtack      | "Hardtack"     | 550           | none             | 5
   icebox_pass   | "Icebox Pass"  | 650           | none             | 52
   jawbone       | "Jawbone"      | 500           | none             | 95
@@ -67,21 +67,31 @@ pub fn Strip.flights_to(self, other: Strip) -> Int { fewest_flights[Int(self)][I
 
 pub fn Strip.flights_to_pump(self) -> Int { fewest_flights_to_pump[Int(self)] }
 
-const fewest_flights: List<List<Int>> = Strip.all.map(strip => count_flights_from([strip]))
+// The fewest miles between two strips, by any lanes.
+pub fn Strip.distance_to(self, other: Strip) -> Int { fewest_miles[Int(self)][Int(other)] }
 
-const fewest_flights_to_pump: List<Int> =
-  count_flights_from(Strip.all.filter(strip => strip.has_pump()))
+pub fn Strip.distance_to_pump(self) -> Int { fewest_miles_to_pump[Int(self)] }
 
-// For each strip, counts the flights from the nearest of `starts`.
-fn count_flights_from(starts: [Strip]) -> List<Int> {
-  var flights: List<Int> = Strip.all.map(strip => if starts.has(strip) { 0 } else { strip_count })
+const pumps: List<Strip> = Strip.all.filter(strip => strip.has_pump())
+const fewest_flights: List<List<Int>> = Strip.all.map(strip => least_costs([strip], _ => 1))
+const fewest_flights_to_pump: List<Int> = least_costs(pumps, _ => 1)
+
+const fewest_miles: List<List<Int>> =
+  Strip.all.map(strip => least_costs([strip], lane => lane.miles))
+
+const fewest_miles_to_pump: List<Int> = least_costs(pumps, lane => lane.miles)
+
+// For each strip, the least that it costs to get there from any of `starts`.
+fn least_costs(starts: [Strip], cost: fn(Lane) -> Int) -> List<Int> {
+  most = lanes.sum(lane => cost(lane))
+  var costs: List<Int> = Strip.all.map(strip => if starts.has(strip) { 0 } else { most })
   for _ in 0..strip_count {
     for lane in lanes {
       (south, north) = (Int(lane.south), Int(lane.north))
-      flights[south] = min(flights[south], flights[north] + 1)
-      flights[north] = min(flights[north], flights[south] + 1)
+      costs[south] = min(costs[south], costs[north] + cost(lane))
+      costs[north] = min(costs[north], costs[south] + cost(lane))
     }
   }
 
-  flights
+  costs
 }

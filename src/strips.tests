@@ -3,6 +3,8 @@ expect Strip.all.map(strip => strip.initial()).join("") == "ABCDEFGHIJKL"
 expect Strip.anvil_bay.neighbors() == [:brant_spit, :cinder_town, :dogleg]
 expect Strip.anvil_bay.miles_to(:dogleg) == 100
 expect Strip.anvil_bay.flights_to(:kettle_ridge) == 4
+expect Strip.anvil_bay.distance_to(:kettle_ridge) == 430
+expect Strip.jawbone.distance_to_pump() == 300
 expect Strip.all.map(strip => strip.flights_to_pump()) == [0, 1, 0, 1, 2, 2, 1, 3, 3, 2, 4, 3]
 
 test "lanes run both ways, and join up the whole country" {

@@ -11,7 +11,7 @@ test "a job that's short of fuel says where to leave cans, and is reachable once
 }
 
 test "a heavier job needs the chain to go a strip farther" {
-  expect judge(stocked_season(), flour(300, :kettle_ridge, due: 9))
+  expect judge(stocked_season(), flour(400, :kettle_ridge, due: 9))
     == :out_of_reach(:fuel([Shortage { strip: :icebox_pass, pounds: 60 }]))
 }
 
