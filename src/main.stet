@@ -1,4 +1,4 @@
-// freight-or-fuel
+// freight-or-fuel [--seed N]
 //
 // A bush flying game that fills the terminal.
 import cli
@@ -6,18 +6,30 @@ import io
 import screen_io { ScreenIo }
 import terminal
 import extra/term_ui as ui
+import ./app { App }
 import ./view
 
 // Fly a season of freight among Alaskan airstrips.
-data Options is cli.Cli {}
+data Options {
+  seed: Int?,  // play this season again
+}
+
+Options is cli.Cli { seed as "--seed N" }
+
+// A season's number is kept short, so that it's easy to pass on.
+const random_seeds = 100_000
 
 // How long the program has to finish after a signal such as SIGTERM.
 const time_to_stop = 5s
 
 // Takes over the terminal, runs the view until it ends, and then puts the terminal back.
-fn run_on_screen() -> ui.Ending {
+fn run_on_screen(edit app: App) -> ui.Ending {
   (ending, received) = terminal.full_screen(time_to_stop, screen => with ScreenIo = screen.io() {
-    ui.run_without_undo((edit provider) => with ui.View = edit provider { view.show() })
+    ui.run(
+      edit app,
+      ui.Options { uses_mouse: false, uses_alt: false },
+      (edit draft, edit provider) => with ui.View = edit provider { view.show(edit draft) },
+    )
   })
 
   // If a signal stopped the program, it exits by that signal once main has returned.
@@ -26,8 +38,9 @@ fn run_on_screen() -> ui.Ending {
 }
 
 fn main() -> u8 {
-  _ = cli.read<Options>("freight-or-fuel") catch e { return cli.report(e) }
-  ending = run_on_screen() catch e {
+  options = cli.read<Options>("freight-or-fuel") catch e { return cli.report(e) }
+  var app = App(options.seed else Random.below(random_seeds))
+  ending = run_on_screen(edit app) catch e {
     return io.report(1, "freight-or-fuel: can't use the terminal: {e}")
   }
 

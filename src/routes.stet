@@ -44,3 +44,15 @@ pub fn achieves(season: Season, route: [Step], aim: Aim) -> Bool {
     :retreat => true
   }
 }
+
+// The length of a route that can be flown, which is also the fuel that it burns.
+pub fn miles(from: Strip, route: [Step]) -> Int {
+  var at = from, total = 0
+  for step in route {
+    :fly(to, _) = step else continue
+    total += at.miles_to(to) else panic("a route keeps to the lanes")
+    at = to
+  }
+
+  total
+}

@@ -1,9 +1,68 @@
-// What the screen shows, and what each key does.
+// How the screen is laid out, and what each key does.
 import extra/term_ui as ui
-import ./strips { Strip }
+import extra/tui { Run }
+import ./app { App, can_pounds }
+import ./panels { side_columns }
+import ./styles { styled }
 
-pub fn show() {
-  for strip in Strip.all.reversed() { ui.label("{strip.title.pad_end(13)}{strip.limit} lb") }
-  if ui.is_pressed(:char('q'), help: "quit") { ui.quit() }
-  ui.key_help()
+const key_hints: List<(Text, Text)> = [
+  ("+/-", "fuel"),
+  ("f", "fill"),
+  ("e", "empty"),
+  ("1-4", "fly"),
+  ("w", "wait"),
+  ("q", "quit"),
+]
+
+pub fn show(edit app: App) {
+  main_screen(app)
+  handle_keys(edit app)
+}
+
+fn main_screen(app: App) {
+  game = app.game
+  panels.header(game.season)
+  ui.row(height: :fill, gap: 1, () => {
+    ui.spacer()
+    ui.column(width: :fixed(side_columns), () => panels.strip_table(game.season))
+  })
+
+  ui.row(height: :fixed(6), gap: 1, () => {
+    ui.column(width: :fill, () => panels.offer(game))
+    ui.column(width: :fixed(side_columns), () => panels.plane(game.season))
+  })
+
+  ui.column(height: :fixed(2), () => panels.plan(game))
+  match app.notice {
+    :news(text) => ui.label(text)
+    :problem(text) => ui.label(text, style: styles.bad)
+  }
+
+  var hints = List<Run>()
+  for (key, effect) in key_hints {
+    hints.extend([styled(key, styles.key), styled(" {effect}  ", styles.muted)])
+  }
+
+  ui.styled_text(hints, wraps: false)
+}
+
+fn handle_keys(edit app: App) {
+  if ui.is_pressed(:char('y')) { app.act(:accept) }
+  if ui.is_pressed(:char('n')) { app.act(:refuse) }
+
+  if ui.is_pressed(:char('+')) or ui.is_pressed(:char('=')) or ui.is_pressed(:up) {
+    app.load_fuel(can_pounds)
+  }
+
+  if ui.is_pressed(:char('-')) or ui.is_pressed(:down) { app.unload_fuel(can_pounds) }
+  if ui.is_pressed(:char('f')) { app.load_fuel(app.game.season.at.limit) }
+  if ui.is_pressed(:char('e')) { app.unload_fuel(app.game.season.fuel.aboard) }
+
+  if ui.is_pressed(:enter) { app.act(:follow_plan) }
+  for index, strip in app.game.season.at.neighbors() {
+    if ui.is_pressed(:char(Char(u8('1' + index)))) { app.act(:fly(strip)) }
+  }
+
+  if ui.is_pressed(:char('w')) { app.act(:wait) }
+  if ui.is_pressed(:char('q')) { ui.quit() }
 }

@@ -9,12 +9,7 @@ pub const last_day = 60
 // How many days the pilot can see, including today.
 pub const forecast_days = 12
 
-pub table Sky | description: Str {
-  clear       | "open"
-  fog         | "fogged in"
-  storm       | "closed by a storm"
-  winter      | "closed for the winter"
-}
+pub type Sky = clear | fog | storm | winter
 
 // `days[0]` has the sky over each strip on day 1.
 pub data Weather { days: List<[Sky; strip_count]> } where days.size == last_day

@@ -1,0 +1,50 @@
+// The state of the interface, and what the player can do to it.
+import ./game { Action, Game, Missing }
+import ./season { Refusal }
+import ./wording
+
+// How much fuel one key press moves.
+pub const can_pounds = 30
+
+pub type Notice = news(Text) | problem(Text)
+
+pub data App { game: Game, notice: Notice = :news("") }
+
+pub fn App.new(seed: Int) -> App { App { game: Game(seed) } }
+
+pub fn App.act(edit self, action: Action) {
+  before = @game.season
+  @game.act(action) catch e {
+    @notice = :problem(match e {
+      Refusal(refusal) => wording.refusal(refusal)
+      Missing(missing) => wording.missing(missing)
+    })
+
+    return
+  }
+
+  @notice = :news(wording.outcome(before, action, @game.season))
+}
+
+// Loads as much of `pounds` as there is here, without going over the strip's limit.
+pub fn App.load_fuel(edit self, pounds: Int) {
+  season = @game.season
+  supply = if season.at.has_pump() { pounds } else { season.fuel.stored_at(season.at) }
+  if season.spare_weight() <= 0 {
+    @notice = :problem("{season.at.title} is too short to lift any more.")
+  } else if supply == 0 {
+    @notice = :problem("There's no fuel at {season.at.title}.")
+  } else {
+    @act(:set_fuel(season.fuel.aboard + min(min(pounds, supply), season.spare_weight())))
+  }
+}
+
+// Leaves `pounds` in cans here, or all that's aboard if that's less.
+pub fn App.unload_fuel(edit self, pounds: Int) {
+  aboard = @game.season.fuel.aboard
+  if aboard == 0 {
+    @notice = :problem("The tanks are empty.")
+  } else {
+    @act(:set_fuel(aboard - min(pounds, aboard)))
+  }
+}

@@ -1,0 +1,191 @@
+// The parts of the main screen. They only draw.
+import extra/term_ui as ui
+import extra/tui { Run, Style }
+import ./game { Game, Plan }
+import ./loads { Load }
+import ./routes
+import ./season { Season, payment }
+import ./strips { Strip }
+import ./styles { styled }
+import ./verdicts { Verdict }
+import ./weather { Sky, forecast_days, last_day }
+import ./wording { dollars }
+
+// The width of the strips' table and of the plane's panel.
+pub const side_columns = 41
+
+const manifest_rows = 3
+const gauge_cell_pounds = 25
+
+fn line(take runs: List<Run>) { ui.styled_text(runs, wraps: false) }
+
+fn heading(title: Str) {
+  ui.canvas(height: :fixed(1), (edit frame) => {
+    frame.put(0, 0, "─".repeat(frame.columns), styles.muted)
+    frame.put(1, 0, " {title} ", styles.strong)
+  })
+}
+
+pub fn header(season: Season) {
+  ui.row(padding: (1, 0), style: styles.here, () => {
+    ui.label("FREIGHT OR FUEL  Day {min(season.day, last_day)}/{last_day}", style: styles.here)
+    ui.spacer()
+    ui.label(
+      "{dollars(season.profit())}  Kept {season.kept}  Broken {season.broken}",
+      style: styles.here,
+    )
+    ui.label("  Score {season.score().with_commas()}", style: styles.here)
+  })
+}
+
+pub table sky_mark(sky: Sky) -> Str {
+  :clear  => "·"
+  :fog    => "≡"
+  :storm  => "#"
+  :winter => "*"
+}
+
+// North is at the top. A neighbor's row begins with the key that flies there.
+pub fn strip_table(season: Season) {
+  days = [0, 5, 10].map(ahead => "{season.day + ahead}".pad_end(5)).join("").trim_end()
+  ui.label("  Strip      Limit Cans Day: {days}", style: styles.muted)
+  for strip in Strip.all.reversed() {
+    key = if season.at.neighbors().find(strip) is some(index) { "{index + 1} " } else { "  " }
+    cans = season.fuel.stored_at(strip)
+    var runs: List<Run> = [
+      styled(if strip == season.at { "> " } else { key }, styles.key),
+      styled(strip.title.pad_end(12), strip_style(season, strip)),
+      styled("{strip.limit}".pad_start(4)),
+      if cans == 0 {
+        styled("    -", styles.muted)
+      } else {
+        styled("{cans}".pad_start(5), styles.fuel)
+      },
+      styled(if strip.pump_price is some(price) { " ${price}   " } else { "      " }, styles.fuel),
+    ]
+    for day in season.day..season.day + forecast_days {
+      sky = season.weather.sky(strip, day)
+      runs.push(styled(sky_mark(sky), if sky is :clear { styles.muted } else { styles.weather }))
+    }
+
+    line(runs)
+  }
+}
+
+// Picks out where the plane is and where the loads are going.
+pub fn strip_style(season: Season, strip: Strip) -> Style {
+  if strip == season.at { return styles.here }
+  if season.loads.any(load => load.to == strip) { styles.freight } else { styles.plain }
+}
+
+pub fn offer(game: Game) {
+  heading("Offer at {game.season.at.title}")
+  current = game.offer else return ui.label("Nobody else needs a pilot today.", style: styles.muted)
+  load = current.load
+  line([
+    styled("{load.cargo.kind.title}: {load.cargo.title}, "),
+    styled("{load.weight} lb", styles.freight),
+  ])
+  line([
+    styled("To "),
+    styled(load.to.title, styles.strong),
+    styled(" by day {load.due}, for "),
+    styled(dollars(load.pay), styles.strong),
+  ])
+  line([
+    if current.verdict is :reachable(_) {
+      styled("Reachable     ", styles.good)
+    } else {
+      styled("Out of reach  ", styles.bad)
+    },
+    styled("y", styles.key),
+    styled(" accept  "),
+    styled("n", styles.key),
+    styled(" refuse"),
+  ])
+  verdict_details(game, current.verdict)
+}
+
+fn verdict_details(game: Game, verdict: Verdict) {
+  at = game.season.at
+  match verdict {
+    :no_room => ui.text("That's more freight than this strip can lift, even with empty tanks.")
+    :out_of_reach(obstacle) => ui.text(wording.obstacle(obstacle))
+    :reachable(route) => {
+      planned = game.plan?.route else []
+      days = route.size - planned.size
+      fuel = routes.miles(at, route) - routes.miles(at, planned)
+      ui.label(wording.route(at, route), style: styles.good)
+      if days <= 0 and fuel <= 0 {
+        ui.label("It's on your way.")
+      } else {
+        ui.label("Adds {days.with_noun("day", "days")} and {fuel} lb of fuel.")
+      }
+    }
+  }
+}
+
+pub fn plane(season: Season) {
+  heading("Plane: {season.freight() + season.fuel.aboard} of {season.at.limit} lb")
+  weight_gauge(season)
+  spare = season.spare_weight()
+  line([
+    styled("█ freight {season.freight()}  ", styles.freight),
+    styled("▒ fuel {season.fuel.aboard}  ", styles.fuel),
+    if spare < 0 { styled("{-spare} over!", styles.bad) } else { styled("· spare {spare}") },
+  ])
+
+  loads = season.loads.sorted_by(load => load.due)
+  shown = if loads.size > manifest_rows { manifest_rows - 1 } else { loads.size }
+  for load in loads[..shown] { manifest_line(load, season.day) }
+  if shown < loads.size {
+    ui.label("and {loads.size - shown} more (l lists them)", style: styles.muted)
+  }
+}
+
+// The scale is the same at every strip, so the bar shrinks at a short one.
+fn weight_gauge(season: Season) {
+  freight = season.freight().ceil_div(gauge_cell_pounds)
+  total = (season.freight() + season.fuel.aboard).ceil_div(gauge_cell_pounds)
+  limit = season.at.limit / gauge_cell_pounds
+  ui.canvas(height: :fixed(1), (edit frame) => {
+    for cell in 0..limit { frame.put(cell, 0, "·", styles.muted) }
+    frame.put(limit, 0, "▏", styles.plain)
+    for cell in 0..total {
+      (mark, style) = if cell < freight { ("█", styles.freight) } else { ("▒", styles.fuel) }
+      frame.put(cell, 0, mark, if cell < limit { style } else { styles.bad })
+    }
+  })
+}
+
+pub fn manifest_line(load: Load, today: Int) {
+  line([
+    styled("{load.weight} ".pad_start(4), styles.freight),
+    styled("{load.cargo.title.pad_end(16)} to {load.to.initial()} "),
+    if today > load.due {
+      styled("late  ", styles.bad)
+    } else {
+      styled("day {load.due}".pad_end(6))
+    },
+    styled(dollars(payment(load, today)).pad_start(8)),
+  ])
+}
+
+pub fn plan(game: Game) {
+  Plan { aim, route } = game.plan else {
+    ui.label("No route to a pump was found.", style: styles.bad)
+    return ui.label("Wait for the weather (w), radio for fuel (r), or leave a load behind (l).")
+  }
+
+  warning = match aim {
+    :keep_promises => ""
+    :deliver_late => "A load will be late."
+    :retreat => "Not every load can be delivered."
+  }
+
+  stops = if route.is_empty() { "none" } else { wording.route(game.season.at, route) }
+  line([styled("Route ", styles.strong), styled("{stops}  "), styled(warning, styles.bad)])
+  if route.first() is some(step) {
+    line([styled("Enter ", styles.key), styled(wording.next_step(game.season, step))])
+  }
+}
