@@ -5,14 +5,14 @@ import ./game { Game, Plan }
 import ./loads { Load }
 import ./routes
 import ./season { Season, payment }
-import ./strips { Strip }
+import ./strips { Strip, strip_count }
 import ./styles { styled }
 import ./verdicts { Verdict }
 import ./weather { Sky, forecast_days, last_day }
 import ./wording { dollars }
 
 // The width of the strips' table and of the plane's panel.
-pub const side_columns = 41
+pub const side_columns = 43
 
 const manifest_rows = 3
 const gauge_cell_pounds = 25
@@ -45,31 +45,57 @@ pub table sky_mark(sky: Sky) -> Str {
   :winter => "*"
 }
 
-// North is at the top. A neighbor's row begins with the key that flies there.
+pub const cans_mark = "▮"
+
+pub fn legend() {
+  var runs: List<Run> = [styled(" {cans_mark}", styles.fuel), styled(" cans", styles.muted)]
+  for sky in [Sky.fog, :storm, :winter] {
+    runs.extend([styled("  {sky_mark(sky)}", styles.weather), styled(" {sky.name}", styles.muted)])
+  }
+
+  line(runs)
+}
+
+// Which of `rows` rows a latitude falls on. The chart and the table both use this, so they line up.
+pub fn row_for(north: Int, rows: Size) -> Int {
+  top = strip_count - 1
+  (top - north) * (rows - 1) / top
+}
+
 pub fn strip_table(season: Season) {
   days = [0, 5, 10].map(ahead => "{season.day + ahead}".pad_end(5)).join("").trim_end()
-  ui.label("  Strip      Limit Cans Day: {days}", style: styles.muted)
-  for strip in Strip.all.reversed() {
-    key = if season.at.neighbors().find(strip) is some(index) { "{index + 1} " } else { "  " }
-    cans = season.fuel.stored_at(strip)
-    var runs: List<Run> = [
-      styled(if strip == season.at { "> " } else { key }, styles.key),
-      styled(strip.title.pad_end(12), strip_style(season, strip)),
-      styled("{strip.limit}".pad_start(4)),
-      if cans == 0 {
-        styled("    -", styles.muted)
-      } else {
-        styled("{cans}".pad_start(5), styles.fuel)
-      },
-      styled(if strip.pump_price is some(price) { " ${price}   " } else { "      " }, styles.fuel),
-    ]
-    for day in season.day..season.day + forecast_days {
-      sky = season.weather.sky(strip, day)
-      runs.push(styled(sky_mark(sky), if sky is :clear { styles.muted } else { styles.weather }))
+  ui.label("  Strip      Limit Cans  Miles {days}", style: styles.muted)
+  ui.canvas((edit frame) => {
+    for strip in Strip.all {
+      frame.put_row(0, row_for(Int(strip), frame.rows), strip_row(season, strip))
     }
+  })
+}
 
-    line(runs)
+// A neighbor's row has the key that flies there, and how far it is.
+fn strip_row(season: Season, strip: Strip) -> List<Run> {
+  key = season.at.neighbors().find(strip).map(index => "{index + 1}") else ""
+  cans = season.fuel.stored_at(strip)
+  price = strip.pump_price.map(amount => dollars(amount)) else ""
+  miles = season.at.miles_to(strip).map(length => "{length}") else ""
+  var runs: List<Run> = [
+    styled(if strip == season.at { "> " } else { key.pad_end(2) }, styles.key),
+    styled(strip.title.pad_end(12), strip_style(season, strip)),
+    styled("{strip.limit}".pad_start(4)),
+    if cans == 0 {
+      styled("    -", styles.muted)
+    } else {
+      styled("{cans}".pad_start(5), styles.fuel)
+    },
+    styled(price.pad_start(3), styles.fuel),
+    styled("{miles} ".pad_start(5)),
+  ]
+  for day in season.day..season.day + forecast_days {
+    sky = season.weather.sky(strip, day)
+    runs.push(styled(sky_mark(sky), if sky is :clear { styles.muted } else { styles.weather }))
   }
+
+  runs
 }
 
 // Picks out where the plane is and where the loads are going.
@@ -89,7 +115,7 @@ pub fn offer(game: Game) {
   line([
     styled("To "),
     styled(load.to.title, styles.strong),
-    styled(" by day {load.due}, for "),
+    styled(" by day {load.due}: "),
     styled(dollars(load.pay), styles.strong),
   ])
   line([

@@ -1,7 +1,7 @@
 // What a route is, and the check that one really works. The check flies it on a copy of the season,
 // so it answers to the same rules as the pilot does.
 import ./season { Season }
-import ./strips { Pounds, Strip }
+import ./strips { Lane, Pounds, Strip }
 import ./weather { forecast_days }
 
 // One day of a route. `fuel` is how much to take off with.
@@ -45,14 +45,17 @@ pub fn achieves(season: Season, route: [Step], aim: Aim) -> Bool {
   }
 }
 
-// The length of a route that can be flown, which is also the fuel that it burns.
-pub fn miles(from: Strip, route: [Step]) -> Int {
-  var at = from, total = 0
+// This is only for a route that can be flown.
+pub fn lanes_flown(from: Strip, route: [Step]) -> List<Lane> {
+  var at = from, flown = List<Lane>()
   for step in route {
     :fly(to, _) = step else continue
-    total += at.miles_to(to) else panic("a route keeps to the lanes")
+    flown.push(at.lane_to(to) else panic("a route keeps to the lanes"))
     at = to
   }
 
-  total
+  flown
 }
+
+// A route's length, which is also the fuel that it burns.
+pub fn miles(from: Strip, route: [Step]) -> Int { lanes_flown(from, route).sum(lane => lane.miles) }

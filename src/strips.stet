@@ -49,14 +49,15 @@ pub fn Strip.has_pump(self) -> Bool { @pump_price is not none }
 // Each title begins with a different letter, which stands for the strip on the chart.
 pub fn Strip.initial(self) -> Str { @title.first_bytes(1) }
 
-// Returns none if no lane joins the two.
-pub fn Strip.miles_to(self, other: Strip) -> Pounds? {
-  lane = try lanes.first_where(
+pub fn Strip.lane_to(self, other: Strip) -> Lane? {
+  lanes.first_where(
     lane => (lane.south == self and lane.north == other)
       or (lane.south == other and lane.north == self)
   )
-  lane.miles
 }
+
+// Returns none if no lane joins the two.
+pub fn Strip.miles_to(self, other: Strip) -> Pounds? { @lane_to(other)?.miles }
 
 pub fn Strip.neighbors(self) -> List<Strip> {
   Strip.all.filter(other => @miles_to(other) is not none)

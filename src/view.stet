@@ -2,6 +2,7 @@
 import extra/term_ui as ui
 import extra/tui { Run }
 import ./app { App, can_pounds }
+import ./chart
 import ./panels { side_columns }
 import ./styles { styled }
 
@@ -23,7 +24,11 @@ fn main_screen(app: App) {
   game = app.game
   panels.header(game.season)
   ui.row(height: :fill, gap: 1, () => {
-    ui.spacer()
+    ui.column(width: :fill, () => {
+      panels.legend()
+      ui.canvas((edit frame) => chart.draw(edit frame, game))
+    })
+
     ui.column(width: :fixed(side_columns), () => panels.strip_table(game.season))
   })
 

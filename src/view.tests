@@ -19,13 +19,13 @@ test "an offer is shown with its route, or with what it lacks" {
   offers = [flour(200, :fiddler_bar, due: 3), flour(240, :kettle_ridge, due: 9)]
   first = screen_after("", offers)
   expect first.contains("Groceries: Sacks of flour, 200 lb")
-  expect first.contains("To Fiddler Bar by day 3, for $500")
+  expect first.contains("To Fiddler Bar by day 3: $500")
   expect first.contains("Reachable") and first.contains("A›D›F›D›A")
   expect first.contains("Adds 4 days and 400 lb of fuel.")
 
   second = screen_after("n", offers)
   expect second.contains("Out of reach") and not second.contains("Reachable")
-  expect second.contains("It needs more cans: 100 lb at D")
+  expect second.contains("It needs more fuel: 100 at D")
 }
 
 test "Enter flies the route that it describes" {
@@ -53,6 +53,6 @@ test "fuel is moved by the can, or all at once" {
 
 test "the forecast shows a storm coming, and the storm stops a flight" {
   season = stormy_season(:dogleg, 2, 2)
-  expect screen_after("", [], season).contains("3 Dogleg       850    -      ·##·········")
+  expect screen_after("", [], season).contains("3 Dogleg       850    -    100 ·##·········")
   expect screen_after("fw3", [], season).contains("Dogleg is closed today.")
 }

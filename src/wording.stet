@@ -30,7 +30,10 @@ pub fn missing(what: Missing) -> Text {
 pub fn obstacle(cause: Obstacle) -> Text {
   match cause {
     :fuel([]) => "No way was found to fuel it."
-    :fuel(gaps) => "It needs more cans: {gaps.map(gap => "{gap.pounds} lb at {gap.strip.initial()}").join(", ")}."
+    :fuel(gaps) => {
+      places = gaps.map(gap => "{gap.pounds} at {gap.strip.initial()}").join(", ")
+      "It needs more fuel: {places}."
+    }
     :weather => "Weather closes the way."
     :weight => "A strip on the way is too short."
     :deadlines => "There isn't time to keep every promise and get to a pump."
