@@ -1,5 +1,6 @@
 // The state of the interface, and what the player can do to it.
 import ./game { Action, Game, Missing }
+import ./risks { Risk }
 import ./season { Refusal }
 import ./wording
 
@@ -8,11 +9,23 @@ pub const can_pounds = 30
 
 pub type Notice = news(Text) | problem(Text)
 
-pub data App { game: Game, notice: Notice = :news("") }
+pub type Dialog = warning(Action, Risk) | manifest(selected: Size) | radio
+
+pub data App { game: Game, notice: Notice = :news(""), dialog: Dialog? = none }
 
 pub fn App.new(seed: Int) -> App { App { game: Game(seed) } }
 
+// One key can lose a promise or the plane, so this asks first if the action would.
+pub fn App.attempt(edit self, action: Action) {
+  if risks.risk_of(@game, action) is some(risk) {
+    @dialog = :warning(action, risk)
+  } else {
+    @act(action)
+  }
+}
+
 pub fn App.act(edit self, action: Action) {
+  @dialog = none
   before = @game.season
   @game.act(action) catch e {
     @notice = :problem(match e {

@@ -3,6 +3,7 @@ import extra/term_ui as ui
 import extra/tui { Run }
 import ./app { App, can_pounds }
 import ./chart
+import ./dialogs
 import ./panels { side_columns }
 import ./styles { styled }
 
@@ -12,12 +13,15 @@ const key_hints: List<(Text, Text)> = [
   ("e", "empty"),
   ("1-4", "fly"),
   ("w", "wait"),
+  ("l", "loads"),
+  ("r", "radio"),
   ("q", "quit"),
 ]
 
 pub fn show(edit app: App) {
   main_screen(app)
   handle_keys(edit app)
+  dialogs.show(edit app)
 }
 
 fn main_screen(app: App) {
@@ -52,7 +56,7 @@ fn main_screen(app: App) {
 }
 
 fn handle_keys(edit app: App) {
-  if ui.is_pressed(:char('y')) { app.act(:accept) }
+  if ui.is_pressed(:char('y')) { app.attempt(:accept) }
   if ui.is_pressed(:char('n')) { app.act(:refuse) }
 
   if ui.is_pressed(:char('+')) or ui.is_pressed(:char('=')) or ui.is_pressed(:up) {
@@ -65,9 +69,11 @@ fn handle_keys(edit app: App) {
 
   if ui.is_pressed(:enter) { app.act(:follow_plan) }
   for index, strip in app.game.season.at.neighbors() {
-    if ui.is_pressed(:char(Char(u8('1' + index)))) { app.act(:fly(strip)) }
+    if ui.is_pressed(:char(Char(u8('1' + index)))) { app.attempt(:fly(strip)) }
   }
 
-  if ui.is_pressed(:char('w')) { app.act(:wait) }
+  if ui.is_pressed(:char('w')) { app.attempt(:wait) }
+  if ui.is_pressed(:char('l')) { app.dialog = :manifest(0) }
+  if ui.is_pressed(:char('r')) { app.dialog = :radio }
   if ui.is_pressed(:char('q')) { ui.quit() }
 }

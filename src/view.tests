@@ -4,6 +4,9 @@ import ./loads { Load }
 import ./samples { fair_season, flour, stormy_season }
 import ./season { Season }
 
+const down = "\x1b[B"
+const escape = "\x1b"
+
 fn render(edit session: ui.Session, edit app: App) -> Text {
   session.render((edit provider) => with ui.View = edit provider { show(edit app) }).text()
 }
@@ -55,4 +58,33 @@ test "the forecast shows a storm coming, and the storm stops a flight" {
   season = stormy_season(:dogleg, 2, 2)
   expect screen_after("", [], season).contains("3 Dogleg       850    -    100 ·##·········")
   expect screen_after("fw3", [], season).contains("Dogleg is closed today.")
+}
+
+test "an offer that's out of reach is accepted only after a warning" {
+  offers = [flour(240, :kettle_ridge, due: 9)]
+  expect screen_after("yy", offers).contains("No route was found for this load.")
+  expect screen_after("y{escape}", offers).contains("freight 0")
+  expect screen_after("y\r", offers).contains("Not every load can be delivered.")
+}
+
+test "there's a warning before a promise is lost, on its last day or earlier" {
+  load = each(flour(200, :dogleg, due: 1), flour(200, :fiddler_bar, due: 2))
+  expect screen_after("yw", [load]).contains("Are you sure?")
+  expect screen_after("yw\r", [load]).contains("Day 2/60")
+  expect not screen_after("yw", [Load { ..load, due: 9 }]).contains("Are you sure?")
+}
+
+test "a pilot who flies on past a warning can radio for fuel" {
+  expect screen_after("+++1").contains("no route to a pump")
+  expect screen_after("+++1\r").contains("No route to a pump was found.")
+  expect screen_after("+++1\rr\r").contains("load 90 lb from the cans here, and fly to Anvil Bay")
+}
+
+test "the manifest lists every load, and the chosen one can be left behind" {
+  offers = [10, 20, 40, 80].map(weight => flour(weight, :dogleg, due: 3))
+  expect screen_after("yyyy", offers).contains("and 2 more")
+  expect screen_after("yyyyl", offers).contains("80 Sacks of flour")
+  after = screen_after("yyyyl{down}x", offers)
+  expect after.contains("freight 130") and after.contains("Broken 1")
+  expect screen_after("lx").contains("There are none.")
 }
