@@ -9,11 +9,13 @@ pub const can_pounds = 30
 
 pub type Notice = news(Text) | problem(Text)
 
-pub type Dialog = warning(Action, Risk) | manifest(selected: Size) | radio
+pub type Dialog = warning(Action, Risk) | manifest(selected: Size) | radio | help | quit
 
 pub data App { game: Game, notice: Notice = :news(""), dialog: Dialog? = none }
 
-pub fn App.new(seed: Int) -> App { App { game: Game(seed) } }
+pub fn App.new(seed: Int) -> App { App { game: Game(seed), dialog: :help } }
+
+pub fn App.play_again(edit self) { self = App { game: Game(@game.seed +% 1) } }
 
 // One key can lose a promise or the plane, so this asks first if the action would.
 pub fn App.attempt(edit self, action: Action) {

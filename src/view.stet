@@ -15,13 +15,25 @@ const key_hints: List<(Text, Text)> = [
   ("w", "wait"),
   ("l", "loads"),
   ("r", "radio"),
+  ("?", "help"),
   ("q", "quit"),
 ]
 
+const least_columns = 80
+const least_rows = 24
+
 pub fn show(edit app: App) {
-  main_screen(app)
-  handle_keys(edit app)
-  dialogs.show(edit app)
+  ui.with_size((columns, rows) => {
+    if columns < least_columns or rows < least_rows {
+      ui.text("Make the terminal at least {least_columns} by {least_rows}, or press q to quit.")
+      if ui.is_pressed(:char('q')) { ui.quit() }
+      return
+    }
+
+    main_screen(app)
+    handle_keys(edit app)
+    dialogs.show(edit app)
+  })
 }
 
 fn main_screen(app: App) {
@@ -75,5 +87,6 @@ fn handle_keys(edit app: App) {
   if ui.is_pressed(:char('w')) { app.attempt(:wait) }
   if ui.is_pressed(:char('l')) { app.dialog = :manifest(0) }
   if ui.is_pressed(:char('r')) { app.dialog = :radio }
-  if ui.is_pressed(:char('q')) { ui.quit() }
+  if ui.is_pressed(:char('?')) { app.dialog = :help }
+  if ui.is_pressed(:char('q')) { app.dialog = :quit }
 }

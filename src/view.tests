@@ -88,3 +88,39 @@ test "the manifest lists every load, and the chosen one can be left behind" {
   expect after.contains("freight 130") and after.contains("Broken 1")
   expect screen_after("lx").contains("There are none.")
 }
+
+test "the help fits the screen, and so do the keys below it" {
+  expect screen_after("?").contains("radio for costly fuel") and not screen_after("?").contains("…")
+  expect screen_after("?\r").contains("? help  q quit")
+}
+
+test "the season ends with its score, and another can be played" {
+  offers = [flour(200, :dogleg, due: 3)]
+  keys = "y\r\r" + "w".repeat(58)
+  summary = screen_after(keys, offers).words().list().join(" ")
+  for line in ["Earnings 500", "Costs -200", "1 promise kept 100", "Score 400", "a cheechako"] {
+    expect summary.contains(line)
+  }
+
+  expect screen_after(keys + "p", offers).contains("Day 1/60")
+}
+
+test "a terminal that's too small is told so" {
+  var app = App(1), session = ui.Session.new(each((79, 24), (80, 23)))
+  expect render(edit session, edit app).contains("at least 80 by 24")
+}
+
+test "whatever is pressed, only a reachable offer is marked so" (seed: Int, choices: List<u8>) {
+  var app = App(seed), session = ui.Session.new((80, 24))
+  for choice in choices {
+    screen = render(edit session, edit app)
+    if session.has_quit() { return }
+    if app.dialog is none {
+      expect screen.contains("Reachable") == (app.game.offer?.verdict is some(:reachable(_)))
+      expect not screen.contains("…")
+    }
+
+    events = session.active_events()
+    session.send_event(events[choice % events.size])
+  }
+}

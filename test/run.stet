@@ -1,6 +1,4 @@
 // Types into the built program, PROGRAM, on a terminal of its own, and checks what it draws.
-//
-// Keep this to starting, a key or two and quitting. Test whole screens with a ui.Session.
 import exec
 import net
 import settings
@@ -25,11 +23,16 @@ fn main() {
     input_permit: exec.any_input(),
   }
 
-  // To pass arguments, write "{program} ARG" in place of `program`.
   :started(child) = exec.start(program, options) else panic("it didn't start")
   terminal = Exec.stream(child, :input) else panic("it has no terminal")
   var screen = tui.Pane.new(80, 24, 0)
-  wait_for(terminal, edit screen, "Anvil Bay")
+  wait_for(terminal, edit screen, "You have a small plane")
+
+  // Every season starts fair. Take cans to Dogleg, fly home and sit out the season.
+  terminal.add("\rf3e\r".bytes)
+  wait_for(terminal, edit screen, "Landed at Anvil Bay.")
+  terminal.add("w".repeat(58).bytes)
+  wait_for(terminal, edit screen, "Of 900 lb of fuel, you burned 200, left 700")
   terminal.add("q".bytes)
 
   // Read to the end, since it can't end while the terminal's buffer is full.
