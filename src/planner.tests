@@ -61,3 +61,12 @@ test "an overdue load is still delivered, and a doomed one only by a late route"
   season.wait()
   expect find_route(season, :keep_promises)?.size == 4
 }
+
+test "the largest search ends: cans everywhere, a load for every strip, and no deadlines" {
+  set_time_limit(120s)
+  loads = Strip.all[1..].map(to => flour(20 + 10 * (Int(to) % 3), to, due: 1))
+  season = carrying(stormy_season(:cinder_town, 1, 20), loads)
+  var trip = Trip(season, :deliver_late)
+  for index, edit pounds in trip.cans { pounds = 370 + 70 * index }
+  expect search(trip, season.weather, :deliver_late) is none
+}
