@@ -206,7 +206,7 @@ pub fn plan(game: Game) {
   warning = match aim {
     :keep_promises => ""
     :deliver_late => "A load will be late."
-    :retreat => "Not every load can be delivered."
+    :retreat => "Not every load can be delivered. Try l."
   }
 
   stops = if route.is_empty() { "none" } else { wording.route(game.season.at, route) }

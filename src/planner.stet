@@ -13,8 +13,21 @@ pub fn find_route(season: Season, aim: Aim) -> List<Step>? {
   claim if result is some(route) { achieves(season, route, aim) }
 
   start = Trip(season, aim)
-  route = try with_least_fuel(start, try search(start, season.weather, aim))
+  preferred = if aim is :deliver_late { stops_with_one_late(season) } else { none }
+  stops = try (preferred else search(start, season.weather, aim))
+  route = try with_least_fuel(start, stops)
   if achieves(season, route, aim) { route } else { none }
+}
+
+// If giving up one deadline is enough, the others are still worth meeting.
+fn stops_with_one_late(season: Season) -> List<Strip>? {
+  for index in 0..season.loads.size {
+    var trip = Trip(season, :keep_promises)
+    trip.loads[index].due = season.day + forecast_days
+    if search(trip, season.weather, :deliver_late) is some(stops) { return stops }
+  }
+
+  none
 }
 
 // More fuel than can take off from any strip.

@@ -70,3 +70,9 @@ test "the largest search ends: cans everywhere, a load for every strip, and no d
   for index, edit pounds in trip.cans { pounds = 370 + 70 * index }
   expect search(trip, season.weather, :deliver_late) is none
 }
+
+test "one doomed load doesn't make another late" {
+  season = carrying(fair_season(), [flour(100, :eider_lake, due: 1), flour(100, :dogleg, due: 1)])
+  route = find_route(season, :deliver_late) else panic("no route")
+  expect routes.rehearse(season, route)?.kept == 1
+}
