@@ -14,6 +14,9 @@ pub type Aim =
   | retreat        // Nothing more.
 
 pub fn follow(edit season: Season, step: Step) {
+  // Away from a pump, a route has only the fuel that's aboard or in the cans there.
+  claim (old season.at).has_pump() or season.fuel.bought == old season.fuel.bought
+
   match step {
     :wait => season.wait()
     :fly(to, fuel) => {

@@ -89,6 +89,10 @@ pub fn payment(load: Load, day: Int) -> Int {
 // A load may leave the plane overweight, as long as unloading fuel could put that right.
 pub fn Season.accept(edit self, load: Load) {
   claim if fails { identical(self, old self) } else { @loads == old @loads + [load] }
+  claim succeeds == (not (old self).is_over() and (old self).freight() + load.weight <= @at.limit)
+
+  // An offer is judged with its load aboard, so this mustn't add fuel or time.
+  claim identical(self, Season { ..old self, loads: @loads, promised: @promised })
 
   if @is_over() { fail Refusal.season_over }
   excess = @freight() + load.weight - @at.limit
