@@ -2,7 +2,7 @@
 
 ## Open questions about the spec
 - **Does "reachable" include getting back?** Here it does. The route has to deliver the offer and
-  every other promise that can still be on time, and end at a fuel pump.
+  every load aboard, on time unless it's already overdue, and end at a fuel pump.
 - **Does fuel that's still in a pump "really exist"?** Here it does, at that pump. Pumps never run
   dry, and sell on credit. Fuel that could be dropped by radio doesn't count.
 - **Is the weather known ahead?** Here the forecast is never wrong, and a route has to end within
@@ -14,3 +14,20 @@
 3. An offer is marked reachable only if there's a route that I can really fly, on fuel that exists.
 4. I never take off from a closed strip, or land on one.
 5. Every promise that I make is still aboard, kept or broken, and counts once.
+
+## Other rules
+- A day is one flight along a lane, or a wait. The forecast covers 12 days, including today.
+- The plane burns a pound a mile, whatever it carries. A limit counts only fuel and freight, and
+  applies only to takeoff.
+- A load goes aboard when it's accepted. Offers that haven't been answered lapse when the day ends.
+- An offer that's out of reach can be accepted after a warning, unless the freight alone would be
+  over this strip's limit.
+- A late load pays half, and is a broken promise. One that's left behind, or is still aboard when
+  the season ends, pays nothing and is broken too.
+- Fuel can't be sold back. What's unloaded in a town stays in cans, which are used before the pump.
+- A route buys what fuel it can at the start, and draws on cans in the bush only for the rest.
+- A radio call brings 150 lb for $750, in any weather, and takes two days.
+- The first three days are fair. Winter closes the five northern strips for good, from day 52 to 57.
+- The season ends after day 60, or when winter reaches the plane. Ending away from a pump costs
+  $1,000.
+- Nothing is saved.
