@@ -110,17 +110,31 @@ test "a terminal that's too small is told so" {
   expect render(edit session, edit app).contains("at least 80 by 24")
 }
 
-test "whatever is pressed, only a reachable offer is marked so" (seed: Int, choices: List<u8>) {
-  var app = App(seed), session = ui.Session.new((80, 24))
+// Presses the keys that `choices` picks, checks each screen, and returns them all.
+fn explore(seed: Int, choices: [u8]) -> List<Text> {
+  var app = App(seed), session = ui.Session.new((80, 24)), screens = List<Text>()
   for choice in choices {
     screen = render(edit session, edit app)
-    if session.has_quit() { return }
+    if session.has_quit() { break }
     if app.dialog is none {
       expect screen.contains("Reachable") == (app.game.offer?.verdict is some(:reachable(_)))
       expect not screen.contains("…")
     }
 
+    screens.push(screen)
     events = session.active_events()
     session.send_event(events[choice % events.size])
   }
+
+  screens
+}
+
+test "whatever is pressed, only a reachable offer is marked so" (seed: Int, choices: List<u8>) {
+  set_time_limit(120s)
+  _ = explore(seed, choices)
+}
+
+test "a shortage at many strips is summed up, so that it fits" {
+  screens = explore(3, [177, 73, 239, 244, 190, 1, 128, 48, 223, 52, 39, 127, 0])
+  expect screens.any(screen => screen.contains("lb more fuel, at"))
 }

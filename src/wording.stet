@@ -27,9 +27,16 @@ pub fn missing(what: Missing) -> Text {
   }
 }
 
+// The amounts for any more wouldn't fit the offer's two lines.
+const most_listed_shortages = 4
+
 pub fn obstacle(cause: Obstacle) -> Text {
   match cause {
     :fuel([]) => "No way was found to fuel it."
+    :fuel(gaps) if gaps.size > most_listed_shortages => {
+      places = gaps.map(gap => gap.strip.initial()).join(", ")
+      "It needs {gaps.sum(gap => gap.pounds)} lb more fuel, at {places}."
+    }
     :fuel(gaps) => {
       places = gaps.map(gap => "{gap.pounds} at {gap.strip.initial()}").join(", ")
       "It needs more fuel: {places}."
