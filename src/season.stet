@@ -37,6 +37,16 @@ pub type Season {
   // **Every promise counts once.**
   claim @promised == @kept + @broken + @loads.size
 
+  // None is left open when the season ends.
+  claim every method {
+    if @is_over() and not (old self).is_over() { @loads.is_empty() }
+  }
+
+  // **Only a flight earns money or keeps a promise.**
+  claim every method {
+    @at != old @at or (@earned == old @earned and @kept == old @kept)
+  }
+
   // **The plane only moves by a legal flight,** and nothing else burns fuel.
   claim every method {
     if @at == old @at {
@@ -60,6 +70,11 @@ spec fn is_legal_flight(before: Season, to: Strip) -> Bool {
   before.fuel.aboard + before.loads.sum(load => load.weight) <= before.at.limit
     and before.weather.is_open(before.at, before.day)
     and before.weather.is_open(to, before.day)
+}
+
+// What the pilot owes for how the day has ended.
+spec fn recovery_charge(season: Season) -> Int {
+  if season.is_over() and not season.at.has_pump() { 1000 } else { 0 }
 }
 
 pub fn Season.new(take weather: Weather) -> Season {
@@ -103,6 +118,8 @@ pub fn Season.accept(edit self, load: Load) {
 
 pub fn Season.abandon(edit self, index: Size) {
   require index < @loads.size
+  claim @loads == (old @loads).without(index)
+  claim identical(self, Season { ..old self, loads: @loads, broken: @broken })
 
   @loads.remove(index)
   @broken += 1
@@ -136,9 +153,23 @@ pub fn Season.fly(edit self, to: Strip) {
       and (old @at).miles_to(to) is some(miles)
       and miles <= old @fuel.aboard)
   claim if fails { identical(self, old self) } else { @at == to and @day == old @day + 1 }
+  claim @promised == old @promised
   claim if succeeds {
     @kept == old @kept + (old @loads).count(load => load.to == to and old @day <= load.due)
   }
+
+  // **Every load that lands is paid for,** in full if it's on time, and half if it's late.
+  claim if succeeds {
+    @earned - old @earned
+      == (old @loads)
+        .filter(load => load.to == to)
+        .sum(load => if load.due < old @day { load.pay / 2 } else { load.pay })
+  }
+
+  // The rest stay aboard, and the flight costs nothing but the fuel that it burns.
+  claim if succeeds and not @is_over() { @loads == (old @loads).filter(load => load.to != to) }
+  claim if succeeds { @spent == old @spent + recovery_charge(self) }
+  claim @fuel.bought == old @fuel.bought and @fuel.cans == old @fuel.cans
 
   if @is_over() { fail Refusal.season_over }
   miles = @at.miles_to(to) else fail Refusal.no_lane

@@ -1,4 +1,4 @@
-import ./samples { fair_season, flour, stormy_season }
+import ./samples { carrying, fair_season, flour, stormy_season }
 import ./weather { last_day }
 
 test "a delivery on its last day is paid in full, and counts toward the score" {
@@ -20,6 +20,22 @@ test "a late delivery pays half, and an abandoned one nothing" {
   season.fly(:dogleg)
   expect (season.earned, season.kept, season.broken) == (250, 0, 2)
   expect season.score() == 250 - 100 - 600
+}
+
+test "each load that lands is paid for and counted, and the rest stay aboard" {
+  onward = flour(40, :fiddler_bar, due: 9)
+  var season = carrying(fair_season(), [
+    Load { ..flour(10, :dogleg, due: 2), pay: 1000 },
+    onward,
+    Load { ..flour(20, :dogleg, due: 1), pay: 205 },
+    Load { ..flour(30, :dogleg, due: 9), pay: 30 },
+  ])
+
+  season.wait()
+  season.set_fuel(100)
+  season.fly(:dogleg)
+  expect (season.earned, season.kept, season.broken) == (1000 + 102 + 30, 2, 1)
+  expect season.loads == [onward]
 }
 
 test "the plane takes off at the limit, and not a pound over" {
@@ -82,6 +98,9 @@ test "the season's end breaks the promises that are still aboard" {
   expect season.is_over() and season.score() == -300
   expect season.wait() fails :season_over
   expect season.call_for_fuel() fails :season_over
+  expect season.accept(flour(100, :dogleg, due: last_day)) fails :season_over
+  expect season.set_fuel(100) fails :season_over
+  expect season.fly(:dogleg) fails :season_over
 }
 
 test "a plane that winter catches in the bush is recovered, for one fee" {
