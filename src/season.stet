@@ -132,8 +132,15 @@ pub fn Season.set_fuel(edit self, amount: Pounds) {
   claim if fails { identical(self, old self) } else { @fuel.aboard == amount }
   claim match @at.pump_price {
     some(price) => @spent - old @spent == price * (@fuel.bought - old @fuel.bought)
-    none => @fuel.bought == old @fuel.bought
+    none => @fuel.bought == old @fuel.bought and @spent == old @spent
   }
+
+  // The pilot never pays for fuel that's already at hand, and none is sold back.
+  claim if succeeds {
+    @fuel.bought == old @fuel.bought + max(amount - (old self).fuel_at_hand(), 0)
+  }
+
+  claim identical(self, Season { ..old self, fuel: @fuel, spent: @spent })
 
   if @is_over() { fail Refusal.season_over }
   missing = amount - @fuel_at_hand()
@@ -190,12 +197,28 @@ pub fn Season.fly(edit self, to: Strip) {
 }
 
 pub fn Season.wait(edit self) {
+  claim succeeds == not (old self).is_over()
+  claim if fails { identical(self, old self) } else { @day == old @day + 1 }
+  claim @at == old @at and identical(@fuel, old @fuel) and @promised == old @promised
+  claim @is_over() or @loads == old @loads
+  claim if succeeds { @spent == old @spent + recovery_charge(self) }
+
   if @is_over() { fail Refusal.season_over }
   @end_day()
 }
 
 // Has another pilot drop cans here. This works in any weather, so nobody is stuck for lack of fuel.
 pub fn Season.call_for_fuel(edit self) {
+  claim succeeds == not (old self).is_over()
+  claim if fails { identical(self, old self) }
+  claim if succeeds {
+    @fuel.stored_at(@at) == (old @fuel).stored_at(@at) + 150
+      and @spent == old @spent + 750 + recovery_charge(self)
+  }
+
+  claim @at == old @at and @fuel.aboard == old @fuel.aboard and @promised == old @promised
+  claim @is_over() or (@day == old @day + 2 and @loads == old @loads)
+
   if @is_over() { fail Refusal.season_over }
   @fuel.buy(@at, drop_pounds)
   @spent += drop_price

@@ -1,5 +1,5 @@
 import ./samples { carrying, fair_season, flour, stormy_season }
-import ./weather { last_day }
+import ./weather { Sky, last_day }
 
 test "a delivery on its last day is paid in full, and counts toward the score" {
   var season = fair_season()
@@ -71,6 +71,15 @@ test "cans are used before the pump, and the bush has only cans" {
   expect season.fly(:jawbone) fails :no_lane
 }
 
+test "fuel costs twice as much at Cinder Town, and can't be sold back there" {
+  var season = fair_season()
+  season.set_fuel(150)
+  season.fly(:cinder_town)
+  season.set_fuel(100)
+  season.set_fuel(0)
+  expect (season.spent, season.fuel.stored_at(:cinder_town)) == (150 + 2 * 70, 100)
+}
+
 test "a storm stops landings and takeoffs until it has passed" {
   var here = stormy_season(:anvil_bay, 1, 1), there = stormy_season(:dogleg, 1, 1)
   expect here.fly(:dogleg) fails :closed(:anvil_bay)
@@ -89,6 +98,20 @@ test "a fuel drop gets a dry plane moving" {
   season.set_fuel(150)
   season.fly(:anvil_bay)
   expect strips.lanes.all(lane => lane.miles <= drop_pounds)
+}
+
+test "a fuel drop reaches a strip that's closed" {
+  var weather = Weather.fair()
+  weather.close(:dogleg, 2, 5, each(Sky.fog, Sky.storm))
+  var season = Season(weather)
+  season.set_fuel(100)
+  season.fly(:dogleg)
+  season.call_for_fuel()
+  expect (season.day, season.spent, season.fuel.stored_at(:dogleg)) == (4, 850, 150)
+
+  // The cans can be loaded, but the plane still has to wait.
+  season.set_fuel(150)
+  expect season.fly(:anvil_bay) fails :closed(:dogleg)
 }
 
 test "the season's end breaks the promises that are still aboard" {
