@@ -19,8 +19,17 @@ pub fn Weather.fair() -> Weather {
 }
 
 pub fn Weather.generate(edit rng: random.Rng) -> Weather {
+  // **Winter closes the five northern strips for good,** and no others.
+  claim every strip: Strip {
+    every day in 1..=last_day { (result.sky(strip, day) is :winter) == is_frozen(strip, day) }
+  }
+
+  claim starts_fair(result)
+
   var weather = Weather.fair()
   for day in first_foul_day..=last_day {
+    invariant starts_fair(weather) and has_no_winter(weather)
+
     if rng.below(100) < 10 + day / 3 { weather.add_storm(day, edit rng) }
     if rng.below(100) < 30 {
       strip = Strip.all[rng.below(strip_count)]
@@ -28,11 +37,36 @@ pub fn Weather.generate(edit rng: random.Rng) -> Weather {
     }
   }
 
-  for strip in Strip.all {
+  for index, strip in Strip.all {
+    invariant starts_fair(weather)
+    invariant every other: Strip {
+      every day in 1..=last_day {
+        (weather.sky(other, day) is :winter) == (Int(other) < index and is_frozen(other, day))
+      }
+    }
+
     if first_winter_day(strip) is some(day) { weather.close(strip, day, last_day, :winter) }
   }
 
   weather
+}
+
+spec fn is_frozen(strip: Strip, day: Int) -> Bool {
+  (day >= 52 and Int(strip) >= Int(Strip.kettle_ridge))
+    or (day >= 55 and Int(strip) >= Int(Strip.icebox_pass))
+    or (day >= 57 and Int(strip) >= Int(Strip.hardtack))
+}
+
+spec fn starts_fair(weather: Weather) -> Bool {
+  every strip: Strip {
+    every day in 1..=3 { weather.sky(strip, day) is :clear }
+  }
+}
+
+spec fn has_no_winter(weather: Weather) -> Bool {
+  every strip: Strip {
+    every day in 1..=last_day { weather.sky(strip, day) is not :winter }
+  }
 }
 
 // Outside the season, it's winter everywhere.
@@ -40,10 +74,22 @@ pub fn Weather.sky(self, strip: Strip, day: Int) -> Sky {
   if 1 <= day <= last_day { @days[day - 1][Int(strip)] } else { :winter }
 }
 
-pub fn Weather.is_open(self, strip: Strip, day: Int) -> Bool { @sky(strip, day) is :clear }
+pub fn Weather.is_open(self, strip: Strip, day: Int) -> Bool {
+  // The claims about flights call this, so it needs one of its own.
+  claim result == (@sky(strip, day) is not :fog | :storm | :winter)
+
+  @sky(strip, day) is :clear
+}
 
 // Closes a strip for `length` days, or until the season ends.
 pub fn Weather.close(edit self, strip: Strip, first_day: Int, length: Int, sky: Sky) {
+  claim every other: Strip {
+    every day in 1..=last_day {
+      is_closed = other == strip and first_day <= day < first_day + length
+      @sky(other, day) == if is_closed { sky } else { (old self).sky(other, day) }
+    }
+  }
+
   for day in first_day..min(first_day + length, last_day + 1) { @days[day - 1][Int(strip)] = sky }
 }
 
@@ -59,6 +105,9 @@ table first_winter_day(strip: Strip) -> Int? {
 
 // A storm covers a band of latitude, and takes three days to cross it.
 fn Weather.add_storm(edit self, day: Int, edit rng: random.Rng) {
+  claim if day > 3 and starts_fair(old self) { starts_fair(self) }
+  claim if has_no_winter(old self) { has_no_winter(self) }
+
   (middle, reach, length) = (rng.below(strip_count), rng.between(1, 2), rng.between(1, 3))
   for strip in Strip.all {
     if (Int(strip) - middle).abs() <= reach { @close(strip, day + strip.east / 34, length, :storm) }

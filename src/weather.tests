@@ -16,6 +16,20 @@ test "a season starts fair, and ends with the north shut and the pumps not" (see
   expect not weather.is_open(:anvil_bay, last_day + 1)
 }
 
+test "winter comes down from the north, from day 52 to day 57" (seed: Int) {
+  weather = weather_for(seed)
+  (day, closed) =
+    each((51, ""), (52, "KL"), (54, "KL"), (55, "IJKL"), (56, "IJKL"), (57, "HIJKL"), (60, "HIJKL"))
+  frozen = Strip.all.filter(strip => weather.sky(strip, day) is :winter)
+  expect frozen.map(strip => strip.initial()).join("") == closed
+}
+
+test "fog and storms can close any strip" {
+  seasons = List.filled_by(10, seed => weather_for(seed))
+  (strip, sky) = (each(Strip.all), each(Sky.fog, Sky.storm))
+  expect seasons.any(weather => weather.days.any(skies => skies[Int(strip)] == sky))
+}
+
 test "the weather gets worse well before winter, but most days can be flown" {
   seasons = List.filled_by(100, seed => weather_for(seed))
   early = seasons.sum(weather => closures(weather, 10, 19))
