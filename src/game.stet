@@ -2,10 +2,11 @@
 import random
 import ./loads { Load }
 import ./planner
+import ./reach { can_deliver, morning, works }
 import ./routes { Aim, Step, achieves }
 import ./season { Season }
 import ./strips { Pounds, Strip, strip_count }
-import ./verdicts { Verdict, can_deliver, judge }
+import ./verdicts { Verdict, judge }
 import ./weather { Weather }
 
 pub type Action =
@@ -38,7 +39,7 @@ pub type Game {
     can_deliver(@season, offer.load, route)
   }
 
-  claim if @plan is some(plan) { achieves(@season, plan.route, plan.aim) }
+  claim if @plan is some(plan) { works(morning(@season), plan.route, plan.aim) }
 
 pub fn Game.new(seed: Int) -> Game {
   var rng = random.new(seed)
@@ -111,7 +112,7 @@ fn todays_offers(seed: Int, season: Season) -> List<Load> {
 }
 
 fn make_plan(season: Season, known_route: [Step]) -> Plan? {
-  claim if result is some(plan) { achieves(season, plan.route, plan.aim) }
+  claim if result is some(plan) { works(morning(season), plan.route, plan.aim) }
 
   for aim in Aim.all {
     if planner.find_route(season, aim) is some(route) { return Plan { aim, route } }

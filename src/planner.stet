@@ -3,6 +3,7 @@
 part obstacles
 
 import ./loads { Load }
+import ./reach { morning, works }
 import ./routes { Aim, Step, achieves }
 import ./season { Season }
 import ./strips { Pounds, Strip, strip_count }
@@ -10,7 +11,7 @@ import ./weather { Weather, forecast_days }
 
 // Looks for the quickest route, and the shortest of those.
 pub fn find_route(season: Season, aim: Aim) -> List<Step>? {
-  claim if result is some(route) { achieves(season, route, aim) }
+  claim if result is some(route) { works(morning(season), route, aim) }
 
   start = Trip(season, aim)
   preferred = if aim is :deliver_late { stops_with_one_late(season) } else { none }

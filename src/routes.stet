@@ -1,5 +1,9 @@
 // What a route is, and the check that one really works. The check flies it on a copy of the season,
 // so it answers to the same rules as the pilot does.
+part proofs/routes
+
+import ./loads { Load }
+import ./reach { can_take, days_to, gets_to_pump, morning, next_morning }
 import ./season { Season }
 import ./strips { Lane, Pounds, Strip }
 import ./weather { forecast_days }
@@ -17,6 +21,21 @@ pub fn follow(edit season: Season, step: Step) {
   // Away from a pump, a route has only the fuel that's aboard or in the cans there.
   claim (old season.at).has_pump() or season.fuel.bought == old season.fuel.bought
 
+  // A day goes just as it does on paper, except that the season's end empties the hold.
+  spec before = morning(old season)
+  spec expected = next_morning(before, step)
+  claim succeeds == can_take(before, step)
+  claim if succeeds {
+    identical(
+      morning(season),
+      if season.is_over() { reach.Morning { ..expected, loads: [] } } else { expected },
+    )
+  }
+
+  claim if succeeds {
+    season.kept == old season.kept + on_time(before.loads, before.day, [step])
+  }
+
   match step {
     :wait => season.wait()
     :fly(to, fuel) => {
@@ -28,7 +47,20 @@ pub fn follow(edit season: Season, step: Step) {
 
 // Returns the season as it would be after the route, or none if a step would be refused.
 pub fn rehearse(take season: Season, route: [Step]) -> Season? {
-  for step in route {
+  claim (result is some(after) and after.at.has_pump()) == gets_to_pump(morning(old season), route)
+  claim if result is some(after) and after.at.has_pump() {
+    after.kept == old season.kept + on_time(old season.loads, old season.day, route)
+  }
+
+  spec start = season
+  for done, step in route {
+    invariant gets_to_pump(morning(season), route[done..]) == gets_to_pump(morning(start), route)
+    invariant if gets_to_pump(morning(start), route) {
+      season.kept + on_time(season.loads, season.day, route[done..])
+        == start.kept + on_time(start.loads, start.day, route)
+    }
+
+    proof on_time_today_or_later(season.loads, season.day, route[done..])
     follow(edit season, step) catch _ { return none }
   }
 
@@ -36,16 +68,25 @@ pub fn rehearse(take season: Season, route: [Step]) -> Season? {
 }
 
 pub fn achieves(season: Season, route: [Step], aim: Aim) -> Bool {
+  // **The check passes every route that works, and no other.**
+  claim result == reach.works(morning(season), route, aim)
+
   after = rehearse(season, route) else return false
   if route.size > forecast_days or not after.at.has_pump() { return false }
 
   delivers_all = season.loads.all(load => route.any(step => step is :fly(to, _) and to == load.to))
+  proof all_on_time(season.loads, season.day, route)
   match aim {
     :keep_promises => delivers_all
       and after.kept == season.kept + season.loads.count(load => season.day <= load.due)
     :deliver_late => delivers_all
     :retreat => true
   }
+}
+
+// How many of the loads a route that starts `today` delivers by their deadlines.
+spec fn on_time(loads: [Load], today: Int, route: [Step]) -> Int {
+  loads.count(load => days_to(route, load.to) is some(days) and today + days <= load.due)
 }
 
 // This is only for a route that can be flown.

@@ -1,6 +1,7 @@
-import ./samples { fair_season, flour, stormy_season }
+import ./samples { carrying, fair_season, flour, stormy_season }
 
 const there_and_back: List<Step> = [:fly(:dogleg, 200), :fly(:anvil_bay, 100)]
+const triangle: List<Step> = [:fly(:dogleg, 300), :fly(:brant_spit, 200), :fly(:anvil_bay, 90)]
 
 // Whether the route gets 700 pounds to Dogleg by day 1.
 fn works(take season: Season, route: [Step], aim: Aim = :keep_promises) -> Bool {
@@ -36,4 +37,24 @@ test "a route can't land in a storm, or run past the forecast" {
   expect not works(stormy_season(:anvil_bay, 2, 1), there_and_back)
   expect works(fair_season(), there_and_back + List.filled(10, Step.wait))
   expect not works(fair_season(), there_and_back + List.filled(11, Step.wait))
+}
+
+test "a route has to deliver each of several loads" {
+  loads = [flour(100, :dogleg, due: 1), flour(100, :brant_spit, due: 1)]
+  var season = carrying(fair_season(), loads)
+  one_stop: List<Step> = [:fly(each(Strip.dogleg, Strip.brant_spit), 200), :fly(:anvil_bay, 100)]
+  expect not achieves(season, one_stop, :deliver_late)
+  expect achieves(season, triangle, :deliver_late)
+
+  // Loads that are overdue have no deadline left to meet, but they still have to arrive.
+  season.wait()
+  expect not achieves(season, one_stop, :keep_promises)
+  expect achieves(season, triangle, :keep_promises)
+}
+
+test "a route has to meet each of several deadlines" {
+  (dogleg_due, brant_due) = (each(1..=3), each(1..=3))
+  loads = [flour(100, :dogleg, due: dogleg_due), flour(100, :brant_spit, due: brant_due)]
+  expect achieves(carrying(fair_season(), loads), [Step.wait] + triangle, :keep_promises)
+    == (dogleg_due >= 2 and brant_due >= 3)
 }

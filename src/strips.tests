@@ -13,3 +13,9 @@ test "lanes run both ways, and join up the whole country" {
   expect (from.flights_to(to) == 1) == (from.miles_to(to) is not none)
   expect from.flights_to(to) <= 4
 }
+
+// The claims about flights and routes take `miles_to` as given.
+test "each lane has its own length, and nothing else joins two strips" {
+  expect lanes.all(lane => lane.miles > 0 and lane.south.miles_to(lane.north) == lane.miles)
+  expect Strip.all.sum(strip => strip.neighbors().size) == 2 * lanes.size
+}

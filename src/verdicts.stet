@@ -1,7 +1,8 @@
 // Decides whether an offer is marked reachable.
 import ./loads { Load }
 import ./planner { Obstacle }
-import ./routes { Step, achieves }
+import ./reach { can_deliver }
+import ./routes { Step }
 import ./season { Season }
 
 pub type Verdict =
@@ -17,12 +18,6 @@ pub fn judge(season: Season, offer: Load) -> Verdict {
     some(route) => :reachable(route)
     none => :out_of_reach(planner.find_obstacle(loaded))
   }
-}
-
-// Whether a pilot who accepts the offer and follows the route keeps every promise and reaches a
-// pump.
-pub spec fn can_deliver(season: Season, offer: Load, route: [Step]) -> Bool {
-  with_load(season, offer) is some(loaded) and achieves(loaded, route, :keep_promises)
 }
 
 fn with_load(take season: Season, load: Load) -> Season? {
