@@ -1,8 +1,10 @@
 // A season as the player meets it: the offers that are waiting, and a route for what's aboard.
+part proofs/game
+
 import random
 import ./loads { Load }
 import ./planner
-import ./reach { can_deliver, morning, works }
+import ./reach { Morning, can_deliver, gets_to_pump, morning, next_morning, works }
 import ./routes { Aim, Step, achieves }
 import ./season { Season }
 import ./strips { Pounds, Strip, strip_count }
@@ -54,6 +56,11 @@ pub fn Game.from(
   take offers: List<Load>,
   known_route: [Step] = [],
 ) -> Game {
+  claim identical(result.season, old season)
+  claim every aim: Aim {
+    if works(morning(old season), known_route, aim) { is_at_least(result.plan, aim) }
+  }
+
   var offer: Offer? = none
   if not offers.is_empty() {
     load = offers.remove(0)
@@ -68,12 +75,32 @@ pub fn Game.from(
 pub fn Game.act(edit self, action: Action) {
   claim if fails { identical(self, old self) }
 
+  // **A reachable offer can be accepted, and there's still a route afterward.**
+  claim if action is :accept and old @offer is some(shown) and shown.verdict is :reachable(_) {
+    succeeds
+      and @season.loads == old @season.loads + [shown.load]
+      and is_at_least(@plan, :keep_promises)
+  }
+
+  // **The route lasts to its end.** Its next step is never refused, and neither taking that step,
+  // moving fuel nor refusing an offer leaves the pilot with a worse one.
+  claim if action is :follow_plan and old @plan is some(plan) { succeeds == (plan.route.size > 0) }
+  claim if action is :follow_plan | :set_fuel(_) | :refuse and old @plan is some(plan) {
+    is_at_least(@plan, plan.aim)
+  }
+
+  // A pilot who trusts a route that's meant to keep every promise doesn't lose one.
+  claim if action is :follow_plan and is_at_least(old @plan, :keep_promises) {
+    promises_lost(@season) == promises_lost(old @season)
+  }
+
   var season = @season
   var offers = @offers()
   var route: List<Step> = copy @plan?.route else []
   match action {
     :accept => {
       offer = @offer else fail Missing.offer
+      proof if offer.verdict is :reachable(found) { can_be_accepted(season, offer.load, found) }
       season.accept(offers.remove(0))
       if offer.verdict is :reachable(found) { route = found }
     }
@@ -81,10 +108,20 @@ pub fn Game.act(edit self, action: Action) {
       if offers.is_empty() { fail Missing.offer }
       offers.remove(0)
     }
-    :set_fuel(amount) => season.set_fuel(amount)
+    :set_fuel(amount) => {
+      season.set_fuel(amount)
+      proof moving_fuel_keeps_route(morning(@season), morning(season), route)
+    }
     :follow_plan => {
       if route.is_empty() { fail Missing.route }
+      proof if @plan is some(plan) { rest_works(morning(season), route, plan.aim) }
       routes.follow(edit season, route.remove(0))
+      proof if @plan is some(plan) and plan.aim is :keep_promises {
+        none_is_missed(@season.loads, @season.day, plan.route)
+        prove season.loads == next_morning(morning(@season), plan.route[0]).loads
+        prove season.promised == @season.promised
+        prove promises_lost(season) == promises_lost(@season)
+      }
     }
     :fly(to) => season.fly(to)
     :wait => season.wait()
@@ -97,6 +134,15 @@ pub fn Game.act(edit self, action: Action) {
 
   if season.day != @season.day { offers = todays_offers(@seed, season) }
   self = Game.from(@seed, season, offers, route)
+}
+
+// The aims are declared from best to worst.
+spec fn is_at_least(plan: Plan?, aim: Aim) -> Bool {
+  plan is some(held) and Int(held.aim) <= Int(aim)
+}
+
+spec fn promises_lost(season: Season) -> Int {
+  season.broken + season.loads.count(load => load.due < season.day)
 }
 
 fn Game.offers(self) -> List<Load> {
@@ -113,6 +159,9 @@ fn todays_offers(seed: Int, season: Season) -> List<Load> {
 
 fn make_plan(season: Season, known_route: [Step]) -> Plan? {
   claim if result is some(plan) { works(morning(season), plan.route, plan.aim) }
+  claim every aim: Aim {
+    if works(morning(season), known_route, aim) { is_at_least(result, aim) }
+  }
 
   for aim in Aim.all {
     if planner.find_route(season, aim) is some(route) { return Plan { aim, route } }

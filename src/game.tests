@@ -1,4 +1,4 @@
-import ./samples { fair_season, flour }
+import ./samples { carrying, fair_season, flour, stocked_season }
 
 test "offers come one at a time, and each is judged with the last one aboard" {
   (first, second) = (flour(500, :dogleg, due: 3), flour(300, :brant_spit, due: 3))
@@ -46,4 +46,38 @@ test "tomorrow's offers don't depend on today's answers" (seed: Int) {
   busy.act(:wait)
   idle.act(:wait)
   expect busy.offers() == idle.offers()
+}
+
+// This route needs every pound of the cans at Fiddler Bar. The search misses it, because it takes
+// more fuel to Icebox Pass than can be lifted out again.
+const thrifty_route: List<Step> = [
+  :fly(:dogleg, 390),
+  :fly(:fiddler_bar, 290),
+  :fly(:icebox_pass, 240),
+  :fly(:fiddler_bar, 120),
+  :fly(:dogleg, 200),
+  :fly(:cinder_town, 100),
+]
+
+test "a reachable offer's route outlives its acceptance, even if the search can't find it again" {
+  season = carrying(stocked_season(250), [flour(500, :cinder_town, due: 10)])
+  load = flour(10, :icebox_pass, due: 7)
+  expect planner.find_route(carrying(season, [load]), :keep_promises) is none
+
+  offer = Offer { load, verdict: :reachable(thrifty_route) }
+  var game = Game { seed: 1, season, offer, queue: [flour(10, :dogleg, due: 9)], plan: none }
+  for action in [Action.accept, :refuse, :set_fuel(900), :set_fuel(0)] {
+    game.act(action)
+    expect game.plan == Plan { aim: :keep_promises, route: thrifty_route }
+  }
+
+  for _ in thrifty_route { game.act(:follow_plan) }
+  expect (game.season.at, game.season.kept, game.season.broken) == (:cinder_town, 2, 0)
+}
+
+test "a known route is dropped once its fuel isn't there" {
+  loads = [flour(500, :cinder_town, due: 10), flour(10, :icebox_pass, due: 7)]
+  cans = each(249, 250)
+  game = Game.from(1, carrying(stocked_season(cans), loads), [], thrifty_route)
+  expect (game.plan?.aim == :keep_promises) == (cans == 250)
 }

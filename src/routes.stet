@@ -85,7 +85,7 @@ pub fn achieves(season: Season, route: [Step], aim: Aim) -> Bool {
 }
 
 // How many of the loads a route that starts `today` delivers by their deadlines.
-spec fn on_time(loads: [Load], today: Int, route: [Step]) -> Int {
+pub spec fn on_time(loads: [Load], today: Int, route: [Step]) -> Int {
   loads.count(load => days_to(route, load.to) is some(days) and today + days <= load.due)
 }
 

@@ -17,10 +17,10 @@ pub fn stormy_season(strip: Strip, first_day: Int, length: Int) -> Season {
   Season(weather)
 }
 
-// Day 5 at Anvil Bay, after a round trip that left 500 pounds of fuel at Fiddler Bar.
-pub fn stocked_season() -> Season {
+// Day 5 at Anvil Bay, after a round trip that left `pounds` of fuel at Fiddler Bar.
+pub fn stocked_season(pounds: Pounds = 500) -> Season {
   var season = fair_season()
-  season.set_fuel(900)
+  season.set_fuel(400 + pounds)
   season.fly(:dogleg)
   season.fly(:fiddler_bar)
   season.set_fuel(200)
