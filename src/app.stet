@@ -43,6 +43,21 @@ pub fn App.act(edit self, action: Action) {
 
 // Loads as much of `pounds` as there is here, without going over the strip's limit.
 pub fn App.load_fuel(edit self, pounds: Int) {
+  spec before = old @game.season
+
+  // **Loading fuel never makes the plane overweight.**
+  claim @game.season.fuel.aboard <= before.fuel.aboard
+    or @game.season.fuel.aboard + before.loads.sum(load => load.weight) <= before.at.limit
+
+  // It stops short of `pounds` only at the limit, or when the cans run out.
+  claim if pounds > 0 and not before.is_over() {
+    after = @game.season
+    loaded = after.fuel.aboard - before.fuel.aboard
+    is_full = after.fuel.aboard + after.loads.sum(load => load.weight) >= after.at.limit
+    is_dry = not after.at.has_pump() and after.fuel.stored_at(after.at) == 0
+    0 <= loaded <= pounds and (loaded == pounds or is_full or is_dry)
+  }
+
   season = @game.season
   supply = if season.at.has_pump() { pounds } else { season.fuel.stored_at(season.at) }
   if season.spare_weight() <= 0 {

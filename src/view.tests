@@ -1,9 +1,10 @@
 // A Session runs the view with no terminal.
 import ./game { Game }
 import ./loads { Load }
-import ./samples { fair_season, flour, stormy_season }
+import ./samples { carrying, fair_season, flour, stormy_season }
 import ./season { Season }
 
+const up = "\x1b[A"
 const down = "\x1b[B"
 const escape = "\x1b"
 
@@ -52,6 +53,25 @@ test "fuel is moved by the can, or all at once" {
   expect screen_after("f3e+").contains("> Dogleg       850  770")
   expect screen_after("f3f").contains("There's no fuel at Dogleg.")
   expect screen_after("e").contains("The tanks are empty.")
+}
+
+test "+ loads only as much of a can as the strip can lift" {
+  (spare, key) = (each(0, 1, 29, 30, 31), each("+", "=", up))
+  fuel = min(spare, 30)
+  screen = screen_after(key, [], carrying(fair_season(), [flour(900 - spare, :dogleg, due: 3)]))
+  expect screen.contains("fuel {fuel}  · spare {spare - fuel}\n")
+  expect screen.contains("Anvil Bay is too short to lift any more.") == (spare == 0)
+}
+
+test "in the bush, + and f stop at the limit, or when the cans run out" {
+  // The plane lands at Brant Spit with 810 lb, and can lift 750 from there.
+  expect screen_after("f1{each("+", "f")}").contains("fuel 810  60 over!")
+  expect screen_after("f1ef").contains("> Brant Spit   750   60")
+
+  // It lands at Dogleg with 110 lb, so the fourth can has only 20.
+  expect screen_after("+++++++3e++++").contains("Loaded 20 lb from the cans.")
+  expect screen_after("+++++++3---{each("-", down)}")
+    .contains("Left 20 lb of fuel in cans at Dogleg.")
 }
 
 test "the forecast shows a storm coming, and the storm stops a flight" {
