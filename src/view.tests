@@ -1,8 +1,10 @@
 // A Session runs the view with no terminal.
 import ./game { Game }
 import ./loads { Load }
+import ./routes { Step, follow }
 import ./samples { carrying, fair_season, flour, stormy_season }
 import ./season { Season }
+import ./strips { Strip }
 
 const up = "\x1b[A"
 const down = "\x1b[B"
@@ -38,6 +40,41 @@ test "Enter flies the route that it describes" {
   landed = screen_after("y\r", offers)
   expect landed.contains("Landed at Dogleg. Sacks of flour delivered on time, for $500.")
   expect landed.contains("$300  Kept 1  Broken 0  Score 400")
+}
+
+test "a route shows each day of waiting, where it falls" {
+  (offers, season) = ([flour(200, :brant_spit, due: 4)], stormy_season(:brant_spit, 1, 2))
+  expect screen_after("", offers, season).contains("\nA··›B›A\nAdds 4 days and 180 lb of fuel.")
+  expect screen_after("y", offers, season).contains("Route A··›B›A\nEnter wait a day")
+  expect screen_after("y\r", offers, season).contains("Route A·›B›A\n")
+  expect screen_after("y", offers, stormy_season(:brant_spit, 2, 3)).contains("Route A›B···›A\n")
+}
+
+test "the plane's heading and gauge count fuel and freight against this strip's limit" {
+  offers = [flour(200, :eider_lake, due: 9)]
+  light = screen_after("y++", offers)
+  expect light.contains("Plane: 260 of 900 lb")
+  expect light.contains(" {"█".repeat(8)}▒▒▒{"·".repeat(25)}▏")
+  expect screen_after("yf1", offers).contains("Plane: 810 of 750 lb")
+}
+
+test "a landing reports every load that it delivers, and which were late" {
+  (first_due, second_due, report) = each(
+    (2, 2, "2 loads delivered on time, for $1,000."),
+    (2, 1, "2 loads delivered (1 late), for $750."),
+    (1, 1, "2 loads delivered late, for $500."),
+  )
+  var season =
+    carrying(fair_season(), [flour(10, :dogleg, first_due), flour(20, :dogleg, second_due)])
+  season.wait()
+  expect screen_after("\r", [], season).contains(report)
+}
+
+test "an offer that's too heavy is out of reach, and says why" {
+  expect screen_after("", [flour(600, :kettle_ridge, due: 9)]).contains("on the way is too short.")
+  screen = screen_after("y", [flour(910, :dogleg, due: 9)])
+  expect screen.contains("Out of reach") and screen.contains("even with empty tanks.")
+  expect screen.contains("That's 10 lb over this strip's limit.") and screen.contains("freight 0")
 }
 
 test "freight takes the place of fuel" {
@@ -125,9 +162,79 @@ test "the season ends with its score, and another can be played" {
   expect screen_after(keys + "p", offers).contains("Day 1/60")
 }
 
+test "a season that ends in the bush accounts for its fee, its promises and its fuel" {
+  var season = carrying(fair_season(), [flour(100, :eider_lake, due: 9)])
+  season.set_fuel(300)
+  season.fly(:dogleg)
+  season.set_fuel(50)
+  while not season.is_over() { season.wait() }
+
+  summary = screen_after("", [], season).words().list().join(" ")
+  for line in [
+    "Winter caught you at Dogleg.",
+    "Costs -1,300",
+    "1 promise broken -300",
+    "Score -1,600",
+  ] {
+    expect summary.contains(line)
+  }
+
+  expect summary.contains("Of 300 lb of fuel, you burned 100, left 150")
+  expect summary.contains("have 50 aboard.")
+}
+
 test "a terminal that's too small is told so" {
   var app = App(1), session = ui.Session.new(each((79, 24), (80, 23)))
   expect render(edit session, edit app).contains("at least 80 by 24")
+}
+
+// Reads a route such as A··›B›A, and returns where the plane is each morning.
+fn stops_shown(line: Str) -> Text {
+  var stops = ""
+  for leg in line.cut(' ').0.split_text("›") {
+    stops.add(leg.first_bytes(1).repeat(leg.char_count()))
+  }
+
+  stops
+}
+
+// The same, found by flying the route.
+fn stops_flown(take season: Season, route: [Step]) -> Text {
+  var stops: Text = season.at.initial()
+  for step in route {
+    follow(edit season, step)
+    stops.add(season.at.initial())
+  }
+
+  stops
+}
+
+// Checks the figures that a pilot decides by against the game itself.
+fn check_screen(screen: Str, game: Game) {
+  season = game.season
+  lines = screen.lines()
+  freight = season.loads.sum(load => load.weight)
+  expect lines[0].contains("Day {season.day}/60")
+  expect lines[0].contains("Kept {season.kept}  Broken {season.broken} ")
+  expect screen.contains("Plane: {freight + season.fuel.aboard} of {season.at.limit} lb")
+  expect screen.contains("freight {freight}  ▒ fuel {season.fuel.aboard} ")
+
+  for strip in Strip.all {
+    row = lines[13 - Int(strip)].cut_text(strip.title).1 else panic("{strip.title} has no row")
+    [limit, cans, .., forecast] = row.words().list() else panic("a row is too short")
+    expect limit.to_int() == strip.limit
+    expect cans.replace("-", "0").to_int() == season.fuel.cans[Int(strip)]
+    skies = List.filled_by(12, ahead => season.weather.sky(strip, season.day + ahead))
+    expect forecast == skies.map(sky => ["·", "≡", "#", "*"][Int(sky)]).join("")
+  }
+
+  if game.offer?.verdict is some(:reachable(route)) {
+    expect stops_shown(lines[18]) == stops_flown(season, route)
+  }
+
+  if game.plan is some(plan) and not plan.route.is_empty() {
+    expect stops_shown(lines[20].trim_prefix("Route ")) == stops_flown(season, plan.route)
+  }
 }
 
 // Presses the keys that `choices` picks, checks each screen, and returns them all.
@@ -139,6 +246,9 @@ fn explore(seed: Int, choices: [u8]) -> List<Text> {
     if app.dialog is none {
       expect screen.contains("Reachable") == (app.game.offer?.verdict is some(:reachable(_)))
       expect not screen.contains("…")
+
+      // Once the season is over, its summary covers the screen.
+      if not app.game.season.is_over() { check_screen(screen, app.game) }
     }
 
     screens.push(screen)
