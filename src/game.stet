@@ -75,6 +75,24 @@ pub fn Game.from(
 pub fn Game.act(edit self, action: Action) {
   claim if fails { identical(self, old self) }
 
+  // No action gets around the season's rules. If the plane has moved, what it landed with and what
+  // it burned were within the limit of the strip that it left, and both strips were open.
+  spec before = old @season
+  claim if @season.at != before.at {
+    takeoff_fuel = @season.fuel.aboard + @season.fuel.burned - before.fuel.burned
+    takeoff_fuel + before.loads.sum(load => load.weight) <= before.at.limit
+      and before.weather.is_open(before.at, before.day)
+      and before.weather.is_open(@season.at, before.day)
+  }
+
+  // The forecast is never wrong.
+  claim identical(@season.weather, before.weather)
+
+  // Nobody is stuck for lack of fuel, whatever the weather.
+  claim if action is :call_for_fuel and not before.is_over() {
+    succeeds and @season.fuel.stored_at(before.at) == before.fuel.stored_at(before.at) + 150
+  }
+
   // **A reachable offer can be accepted, and there's still a route afterward.**
   claim if action is :accept and old @offer is some(shown) and shown.verdict is :reachable(_) {
     succeeds

@@ -94,7 +94,11 @@ pub fn Season.fuel_at_hand(self) -> Pounds { @fuel.aboard + @fuel.stored_at(@at)
 
 pub fn Season.profit(self) -> Int { @earned - @spent }
 
-pub fn Season.score(self) -> Int { @profit() + kept_bonus * @kept - broken_penalty * @broken }
+pub fn Season.score(self) -> Int {
+  claim result == @earned - @spent + 100 * @kept - 300 * @broken
+
+  @profit() + kept_bonus * @kept - broken_penalty * @broken
+}
 
 // What a load pays if it lands on `day`.
 pub fn payment(load: Load, day: Int) -> Int {
@@ -104,7 +108,9 @@ pub fn payment(load: Load, day: Int) -> Int {
 // A load may leave the plane overweight, as long as unloading fuel could put that right.
 pub fn Season.accept(edit self, load: Load) {
   claim if fails { identical(self, old self) } else { @loads == old @loads + [load] }
-  claim succeeds == (not (old self).is_over() and (old self).freight() + load.weight <= @at.limit)
+  claim succeeds
+    == (not (old self).is_over()
+      and (old @loads + [load]).sum(carried => carried.weight) <= @at.limit)
 
   // An offer is judged with its load aboard, so this mustn't add fuel or time.
   claim identical(self, Season { ..old self, loads: @loads, promised: @promised })

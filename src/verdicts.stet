@@ -12,6 +12,8 @@ pub type Verdict =
 
 pub fn judge(season: Season, offer: Load) -> Verdict {
   claim if result is :reachable(route) { can_deliver(season, offer, route) }
+  claim (result is :no_room)
+    == (season.is_over() or season.loads.sum(load => load.weight) + offer.weight > season.at.limit)
 
   loaded = with_load(season, offer) else return :no_room
   match planner.find_route(loaded, :keep_promises) {
