@@ -81,3 +81,29 @@ test "a known route is dropped once its fuel isn't there" {
   game = Game.from(1, carrying(stocked_season(cans), loads), [], thrifty_route)
   expect (game.plan?.aim == :keep_promises) == (cans == 250)
 }
+
+test "offers lapse however the day ends, and new ones are made where the plane is" {
+  stale = flour(1, :eider_lake, due: 9)
+  var game = Game.from(1, fair_season(), [flour(100, :cinder_town, due: 9), stale, stale])
+  game.act(:accept)
+  game.act(:set_fuel(200))
+  expect game.offers() == [stale, stale]
+  game.act(each(Action.wait, Action.fly(:cinder_town), Action.follow_plan, Action.call_for_fuel))
+  expect not game.offers().has(stale) and game.offers() == todays_offers(1, game.season)
+}
+
+test "a seed repeats its season, and other seeds and days are different" {
+  var game = Game(1)
+  expect game == Game(1)
+  expect game.season.weather != Game(2).season.weather and game.offers() != Game(2).offers()
+  game.act(:wait)
+  expect game.offers().map(load => load.cargo) != Game(1).offers().map(load => load.cargo)
+}
+
+test "nothing is offered once winter has reached the plane" {
+  var weather = Weather.fair()
+  weather.close(:anvil_bay, 2, 60, :winter)
+  var game = Game.from(1, Season(weather), [])
+  game.act(:wait)
+  expect game.offer is none
+}

@@ -19,6 +19,12 @@ test "a route waits out a storm if the deadline allows" {
   expect route_for(season, [flour(100, :brant_spit, due: 1)]) is none
 }
 
+test "a route can deliver on the forecast's last day, and no later" {
+  loads = [flour(100, :cinder_town, due: 20)]
+  expect route_for(stormy_season(:cinder_town, 1, 11), loads)?.size == 12
+  expect route_for(stormy_season(:cinder_town, 1, 12), loads) is none
+}
+
 test "the more urgent load goes first, whichever was taken first" {
   loads = [flour(100, :brant_spit, due: 2), flour(100, :dogleg, due: 1)]
   expect route_for(fair_season(), loads)
