@@ -77,6 +77,44 @@ test "an offer that's too heavy is out of reach, and says why" {
   expect screen.contains("That's 10 lb over this strip's limit.") and screen.contains("freight 0")
 }
 
+test "each price that's quoted is what's then charged" {
+  // The plane is at Cinder Town, with 30 lb in cans there and 200 miles to fly.
+  var season = carrying(fair_season(), [flour(100, :dogleg, due: 9)])
+  season.set_fuel(150)
+  season.fly(:cinder_town)
+  season.set_fuel(0)
+  expect screen_after("", [], season).contains("> Cinder Town  750   30 $2")
+  expect screen_after("", [], season).contains("load 200 lb of fuel for $340,")
+  expect screen_after("\r", [], season).contains(" ${500 - 150 - 340}  Kept 1")
+  expect screen_after("r", [], season).contains("$750.")
+  expect screen_after("r\r", [], season).contains(" -${150 + 750}  Kept 0")
+}
+
+test "loads are listed by deadline, with what they'd pay today" {
+  loads = [flour(10, :dogleg, due: 9), flour(20, :fiddler_bar, due: 2), flour(30, :dogleg, due: 1)]
+  var season = carrying(fair_season(), loads)
+  season.wait()
+  lines = screen_after("", [], season).lines()
+  expect lines[17..20].map(line => line.trim()) == [
+    "30 Sacks of flour   to D late      $250",
+    "20 Sacks of flour   to F day 2     $500",
+    "10 Sacks of flour   to D day 9     $500",
+  ]
+  expect lines[20].ends_with("A load will be late.")
+}
+
+test "an offer says what it adds to the route" {
+  (offer, note) = each(
+    (flour(10, :dogleg, due: 9), "It's on your way."),
+    (flour(10, :brant_spit, due: 9), "Adds 1 day and 100 lb of fuel."),
+  )
+  expect screen_after("y", [flour(10, :dogleg, due: 9), offer]).contains(note)
+
+  // This one fills a day that would have been spent waiting.
+  offers = [flour(10, :dogleg, due: 9), flour(10, :brant_spit, due: 9)]
+  expect screen_after("y", offers, stormy_season(:dogleg, 1, 1)).contains("Adds 0 days and 100 lb")
+}
+
 test "freight takes the place of fuel" {
   offers = [flour(200, :dogleg, due: 3)]
   expect screen_after("yf", offers).contains("fuel 700")
@@ -115,6 +153,7 @@ test "the forecast shows a storm coming, and the storm stops a flight" {
   season = stormy_season(:dogleg, 2, 2)
   expect screen_after("", [], season).contains("3 Dogleg       850    -    100 ·##·········")
   expect screen_after("fw3", [], season).contains("Dogleg is closed today.")
+  expect screen_after("", [flour(10, :fiddler_bar, due: 2)], season).contains("Weather closes")
 }
 
 test "an offer that's out of reach is accepted only after a warning" {
@@ -160,6 +199,7 @@ test "the season ends with its score, and another can be played" {
   }
 
   expect screen_after(keys + "p", offers).contains("Day 1/60")
+  expect screen_after(keys + "p?", offers).contains("season 2")
 }
 
 test "a season that ends in the bush accounts for its fee, its promises and its fuel" {
@@ -181,6 +221,14 @@ test "a season that ends in the bush accounts for its fee, its promises and its 
 
   expect summary.contains("Of 300 lb of fuel, you burned 100, left 150")
   expect summary.contains("have 50 aboard.")
+}
+
+test "quitting can be called off" {
+  key = each("q", escape)
+  var app = App(1), session = ui.Session.new((80, 24))
+  session.send_keys("\rq{key}", uses_alt: false)
+  _ = render(edit session, edit app)
+  expect session.has_quit() == (key == "q")
 }
 
 test "a terminal that's too small is told so" {
