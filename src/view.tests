@@ -115,6 +115,14 @@ test "an offer says what it adds to the route" {
   expect screen_after("y", offers, stormy_season(:dogleg, 1, 1)).contains("Adds 0 days and 100 lb")
 }
 
+test "an offer that turns a detour into a wait saves fuel" {
+  // The plan goes around the storm to Cinder Town, in 5 days and 560 miles. A load for Dogleg has
+  // to sit it out, which takes 8 days and 500 miles.
+  offers = [flour(10, :fiddler_bar, due: 9), flour(10, :dogleg, due: 9)]
+  screen = screen_after("y", offers, stormy_season(:dogleg, 1, 6))
+  expect screen.lines()[19] == "Adds 3 days, saves 60 lb of fuel."
+}
+
 test "freight takes the place of fuel" {
   offers = [flour(200, :dogleg, due: 3)]
   expect screen_after("yf", offers).contains("fuel 700")
