@@ -75,6 +75,8 @@ pub fn achieves(season: Season, route: [Step], aim: Aim) -> Bool {
   if route.size > forecast_days or not after.at.has_pump() { return false }
 
   delivers_all = season.loads.all(load => route.any(step => step is :fly(to, _) and to == load.to))
+
+  // Counting is enough, since a load that's overdue can't make up for one that's missed.
   proof all_on_time(season.loads, season.day, route)
   match aim {
     :keep_promises => delivers_all

@@ -28,8 +28,6 @@ pub fn Weather.generate(edit rng: random.Rng) -> Weather {
 
   var weather = Weather.fair()
   for day in first_foul_day..=last_day {
-    invariant starts_fair(weather) and has_no_winter(weather)
-
     if rng.below(100) < 10 + day / 3 { weather.add_storm(day, edit rng) }
     if rng.below(100) < 30 {
       strip = Strip.all[rng.below(strip_count)]
@@ -38,7 +36,6 @@ pub fn Weather.generate(edit rng: random.Rng) -> Weather {
   }
 
   for index, strip in Strip.all {
-    invariant starts_fair(weather)
     invariant every other: Strip {
       every day in 1..=last_day {
         (weather.sky(other, day) is :winter) == (Int(other) < index and is_frozen(other, day))

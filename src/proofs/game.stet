@@ -7,7 +7,6 @@ proof fn can_be_accepted(season: Season, offer: Load, route: [Step]) {
   claim season.loads.sum(load => load.weight) + offer.weight <= season.at.limit
 
   loaded = Morning { ..morning(season), loads: season.loads + [offer] }
-  prove reach.serves(route, season.day, loaded.loads[season.loads.size], :keep_promises)
   freight_can_take_off(loaded, route, offer.to)
 }
 

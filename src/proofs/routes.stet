@@ -15,7 +15,6 @@ proof fn on_time_today_or_later(loads: [Load], today: Int, route: [Step]) {
   }
 }
 
-// Counting is enough, since a load that's overdue can't make up for one that's missed.
 proof fn all_on_time(loads: [Load], today: Int, route: [Step]) {
   claim on_time(loads, today, route) <= loads.count(load => today <= load.due)
   claim (on_time(loads, today, route) == loads.count(load => today <= load.due))
