@@ -12,6 +12,7 @@
 1. I never take off with more fuel and freight than that strip's weight limit.
 2. Every pound of fuel that I've bought is aboard, in cans at some strip, or burned.
 3. An offer is marked reachable only if there's a route that I can really fly, on fuel that exists.
+   If I accept it and follow the route that the game gives me, I lose no promise.
 4. I never take off from a closed strip, or land on one.
 5. Every promise that I make is still aboard, kept or broken, and counts once.
 

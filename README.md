@@ -29,23 +29,45 @@ fills up, flies to Fiddler Bar, empties the tanks, and takes back just enough to
 that stay there now count toward every route.
 
 ## What's proved
-- No takeoff is over its strip's weight limit, and no flight starts or ends at a closed strip. A
-  flight along a lane that keeps those rules and has the fuel is never refused.
-- Every pound of fuel that's bought is aboard, in cans or burned. Only a flight burns any, and it
-  burns exactly its lane's length. Cans change only at the strip where the plane is.
-- The promises that you've made add up to those kept, those broken and those still aboard.
+- **Takeoffs.** None is over its strip's weight limit, and no flight starts or ends at a closed strip.
+  A flight along a lane that keeps those rules and has the fuel is never refused.
+- **Fuel.** Every pound that's bought is aboard, in cans or burned. Only a flight burns any, and it
+  burns exactly its lane's length. Cans change only at the strip where the plane is, and are used
+  before the pump. Loading by hand stops at the strip's limit.
+- **Routes.** A reachable offer can be accepted, and you then have a route that keeps every promise
+  that isn't already overdue. Its next step is never refused, and makes no load late. You still have
+  such a route after you take that step, move fuel or refuse an offer.
+- **Promises and pay.** The promises that you've made add up to those kept, those broken and those
+  still aboard, and the season's end breaks the last of these. Every load that lands is paid for, in
+  full or by half if it's late, and nothing else earns money. The score adds up as it says above.
+- **The radio.** Until the season is over, a call brings 150 lb for $750 in any weather.
+- **Weather.** The first three days are fair, winter closes just the five northern strips, each from
+  its own day on, and nothing that you do changes the weather.
+
+The proofs stop short of the screen and the keys, and take the map's limits, pumps and lanes as
+given. They don't rule out a crash.
 
 ## What's checked as it runs
-Before an offer is marked reachable, its route is flown on a copy of the season, under the rules
-above. It has to deliver every load, on time unless that load is already overdue, and end at a pump.
-It's proved that the game holds no such verdict that fails this check as things now stand, and that
-a route buys no fuel away from a pump. That the check asks the right things is only tested.
+The search isn't trusted. On every call, before an offer is marked reachable, its route is flown on a
+copy of the season. That check is proved to pass exactly the routes that src/reach.stet describes
+in its own terms:
+- Each flight follows a lane between open strips, within the limit, with enough fuel to land.
+- Away from a pump, that fuel was already aboard or in the cans there, and isn't used twice.
+- Each load is delivered, on time unless it's already overdue.
+- The route ends at a pump, within the forecast.
+
+It's also proved that an offer that's marked reachable has such a route as things now stand.
 
 ## What's only tested
-The search for routes, the reasons given for "out of reach", the weather, the offers, the score, the
-screen and the keys. Whole seasons of careless play are audited with separate arithmetic, and simple
-pilots show that a chain of cans beats plain hauling. "Out of reach" means that no route was found,
-and not that none exists.
+- That the search finds routes, and the reasons given for "out of reach". That means that no route
+  was found, and not that none exists.
+- That following the route comes to an end, since it's planned again each day.
+- Where fog and storms fall, the offers and when they lapse, the warnings, and looking up a lane.
+- The screen and the keys. As keys are pressed at random, the routes, weights, cans and forecast are
+  read off the screen and compared with the game.
+
+Whole seasons of careless play are also audited with separate arithmetic, and simple pilots show that
+a chain of cans beats plain hauling.
 
 ## The code
 | In src/ | What it has |
@@ -53,6 +75,7 @@ and not that none exists.
 | strips, weather, loads | The country, its weather and its offers |
 | fuel, season | The fuel ledger, and the rules of flying and scoring |
 | routes, planner, obstacles, verdicts | Checking a route, finding one, explaining why there's none, and judging an offer |
+| reach, proofs/ | What it means for a route to work, and lemmas about that. Only claims use these |
 | game, risks | The player's actions, and which of them deserve a warning |
 | app, view, panels, chart, dialogs, wording, styles, main | The interface |
 | audit.tests, pilots.tests | Tests that play whole seasons |
