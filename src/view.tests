@@ -178,6 +178,13 @@ test "there's a warning before a promise is lost, on its last day or earlier" {
   expect not screen_after("yw", [Load { ..load, due: 9 }]).contains("Are you sure?")
 }
 
+test "there's a warning before the season's end breaks a promise" {
+  var season = carrying(fair_season(), [flour(200, :cinder_town, due: 60)])
+  while season.day < 60 { season.wait() }
+  expect screen_after("w", [], season).contains("Are you sure?")
+  expect screen_after("\r", [], season).contains("1 promise kept")
+}
+
 test "a pilot who flies on past a warning can radio for fuel" {
   expect screen_after("+++1").contains("no route to a pump")
   expect screen_after("+++1\r").contains("No route to a pump was found.")
