@@ -82,3 +82,10 @@ test "one doomed load doesn't make another late" {
   route = find_route(season, :deliver_late) else panic("no route")
   expect routes.rehearse(season, route)?.kept == 1
 }
+
+test "two doomed loads don't make a third late" {
+  doomed = flour(100, :eider_lake, due: 1)
+  season = carrying(fair_season(), [doomed, doomed, flour(100, :dogleg, due: 1)])
+  route = find_route(season, :deliver_late) else panic("no route")
+  expect routes.rehearse(season, route)?.kept == 1
+}
