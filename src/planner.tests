@@ -1,4 +1,7 @@
-import ./samples { carrying, fair_season, flour, stocked_season, stormy_season }
+import random
+import ./samples {
+  carrying, drawn_loads, drawn_season, fair_season, flour, stocked_season, stormy_season,
+}
 
 fn route_for(season: Season, loads: [Load]) -> List<Step>? {
   find_route(carrying(season, loads), :keep_promises)
@@ -88,4 +91,24 @@ test "two doomed loads don't make a third late" {
   season = carrying(fair_season(), [doomed, doomed, flour(100, :dogleg, due: 1)])
   route = find_route(season, :deliver_late) else panic("no route")
   expect routes.rehearse(season, route)?.kept == 1
+}
+
+test "a late route meets as many deadlines as any choice of them would" (seed: Int) {
+  set_time_limit(120s)
+  var rng = random.new(seed)
+  empty = drawn_season(edit rng)
+  loads = drawn_loads(empty, 4, edit rng)
+  season = carrying(empty, loads)
+  route = find_route(season, :keep_promises) else find_route(season, :deliver_late) else return
+  after = routes.rehearse(season, route) else panic("refused")
+
+  // Each bit of `waived` lifts one load's deadline.
+  for waived in 0..16 {
+    var eased = copy loads
+    for index, edit load in eased {
+      if (waived >> index) % 2 == 1 { load.due = 99 }
+    }
+
+    if eased.count(load => load.due < 99) > after.kept { expect route_for(empty, eased) is none }
+  }
 }

@@ -1,4 +1,5 @@
 // Situations that the tests of several modules start from.
+import random
 import ./loads { Load }
 import ./season { Season }
 import ./strips { Pounds, Strip }
@@ -32,4 +33,35 @@ pub fn stocked_season(pounds: Pounds = 500) -> Season {
 pub fn carrying(take season: Season, loads: [Load]) -> Season {
   for load in loads { season.accept(load) }
   season
+}
+
+// Some day before winter, after a pilot has wandered about and left cans here and there.
+pub fn drawn_season(edit rng: random.Rng) -> Season {
+  var season = Season(Weather.generate(edit rng))
+  today = rng.between(1, 48)
+  while season.day < today {
+    if season.at.has_pump() {
+      season.set_fuel(season.at.limit)
+    } else {
+      if season.fuel_at_hand() < 150 { season.call_for_fuel() }
+      most = min(season.fuel_at_hand(), season.at.limit)
+      season.set_fuel(10 * rng.between(15, most / 10))
+    }
+
+    neighbors = season.at.neighbors()
+    season.fly(neighbors[rng.below(neighbors.size)]) catch _ { season.wait() }
+  }
+
+  season.set_fuel(10 * rng.between(0, season.fuel.aboard / 10))
+  season
+}
+
+// Loads that fit aboard together. Their deadlines are tight, and some can't be met.
+pub fn drawn_loads(season: Season, count: Size, edit rng: random.Rng) -> List<Load> {
+  others = Strip.all.filter(strip => strip != season.at)
+  List.filled_by(count, _ => {
+    to = others[min(rng.below(others.size), rng.below(others.size))]
+    due = season.day + max(season.at.flights_to(to) + rng.between(-2, 3), 0)
+    flour(10 * rng.between(1, 45 / count), to, due)
+  })
 }
