@@ -14,18 +14,17 @@ pub fn find_route(season: Season, aim: Aim) -> List<Step>? {
   claim if result is some(route) { works(morning(season), route, aim) }
 
   start = Trip(season, aim)
-  preferred = if aim is :deliver_late { stops_with_one_late(season) } else { none }
-  stops = try (preferred else search(start, season.weather, aim))
+  var stops = try search(start, season.weather, aim)
+  if aim is :deliver_late { stops = with_fewest_late(start, season.weather) else stops }
   route = try with_least_fuel(start, stops)
   if achieves(season, route, aim) { route } else { none }
 }
 
-// If giving up one deadline is enough, the others are still worth meeting.
-fn stops_with_one_late(season: Season) -> List<Strip>? {
-  for index in 0..season.loads.size {
-    var trip = Trip(season, :keep_promises)
-    trip.loads[index].due = season.day + forecast_days
-    if search(trip, season.weather, :deliver_late) is some(stops) { return stops }
+// When some deadlines can't be met, the others are still worth meeting.
+fn with_fewest_late(take trip: Trip, weather: Weather) -> List<Strip>? {
+  for count in 1..trip.loads.size {
+    trip.may_be_late = count
+    if search(trip, weather, :deliver_late) is some(stops) { return stops }
   }
 
   none
@@ -43,18 +42,27 @@ type Trip {
   fuel: Pounds,
   cans: [Pounds; strip_count],
   loads: List<Load>,
+  // How many more of the loads may land after they're due.
+  may_be_late: Int,
   // Pretends that every strip has a pump. This is only for explaining why there's no route.
   has_endless_fuel: Bool = false,
 }
 
-// A load that may be late is given until the end of the forecast.
+// A load that's already overdue is given until the end of the forecast.
 fn Trip.new(season: Season, aim: Aim) -> Trip {
   var loads = season.loads
   for edit load in loads {
-    if aim is not :keep_promises or load.due < season.day { load.due = season.day + forecast_days }
+    if load.due < season.day { load.due = season.day + forecast_days }
   }
 
-  Trip { day: season.day, at: season.at, fuel: season.fuel.aboard, cans: season.fuel.cans, loads }
+  Trip {
+    day: season.day,
+    at: season.at,
+    fuel: season.fuel.aboard,
+    cans: season.fuel.cans,
+    may_be_late: if aim is :keep_promises { 0 } else { loads.size },
+    loads,
+  }
 }
 
 // Loads up to `most` pounds of fuel, or unloads what's over the strip's limit.
@@ -71,6 +79,7 @@ fn Trip.refuel(edit self, most: Pounds) {
 
 // Spends a day getting to `to`, or waiting if it's already there. Returns none if fuel is short.
 fn Trip.advance(edit self, to: Strip, most_fuel: Pounds) -> Step? {
+  today = @day
   @day += 1
   if to == @at { return :wait }
 
@@ -79,6 +88,7 @@ fn Trip.advance(edit self, to: Strip, most_fuel: Pounds) -> Step? {
   step = Step.fly(to, @fuel)
   @fuel = try Pounds.of(@fuel - miles)
   @at = to
+  @may_be_late -= @loads.count(load => load.to == to and load.due < today)
   @loads.retain(load => load.to != to)
   step
 }
@@ -86,11 +96,12 @@ fn Trip.advance(edit self, to: Strip, most_fuel: Pounds) -> Step? {
 // Whether the trip can't end by `final_day`, even with fair weather and all the fuel that it wants.
 fn Trip.is_hopeless(self, aim: Aim, final_day: Int) -> Bool {
   if aim is :retreat { return false }
-  @loads.any(load => {
-    soonest = @day + @at.flights_to(load.to) - 1
-    soonest > load.due or soonest + load.to.flights_to_pump() > final_day
-  })
+  @loads.count(load => @soonest(load.to) > load.due) > @may_be_late
+    or @loads.any(load => @soonest(load.to) + load.to.flights_to_pump() > final_day)
 }
+
+// The first day on which the plane could land at `strip`.
+fn Trip.soonest(self, strip: Strip) -> Int { @day + @at.flights_to(strip) - 1 }
 
 // How a trip got to where it is. `stops` has where the plane was at the end of each day.
 type Track { stops: List<Strip> = [], miles: Int = 0 }
