@@ -5,6 +5,7 @@ import ./routes { Step, follow }
 import ./samples { carrying, fair_season, flour, stormy_season }
 import ./season { Season }
 import ./strips { Strip }
+import ./weather { Weather }
 
 const up = "\x1b[A"
 const down = "\x1b[B"
@@ -330,4 +331,37 @@ test "whatever is pressed, only a reachable offer is marked so" (seed: Int, choi
 test "a shortage at many strips is summed up, so that it fits" {
   screens = explore(3, [177, 73, 239, 244, 190, 1, 128, 48, 223, 52, 39, 127, 0])
   expect screens.any(screen => screen.contains("lb more fuel, at"))
+}
+
+test "there's a warning if waiting for a fuel drop would cost a promise" {
+  due = each(2, 3)
+  offers = [flour(200, :dogleg, due)]
+  expect screen_after("yr\r", offers).contains("Are you sure?") == (due == 2)
+  expect screen_after("yr\r{escape}", offers).contains("Day 1/60") == (due == 2)
+  if due == 2 {
+    expect screen_after("yr\r\r", offers).contains("A passing Cub")
+  }
+}
+
+test "there's a warning if Enter would retreat past a deadline" {
+  var season = fair_season()
+  season.set_fuel(500)
+  season.fly(:dogleg)
+  loads = [flour(10, :brant_spit, due: 2), flour(440, :last_lantern, due: 9)]
+  expect screen_after(each("1", "\r"), [], carrying(season, loads)).contains("Are you sure?")
+}
+
+test "a pilot with one doomed load is warned before dooming another" {
+  loads = [flour(10, :icebox_pass, due: 2), flour(10, :eider_lake, due: 2)]
+  expect screen_after("w", [], carrying(fair_season(), loads)).contains("Are you sure?")
+}
+
+test "a stranded pilot is warned before winter takes the plane" {
+  var weather = Weather.fair()
+  weather.close(:dogleg, 4, 60, :winter)
+  var season = Season(weather)
+  season.set_fuel(100)
+  season.fly(:dogleg)
+  expect not screen_after("w", [], season).contains("Are you sure?")
+  expect screen_after(each("ww", "r\r"), [], season).contains("Are you sure?")
 }
