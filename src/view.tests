@@ -1,8 +1,9 @@
 // A Session runs the view with no terminal.
+import random
 import ./game { Game }
 import ./loads { Load }
 import ./routes { Step, follow }
-import ./samples { carrying, fair_season, flour, stormy_season }
+import ./samples { carrying, drawn_loads, drawn_season, fair_season, flour, stormy_season }
 import ./season { Season }
 import ./strips { Strip }
 import ./weather { Weather }
@@ -364,4 +365,55 @@ test "a stranded pilot is warned before winter takes the plane" {
   season.fly(:dogleg)
   expect not screen_after("w", [], season).contains("Are you sure?")
   expect screen_after(each("ww", "r\r"), [], season).contains("Are you sure?")
+}
+
+// How many promises a pilot has kept by the end of the route.
+fn kept_in_the_end(game: Game) -> Int {
+  var season = game.season
+  for step in (game.plan?.route else []) { follow(edit season, step) }
+  season.kept
+}
+
+fn broken_or_overdue(season: Season) -> Int {
+  season.broken + season.loads.count(load => load.due < season.day)
+}
+
+fn check_no_harm(before: Game, after: Game) {
+  expect kept_in_the_end(after) >= kept_in_the_end(before)
+  expect before.plan is none or after.plan is not none
+  expect after.season.at.has_pump() or not after.season.is_over()
+
+  // A late route has said all along that it gives up some deadlines.
+  if before.plan?.aim != :deliver_late {
+    expect broken_or_overdue(after.season) == broken_or_overdue(before.season)
+  }
+}
+
+// What each key that the screen listens for would do.
+fn after_each_key(start: App) -> List<App> {
+  var app = copy start, session = ui.Session.new((80, 24)), results = List<App>()
+  _ = render(edit session, edit app)
+  for event in session.active_events() {
+    (app, session) = (copy start, ui.Session.new((80, 24)))
+    session.send_event(event)
+    _ = render(edit session, edit app)
+    results.push(copy app)
+  }
+
+  results
+}
+
+test "no key costs a promise or the plane without a warning" (seed: Int) {
+  set_time_limit(120s)
+  var rng = random.new(seed)
+  season = drawn_season(edit rng)
+  loads = drawn_loads(season, rng.between(1, 4), edit rng)
+  game = Game.from(seed, carrying(season, loads[1..]), [loads[0]])
+  for pressed in after_each_key(App { game }) {
+    check_no_harm(game, pressed.game)
+
+    // A warning and the manifest both say what their keys will cost.
+    if pressed.dialog is none | some(:warning(_, _) | :manifest(_)) { continue }
+    for answered in after_each_key(pressed) { check_no_harm(game, answered.game) }
+  }
 }
