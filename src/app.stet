@@ -26,7 +26,17 @@ pub fn App.attempt(edit self, action: Action) {
   }
 }
 
-pub fn App.act(edit self, action: Action) {
+// Takes the action that the player has been warned about.
+pub fn App.go_ahead(edit self) {
+  some(:warning(action, _)) = @dialog else panic("no warning is open")
+  @act(action)
+}
+
+// This needs no warning, since the manifest says what it costs.
+pub fn App.abandon(edit self, index: Size) { @act(:abandon(index)) }
+
+// This is private, so that a key can't skip the warning.
+fn App.act(edit self, action: Action) {
   @dialog = none
   before = @game.season
   @game.act(action) catch e {

@@ -1,7 +1,6 @@
 // The boxes that open over the main screen. While one is open, only its own keys work.
 import extra/term_ui as ui
 import ./app { App, can_pounds }
-import ./game { Action }
 import ./panels
 import ./season { broken_penalty, drop_days, drop_pounds, drop_price, kept_bonus, recovery_fee }
 import ./styles { styled }
@@ -13,25 +12,28 @@ pub fn show(edit app: App) {
 
   dialog = app.dialog else return
   match dialog {
-    :warning(action, risk) => confirm(edit app, "Are you sure?", risk.warning, action)
+    :warning(_, risk) => if confirm(edit app, "Are you sure?", risk.warning) { app.go_ahead() }
     :manifest(selected) => manifest(edit app, selected)
     :help => help(edit app)
     :quit => quit(edit app)
     :radio => {
       terms = "Another pilot will drop {drop_pounds} lb of fuel here for {dollars(drop_price)}. You'll wait {drop_days} days."
-      confirm(edit app, "Radio for fuel", terms, :call_for_fuel)
+      if confirm(edit app, "Radio for fuel", terms) { app.attempt(:call_for_fuel) }
     }
   }
 }
 
 // Enter confirms, and y doesn't, since y is pressed over and over to accept offers.
-fn confirm(edit app: App, title: Str, question: Str, action: Action) {
+fn confirm(edit app: App, title: Str, question: Str) -> Bool {
+  var is_confirmed = false
   ui.dialog("confirm", title, gap: 1, () => {
     ui.text(question)
-    if ui.is_pressed(:enter, help: "go ahead") { app.act(action) }
+    is_confirmed = ui.is_pressed(:enter, help: "go ahead")
     if ui.is_pressed(:escape, help: "go back") { app.dialog = none }
     ui.key_help()
   })
+
+  is_confirmed
 }
 
 fn manifest(edit app: App, selected: Size) {
@@ -47,7 +49,7 @@ fn manifest(edit app: App, selected: Size) {
 
       app.dialog = :manifest(chosen)
       ui.text("A load that's left behind pays nothing, and costs {broken_penalty} points.")
-      if ui.is_pressed(:char('x'), help: "leave it behind") { app.act(:abandon(chosen)) }
+      if ui.is_pressed(:char('x'), help: "leave it behind") { app.abandon(chosen) }
     }
 
     if ui.is_pressed(:escape, help: "go back") { app.dialog = none }

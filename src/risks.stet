@@ -1,5 +1,6 @@
 // Spots an action that the player might regret, by trying it on a copy of the game.
 import ./game { Action, Game }
+import ./routes
 
 pub table Risk   | warning: Str {
   out_of_reach   | "No route was found for this load. You may have to break your word."
@@ -14,9 +15,20 @@ pub fn risk_of(game: Game, action: Action) -> Risk? {
   after.act(action) catch _ { return none }
 
   if action is :accept and game.offer?.verdict is not some(:reachable(_)) { return :out_of_reach }
-  if game.plan is not none and after.plan is none { return :stranding }
+  if after.plan is none and (game.plan is not none or after.season.is_over()) { return :stranding }
+
+  // A late route has already said that some of its deadlines will pass.
+  is_foretold = action is :follow_plan and game.plan?.aim == :deliver_late
+  loses_today = lost_promises(after) > lost_promises(game) and not is_foretold
+  loses_later = kept_by_plan(after) < kept_by_plan(game)
   falls_behind = game.plan?.aim == :keep_promises and after.plan?.aim != :keep_promises
-  if falls_behind or lost_promises(after) > lost_promises(game) { :broken_promise } else { none }
+  if loses_today or loses_later or falls_behind { :broken_promise } else { none }
+}
+
+// How many promises will have been kept when the route ends.
+fn kept_by_plan(game: Game) -> Int {
+  after = routes.rehearse(game.season, game.plan?.route else []) else panic("a plan can be flown")
+  after.kept
 }
 
 fn lost_promises(game: Game) -> Int {

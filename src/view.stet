@@ -69,7 +69,7 @@ fn main_screen(app: App) {
 
 fn handle_keys(edit app: App) {
   if ui.is_pressed(:char('y')) { app.attempt(:accept) }
-  if ui.is_pressed(:char('n')) { app.act(:refuse) }
+  if ui.is_pressed(:char('n')) { app.attempt(:refuse) }
 
   if ui.is_pressed(:char('+')) or ui.is_pressed(:char('=')) or ui.is_pressed(:up) {
     app.load_fuel(can_pounds)
@@ -79,7 +79,7 @@ fn handle_keys(edit app: App) {
   if ui.is_pressed(:char('f')) { app.load_fuel(app.game.season.at.limit) }
   if ui.is_pressed(:char('e')) { app.unload_fuel(app.game.season.fuel.aboard) }
 
-  if ui.is_pressed(:enter) { app.act(:follow_plan) }
+  if ui.is_pressed(:enter) { app.attempt(:follow_plan) }
   for index, strip in app.game.season.at.neighbors() {
     if ui.is_pressed(:char(Char(u8('1' + index)))) { app.attempt(:fly(strip)) }
   }

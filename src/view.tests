@@ -352,6 +352,11 @@ test "there's a warning if Enter would retreat past a deadline" {
   expect screen_after(each("1", "\r"), [], carrying(season, loads)).contains("Are you sure?")
 }
 
+test "Enter follows a route that's known to be late without asking" {
+  season = carrying(fair_season(), [flour(10, :fiddler_bar, due: 1)])
+  expect screen_after("\r", [], season).contains("Landed at Dogleg.")
+}
+
 test "a pilot with one doomed load is warned before dooming another" {
   loads = [flour(10, :icebox_pass, due: 2), flour(10, :eider_lake, due: 2)]
   expect screen_after("w", [], carrying(fair_season(), loads)).contains("Are you sure?")
