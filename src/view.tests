@@ -422,3 +422,8 @@ test "no key costs a promise or the plane without a warning" (seed: Int) {
     for answered in after_each_key(pressed) { check_no_harm(game, answered.game) }
   }
 }
+
+test "the route says how many loads will be late" {
+  loads = [flour(10, :fiddler_bar, due: 1), flour(10, :eider_lake, due: 1)]
+  expect screen_after("", [], carrying(fair_season(), loads)).contains("2 loads will be late.")
+}
