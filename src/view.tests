@@ -300,6 +300,11 @@ fn check_screen(screen: Str, game: Game) {
   if game.plan is some(plan) and not plan.route.is_empty() {
     expect stops_shown(lines[20].trim_prefix("Route ")) == stops_flown(season, plan.route)
   }
+
+  if game.plan?.aim == :deliver_late {
+    late = season.promised - broken_or_overdue(season) - kept_in_the_end(game)
+    expect lines[20].contains(if late == 1 { " A load will" } else { " {late} loads will" })
+  }
 }
 
 // Presses the keys that `choices` picks, checks each screen, and returns them all.
@@ -408,12 +413,17 @@ fn after_each_key(start: App) -> List<App> {
   results
 }
 
-test "no key costs a promise or the plane without a warning" (seed: Int) {
-  set_time_limit(120s)
+// The middle of a season, with an offer waiting, and often with a promise in trouble.
+fn drawn_game(seed: Int) -> Game {
   var rng = random.new(seed)
   season = drawn_season(edit rng)
   loads = drawn_loads(season, rng.between(1, 4), edit rng)
-  game = Game.from(seed, carrying(season, loads[1..]), [loads[0]])
+  Game.from(seed, carrying(season, loads[1..]), [loads[0]])
+}
+
+test "no key costs a promise or the plane without a warning" (seed: Int) {
+  set_time_limit(120s)
+  game = drawn_game(seed)
   for pressed in after_each_key(App { game }) {
     check_no_harm(game, pressed.game)
 
@@ -426,4 +436,12 @@ test "no key costs a promise or the plane without a warning" (seed: Int) {
 test "the route says how many loads will be late" {
   loads = [flour(10, :fiddler_bar, due: 1), flour(10, :eider_lake, due: 1)]
   expect screen_after("", [], carrying(fair_season(), loads)).contains("2 loads will be late.")
+}
+
+test "the screen is true in the middle of a season" (seed: Int) {
+  set_time_limit(120s)
+  var app = App { game: drawn_game(seed) }, session = ui.Session.new((80, 24))
+  screen = render(edit session, edit app)
+  expect not screen.contains("…")
+  check_screen(screen, app.game)
 }
