@@ -205,9 +205,9 @@ pub fn plan(game: Game) {
     return ui.label("Wait for the weather (w), radio for fuel (r), or leave a load behind (l).")
   }
 
-  warning = match aim {
+  warning: Text = match aim {
     :keep_promises => ""
-    :deliver_late => "A load will be late."
+    :deliver_late => late_warning(game.season, route)
     :retreat => "Not every load can be delivered. Try l."
   }
 
@@ -216,4 +216,10 @@ pub fn plan(game: Game) {
   if route.first() is some(step) {
     line([styled("Enter ", styles.key), styled(wording.next_step(game.season, step))])
   }
+}
+
+// Loads that are already overdue aren't counted, since they're marked in the plane's panel.
+fn late_warning(season: Season, route: [routes.Step]) -> Text {
+  late = season.loads.count(load => season.day <= load.due) - routes.promises_kept(season, route)
+  if late == 1 { "A load will be late." } else { "{late} loads will be late." }
 }

@@ -27,8 +27,7 @@ pub fn risk_of(game: Game, action: Action) -> Risk? {
 
 // How many promises will have been kept when the route ends.
 fn kept_by_plan(game: Game) -> Int {
-  after = routes.rehearse(game.season, game.plan?.route else []) else panic("a plan can be flown")
-  after.kept
+  game.season.kept + routes.promises_kept(game.season, game.plan?.route else [])
 }
 
 fn lost_promises(game: Game) -> Int {

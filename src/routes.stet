@@ -91,6 +91,12 @@ pub spec fn on_time(loads: [Load], today: Int, route: [Step]) -> Int {
   loads.count(load => days_to(route, load.to) is some(days) and today + days <= load.due)
 }
 
+// How many of the loads aboard land on time. This is only for a route that can be flown.
+pub fn promises_kept(season: Season, route: [Step]) -> Int {
+  after = rehearse(season, route) else panic("the route can be flown")
+  after.kept - season.kept
+}
+
 // This is only for a route that can be flown.
 pub fn lanes_flown(from: Strip, route: [Step]) -> List<Lane> {
   var at = from, flown = List<Lane>()
