@@ -125,6 +125,17 @@ test "an offer that turns a detour into a wait saves fuel" {
   expect screen.lines()[19] == "Adds 3 days, saves 60 lb of fuel."
 }
 
+test "an offer whose route is quicker than the plan saves days" {
+  // The extra weight makes the search leave more cans at Brant Spit, which opens a quicker way.
+  var season = Game(425).season
+  while season.day < 16 { season.wait() }
+  season.set_fuel(630)
+  season.fly(:brant_spit)
+  season.accept(flour(270, :hardtack, due: 15))
+  screen = screen_after("", [flour(100, :anvil_bay, due: 19)], season)
+  expect screen.lines()[19] == "Saves 1 day, adds 120 lb of fuel."
+}
+
 test "freight takes the place of fuel" {
   offers = [flour(200, :dogleg, due: 3)]
   expect screen_after("yf", offers).contains("fuel 700")
