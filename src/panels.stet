@@ -142,13 +142,7 @@ fn verdict_details(game: Game, verdict: Verdict) {
       days = route.size - planned.size
       fuel = routes.miles(at, route) - routes.miles(at, planned)
       ui.label(wording.route(at, route), style: styles.good)
-      if days <= 0 and fuel <= 0 {
-        ui.label("It's on your way.")
-      } else if fuel < 0 {
-        ui.label("Adds {days.with_noun("day", "days")}, saves {-fuel} lb of fuel.")
-      } else {
-        ui.label("Adds {days.with_noun("day", "days")} and {fuel} lb of fuel.")
-      }
+      ui.label(wording.detour(days, fuel))
     }
   }
 }

@@ -57,6 +57,16 @@ pub fn route(from: Strip, steps: [Step]) -> Text {
   text
 }
 
+// What an offer would add to the route. Either amount may be negative.
+pub fn detour(days: Int, fuel: Int) -> Text {
+  if days <= 0 and fuel <= 0 { return "It's on your way." }
+  if fuel < 0 {
+    return "Adds {days.with_noun("day", "days")}, saves {-fuel} lb of fuel."
+  }
+
+  "Adds {days.with_noun("day", "days")} and {fuel} lb of fuel."
+}
+
 pub fn next_step(season: Season, step: Step) -> Text {
   :fly(to, fuel) = step else return "wait a day for the weather"
   change = fuel - season.fuel.aboard
