@@ -60,6 +60,10 @@ pub fn route(from: Strip, steps: [Step]) -> Text {
 // What an offer would add to the route. Either amount may be negative.
 pub fn detour(days: Int, fuel: Int) -> Text {
   if days <= 0 and fuel <= 0 { return "It's on your way." }
+  if days < 0 {
+    return "Saves {(-days).with_noun("day", "days")}, adds {fuel} lb of fuel."
+  }
+
   if fuel < 0 {
     return "Adds {days.with_noun("day", "days")}, saves {-fuel} lb of fuel."
   }
