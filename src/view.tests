@@ -151,6 +151,10 @@ test "fuel is moved by the can, or all at once" {
   expect screen_after("e").contains("The tanks are empty.")
 }
 
+test "five figures of cans don't run into the strip's limit" {
+  expect screen_after("f3e\r".repeat(15)).contains("3 Dogleg       850  10k    100 ")
+}
+
 test "+ loads only as much of a can as the strip can lift" {
   (spare, key) = (each(0, 1, 29, 30, 31), each("+", "=", up))
   fuel = min(spare, 30)
