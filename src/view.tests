@@ -460,3 +460,16 @@ test "the screen is true in the middle of a season" (seed: Int) {
   expect not screen.contains("…")
   check_screen(screen, app.game)
 }
+
+test "the screen is true for as many cans as a season can pile up" {
+  set_time_limit(120s)
+  var season = fair_season(), session = ui.Session.new((80, 24))
+  while not season.is_over() {
+    season.set_fuel(900)
+    season.fly(:brant_spit)
+    season.set_fuel(90)
+    var app = App { game: Game.from(1, copy season, []) }
+    check_screen(render(edit session, edit app), app.game)
+    season.fly(:anvil_bay)
+  }
+}
