@@ -85,7 +85,7 @@ fn strip_row(season: Season, strip: Strip) -> List<Run> {
     if cans == 0 {
       styled("    -", styles.muted)
     } else {
-      styled("{cans}".pad_start(5), styles.fuel)
+      styled(in_four_columns(cans).pad_start(5), styles.fuel)
     },
     styled(price.pad_start(3), styles.fuel),
     styled("{miles} ".pad_start(5)),
@@ -96,6 +96,10 @@ fn strip_row(season: Season, strip: Strip) -> List<Run> {
   }
 
   runs
+}
+
+fn in_four_columns(pounds: Int) -> Text {
+  if pounds < 10_000 { "{pounds}" } else { "{pounds / 1000}k" }
 }
 
 // Picks out where the plane is and where the loads are going.

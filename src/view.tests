@@ -303,7 +303,9 @@ fn check_screen(screen: Str, game: Game) {
     row = lines[13 - Int(strip)].cut_text(strip.title).1 else panic("{strip.title} has no row")
     [limit, cans, .., forecast] = row.words().list() else panic("a row is too short")
     expect limit.to_int() == strip.limit
-    expect cans.replace("-", "0").to_int() == season.fuel.cans[Int(strip)]
+    stored = season.fuel.cans[Int(strip)]
+    rounding = if stored < 10_000 { 0 } else { stored % 1000 }
+    expect cans.replace("-", "0").replace("k", "000").to_int() == stored - rounding
     skies = List.filled_by(12, ahead => season.weather.sky(strip, season.day + ahead))
     expect forecast == skies.map(sky => ["·", "≡", "#", "*"][Int(sky)]).join("")
   }
