@@ -9,7 +9,7 @@ import ./routes { Aim, Step, achieves }
 import ./season { Season }
 import ./strips { Pounds, Strip, strip_count }
 import ./verdicts { Verdict, judge }
-import ./weather { Weather }
+import ./weather { Weather, has_usual_winter, starts_fair }
 
 pub type Action =
   | accept
@@ -44,6 +44,8 @@ pub type Game {
   claim if @plan is some(plan) { works(morning(@season), plan.route, plan.aim) }
 
 pub fn Game.new(seed: Int) -> Game {
+  claim starts_fair(result.season.weather) and has_usual_winter(result.season.weather)
+
   var rng = random.new(seed)
   season = Season(Weather.generate(edit rng))
   Game.from(seed, season, todays_offers(seed, season))
@@ -85,12 +87,28 @@ pub fn Game.act(edit self, action: Action) {
       and before.weather.is_open(@season.at, before.day)
   }
 
+  // A flight that keeps the rules is never refused, and goes where the pilot chose.
+  claim if action is :fly(to) {
+    succeeds == reach.can_take(morning(before), :fly(to, before.fuel.aboard))
+      and (fails or @season.at == to)
+  }
+
+  // Away from a pump, only the radio brings fuel. A flight or a wait takes just one day.
+  claim if succeeds and action is not :call_for_fuel {
+    days = if action is :fly(_) | :wait | :follow_plan { 1 } else { 0 }
+    @season.day == before.day + days
+      and (before.at.has_pump() or @season.fuel.bought == before.fuel.bought)
+  }
+
   // The forecast is never wrong.
   claim identical(@season.weather, before.weather)
 
   // Nobody is stuck for lack of fuel, whatever the weather.
   claim if action is :call_for_fuel and not before.is_over() {
-    succeeds and @season.fuel.stored_at(before.at) == before.fuel.stored_at(before.at) + 150
+    succeeds
+      and @season.fuel.stored_at(before.at) == before.fuel.stored_at(before.at) + 150
+      and (@season.is_over()
+        or (@season.spent == before.spent + 750 and @season.day == before.day + 2))
   }
 
   // **A reachable offer can be accepted, and there's still a route afterward.**

@@ -59,6 +59,9 @@ pub type Season {
     }
   }
 
+  // **No fuel is free,** and none is sold back. A pound costs at least a dollar.
+  claim every method { 0 <= @fuel.bought - old @fuel.bought <= @spent - old @spent }
+
   // **Cans stay where they were left,** until the plane is there again.
   claim every method {
     every strip: Strip {
@@ -78,6 +81,8 @@ spec fn recovery_charge(season: Season) -> Int {
 }
 
 pub fn Season.new(take weather: Weather) -> Season {
+  claim result.fuel.bought == 0 and result.earned == 0 and result.kept == 0
+
   Season { weather: Frozen.of(weather), fuel: Fuel() }
 }
 

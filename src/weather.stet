@@ -20,10 +20,7 @@ pub fn Weather.fair() -> Weather {
 
 pub fn Weather.generate(edit rng: random.Rng) -> Weather {
   // **Winter closes the five northern strips for good,** and no others.
-  claim every strip: Strip {
-    every day in 1..=last_day { (result.sky(strip, day) is :winter) == is_frozen(strip, day) }
-  }
-
+  claim has_usual_winter(result)
   claim starts_fair(result)
 
   var weather = Weather.fair()
@@ -48,13 +45,21 @@ pub fn Weather.generate(edit rng: random.Rng) -> Weather {
   weather
 }
 
+pub spec fn has_usual_winter(weather: Weather) -> Bool {
+  every strip: Strip {
+    every day in 1..=last_day {
+      (weather.sky(strip, day) is :winter) == is_frozen(strip, day)
+    }
+  }
+}
+
 spec fn is_frozen(strip: Strip, day: Int) -> Bool {
   (day >= 52 and Int(strip) >= Int(Strip.kettle_ridge))
     or (day >= 55 and Int(strip) >= Int(Strip.icebox_pass))
     or (day >= 57 and Int(strip) >= Int(Strip.hardtack))
 }
 
-spec fn starts_fair(weather: Weather) -> Bool {
+pub spec fn starts_fair(weather: Weather) -> Bool {
   every strip: Strip {
     every day in 1..=3 { weather.sky(strip, day) is :clear }
   }
