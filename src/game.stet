@@ -51,7 +51,7 @@ pub fn Game.new(seed: Int) -> Game {
   Game.from(seed, season, todays_offers(seed, season))
 }
 
-// `known_route` is a route that may still work, in case the search finds none.
+// `known_route` is a route that may still work, in case the search finds none as good.
 pub fn Game.from(
   seed: Int,
   take season: Season,
@@ -61,6 +61,10 @@ pub fn Game.from(
   claim identical(result.season, old season)
   claim every aim: Aim {
     if works(morning(old season), known_route, aim) { is_at_least(result.plan, aim) }
+  }
+
+  claim if works(morning(old season), known_route, :keep_promises) {
+    days_left(result.plan) <= known_route.size
   }
 
   var offer: Offer? = none
@@ -112,10 +116,13 @@ pub fn Game.act(edit self, action: Action) {
   }
 
   // **A reachable offer can be accepted, and there's still a route afterward.**
-  claim if action is :accept and old @offer is some(shown) and shown.verdict is :reachable(_) {
+  claim if action is :accept
+      and old @offer is some(shown)
+      and shown.verdict is :reachable(shown_route) {
     succeeds
       and @season.loads == old @season.loads + [shown.load]
       and is_at_least(@plan, :keep_promises)
+      and days_left(@plan) <= shown_route.size
   }
 
   // **The route lasts to its end.** Its next step is never refused, and neither taking that step,
@@ -128,6 +135,15 @@ pub fn Game.act(edit self, action: Action) {
   // A pilot who trusts a route that's meant to keep every promise doesn't lose one.
   claim if action is :follow_plan and is_at_least(old @plan, :keep_promises) {
     promises_lost(@season) == promises_lost(old @season)
+  }
+
+  // Though it's planned again after each action, it never grows, and each step shortens it.
+  claim if succeeds and is_at_least(old @plan, :keep_promises) {
+    match action {
+      :follow_plan => days_left(@plan) < days_left(old @plan)
+      :set_fuel(_) | :refuse => days_left(@plan) <= days_left(old @plan)
+      else => true
+    }
   }
 
   var season = @season
@@ -177,6 +193,8 @@ spec fn is_at_least(plan: Plan?, aim: Aim) -> Bool {
   plan is some(held) and Int(held.aim) <= Int(aim)
 }
 
+spec fn days_left(plan: Plan?) -> Int { plan?.route.size else 0 }
+
 spec fn promises_lost(season: Season) -> Int {
   season.broken + season.loads.count(load => load.due < season.day)
 }
@@ -199,10 +217,32 @@ fn make_plan(season: Season, known_route: [Step]) -> Plan? {
     if works(morning(season), known_route, aim) { is_at_least(result, aim) }
   }
 
+  claim if works(morning(season), known_route, :keep_promises) {
+    days_left(result) <= known_route.size
+  }
+
   for aim in Aim.all {
-    if planner.find_route(season, aim) is some(route) { return Plan { aim, route } }
-    if achieves(season, known_route, aim) { return Plan { aim, route: known_route } }
+    found = planner.find_route(season, aim)
+    if achieves(season, known_route, aim) {
+      if found is some(route) and is_as_good(season, aim, route, known_route) {
+        return Plan { aim, route }
+      }
+
+      return Plan { aim, route: known_route }
+    }
+
+    if found is some(route) { return Plan { aim, route } }
   }
 
   none
+}
+
+// A fresh route wins a tie, since it allows for any fuel that the pilot has moved.
+fn is_as_good(season: Season, aim: Aim, route: [Step], other: [Step]) -> Bool {
+  if aim is :deliver_late {
+    gain = routes.promises_kept(season, route) - routes.promises_kept(season, other)
+    if gain != 0 { return gain > 0 }
+  }
+
+  route.size <= other.size
 }

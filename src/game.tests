@@ -1,4 +1,4 @@
-import ./samples { carrying, fair_season, flour, stocked_season }
+import ./samples { carrying, fair_season, flour, offer_with_shortcut, stocked_season }
 
 test "offers come one at a time, and each is judged with the last one aboard" {
   (first, second) = (flour(500, :dogleg, due: 3), flour(300, :brant_spit, due: 3))
@@ -73,6 +73,15 @@ test "a reachable offer's route outlives its acceptance, even if the search can'
 
   for _ in thrifty_route { game.act(:follow_plan) }
   expect (game.season.at, game.season.kept, game.season.broken) == (:cinder_town, 2, 0)
+}
+
+test "a known route isn't given up for a slower one" {
+  (season, offer) = offer_with_shortcut()
+  var game = Game.from(1, season, [offer])
+  expect game.plan?.route.size == 11
+  game.act(:accept)
+  game.act(:abandon(1))
+  expect game.plan?.route.size == 10
 }
 
 test "a known route is dropped once its fuel isn't there" {

@@ -35,6 +35,18 @@ pub fn carrying(take season: Season, loads: [Load]) -> Season {
   season
 }
 
+// The offer's weight makes the search leave more cans at Brant Spit. That shows it a route of 10
+// days, where it finds only one of 11 without the offer.
+pub fn offer_with_shortcut() -> (Season, Load) {
+  var rng = random.new(425)
+  var season = Season(Weather.generate(edit rng))
+  while season.day < 16 { season.wait() }
+  season.set_fuel(630)
+  season.fly(:brant_spit)
+  season.accept(flour(270, :hardtack, due: 15))
+  (season, flour(100, :anvil_bay, due: 19))
+}
+
 // Some day before winter, after a pilot has wandered about and left cans here and there.
 pub fn drawn_season(edit rng: random.Rng) -> Season {
   var season = Season(Weather.generate(edit rng))

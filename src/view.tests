@@ -3,7 +3,9 @@ import random
 import ./game { Game }
 import ./loads { Load }
 import ./routes { Step, follow }
-import ./samples { carrying, drawn_loads, drawn_season, fair_season, flour, stormy_season }
+import ./samples {
+  carrying, drawn_loads, drawn_season, fair_season, flour, offer_with_shortcut, stormy_season,
+}
 import ./season { Season }
 import ./strips { Strip }
 import ./weather { Weather }
@@ -126,13 +128,8 @@ test "an offer that turns a detour into a wait saves fuel" {
 }
 
 test "an offer whose route is quicker than the plan saves days" {
-  // The extra weight makes the search leave more cans at Brant Spit, which opens a quicker way.
-  var season = Game(425).season
-  while season.day < 16 { season.wait() }
-  season.set_fuel(630)
-  season.fly(:brant_spit)
-  season.accept(flour(270, :hardtack, due: 15))
-  screen = screen_after("", [flour(100, :anvil_bay, due: 19)], season)
+  (season, offer) = offer_with_shortcut()
+  screen = screen_after("", [offer], season)
   expect screen.lines()[19] == "Saves 1 day, adds 120 lb of fuel."
 }
 
