@@ -112,3 +112,20 @@ test "a late route meets as many deadlines as any choice of them would" (seed: I
     if eased.count(load => load.due < 99) > after.kept { expect route_for(empty, eased) is none }
   }
 }
+
+test "a route leaves cans alone if it can buy the fuel on the way" {
+  var season = fair_season()
+  season.set_fuel(240)
+  season.fly(:brant_spit)
+  season.set_fuel(90)
+  expect route_for(season, [flour(40, :cinder_town, due: 6)])
+    is some([:fly(:anvil_bay, 90), :fly(:cinder_town, 120)])
+}
+
+test "a route buys only enough at Cinder Town to get to the cheaper pump" {
+  var season = fair_season()
+  season.set_fuel(120)
+  season.fly(:cinder_town)
+  expect route_for(season, [flour(160, :brant_spit, due: 8)])
+    is some([:fly(:anvil_bay, 120), :fly(:brant_spit, 180), :fly(:anvil_bay, 90)])
+}
