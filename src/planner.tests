@@ -129,3 +129,31 @@ test "a route buys only enough at Cinder Town to get to the cheaper pump" {
   expect route_for(season, [flour(160, :brant_spit, due: 8)])
     is some([:fly(:anvil_bay, 120), :fly(:brant_spit, 180), :fly(:anvil_bay, 90)])
 }
+
+// What a route takes from the cans in the bush, and then what it spends. Less is better.
+fn cost(season: Season, route: [Step]) -> (Int, Int)? {
+  after = try routes.rehearse(season, route)
+  bush = Strip.all.filter(strip => not strip.has_pump())
+  (bush.sum(at => max(season.fuel.stored_at(at) - after.fuel.stored_at(at), 0)), after.spent)
+}
+
+test "no stretch of a route is cheaper with more fuel aboard, or less" (seed: Int) {
+  set_time_limit(120s)
+  var rng = random.new(seed)
+  empty = drawn_season(edit rng)
+  season = carrying(empty, drawn_loads(empty, rng.between(1, 3), edit rng))
+  route = find_route(season, :deliver_late) else return
+  least = cost(season, route) else panic("refused")
+  for first in 0..route.size {
+    for last in first..route.size {
+      for change in [-1, 1] {
+        var other = copy route
+        for edit step in other[first..last + 1] {
+          if step is :fly(to, fuel) { step = :fly(to, fuel + change) }
+        }
+
+        if cost(season, other) is some(other_cost) { expect least <= other_cost }
+      }
+    }
+  }
+}
