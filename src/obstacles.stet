@@ -33,7 +33,7 @@ fn shortages(take trip: Trip, stops: [Strip]) -> List<Shortage> {
       }
     }
 
-    _ = trip.advance(stop, brim) else panic("these stops were found to work, given the fuel")
+    if not trip.advance(stop) { panic("these stops were found to work, given the fuel") }
   }
 
   missing.map((strip, pounds) => Shortage { strip, pounds }).sorted_by(gap => Int(gap.strip))

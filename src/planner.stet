@@ -2,6 +2,7 @@
 // down to what they need. Whatever it finds has to pass `routes.achieves`.
 part obstacles
 
+import ./fueling
 import ./loads { Load }
 import ./reach { morning, works }
 import ./routes { Aim, Step, achieves }
@@ -16,7 +17,7 @@ pub fn find_route(season: Season, aim: Aim) -> List<Step>? {
   start = Trip(season, aim)
   var stops = try search(start, season.weather, aim)
   if aim is :deliver_late { stops = with_fewest_late(start, season.weather) else stops }
-  route = try with_least_fuel(start, stops)
+  route = try fueling.fuel(season, stops)
   if achieves(season, route, aim) { route } else { none }
 }
 
@@ -29,9 +30,6 @@ fn with_fewest_late(take trip: Trip, weather: Weather) -> List<Strip>? {
 
   none
 }
-
-// More fuel than can take off from any strip.
-const brim = 1000
 
 const neighbors: List<List<Strip>> = Strip.all.map(strip => strip.neighbors())
 
@@ -65,11 +63,11 @@ fn Trip.new(season: Season, aim: Aim) -> Trip {
   }
 }
 
-// Loads up to `most` pounds of fuel, or unloads what's over the strip's limit.
-fn Trip.refuel(edit self, most: Pounds) {
+// Loads all the fuel that it can, or unloads what's over the strip's limit.
+fn Trip.refuel(edit self) {
   room = max(@at.limit - @loads.sum(load => load.weight), 0)
   stored = @cans[Int(@at)]
-  supply = if @at.has_pump() or @has_endless_fuel { most } else { min(most, stored) }
+  supply = if @at.has_pump() or @has_endless_fuel { room } else { stored }
   takeoff = min(room, @fuel + supply)
 
   // What the cans don't cover comes from the pump.
@@ -77,20 +75,19 @@ fn Trip.refuel(edit self, most: Pounds) {
   @fuel = takeoff
 }
 
-// Spends a day getting to `to`, or waiting if it's already there. Returns none if fuel is short.
-fn Trip.advance(edit self, to: Strip, most_fuel: Pounds) -> Step? {
+// Spends a day getting to `to`, or waiting if it's already there. Returns false if fuel is short.
+fn Trip.advance(edit self, to: Strip) -> Bool {
   today = @day
   @day += 1
-  if to == @at { return :wait }
+  if to == @at { return true }
 
-  miles = try @at.miles_to(to)
-  @refuel(most_fuel)
-  step = Step.fly(to, @fuel)
-  @fuel = try Pounds.of(@fuel - miles)
+  miles = @at.miles_to(to) else panic("a trip keeps to the lanes")
+  @refuel()
+  @fuel = Pounds.of(@fuel - miles) else return false
   @at = to
   @may_be_late -= @loads.count(load => load.to == to and load.due < today)
   @loads.retain(load => load.to != to)
-  step
+  true
 }
 
 // Whether the trip can't end by `final_day`, even with fair weather and all the fuel that it wants.
@@ -137,7 +134,7 @@ fn after_a_day(trips: Map<Trip, Track>, weather: Weather) -> Map<Trip, Track> {
   for trip, track in trips {
     for to in open_stops(trip, weather) {
       var next = trip
-      if next.advance(to, brim) is none { continue }
+      if not next.advance(to) { continue }
       miles = track.miles + (trip.at.miles_to(to) else 0)
       if reached.get(next) is some(known) and known.miles <= miles { continue }
       reached[next] = Track { stops: track.stops + [to], miles }
@@ -152,32 +149,4 @@ fn after_a_day(trips: Map<Trip, Track>, weather: Weather) -> Map<Trip, Track> {
 fn open_stops(trip: Trip, weather: Weather) -> List<Strip> {
   if not weather.is_open(trip.at, trip.day) { return [trip.at] }
   neighbors[Int(trip.at)].filter(to => weather.is_open(to, trip.day)) + [trip.at]
-}
-
-// Cuts down what's loaded at each stop, starting with the last. So the route buys what it can
-// before it leaves, and draws on the pilot's hard-won cans only for the rest.
-fn with_least_fuel(start: Trip, stops: [Strip]) -> List<Step>? {
-  var loadings: List<Pounds> = List.filled(stops.size, brim)
-  for day in reverse 0..stops.size {
-    var low = 0, enough = brim
-    while low < enough {
-      middle = (low + enough) / 2
-      loadings[day] = middle
-      if steps_along(copy start, stops, loadings) is none {
-        low = middle + 1
-      } else {
-        enough = middle
-      }
-    }
-
-    loadings[day] = enough
-  }
-
-  steps_along(start, stops, loadings)
-}
-
-fn steps_along(take trip: Trip, stops: [Strip], loadings: [Pounds]) -> List<Step>? {
-  var steps = List<Step>()
-  for day, stop in stops { steps.push(try trip.advance(stop, loadings[day])) }
-  steps
 }

@@ -130,11 +130,18 @@ test "a route buys only enough at Cinder Town to get to the cheaper pump" {
     is some([:fly(:anvil_bay, 120), :fly(:brant_spit, 180), :fly(:anvil_bay, 90)])
 }
 
-// What a route takes from the cans in the bush, and then what it spends. Less is better.
-fn cost(season: Season, route: [Step]) -> (Int, Int)? {
-  after = try routes.rehearse(season, route)
-  bush = Strip.all.filter(strip => not strip.has_pump())
-  (bush.sum(at => max(season.fuel.stored_at(at) - after.fuel.stored_at(at), 0)), after.spent)
+// How far a route runs down the cans in the bush, and then what it spends. Less is better.
+fn cost(start: Season, route: [Step]) -> (Int, Int)? {
+  var season = copy start, lowest = start.fuel.cans
+  for step in route {
+    at = season.at
+    routes.follow(edit season, step) catch _ { return none }
+    if not at.has_pump() {
+      lowest[Int(at)] = min(lowest[Int(at)], season.fuel.stored_at(at))
+    }
+  }
+
+  (start.fuel.cans.sum() - lowest.sum(), season.spent)
 }
 
 test "no stretch of a route is cheaper with more fuel aboard, or less" (seed: Int) {
