@@ -30,6 +30,36 @@ pub fn stocked_season(pounds: Pounds = 500) -> Season {
   season
 }
 
+// Day 49 at Anvil Bay, after a tour that left just these cans in the bush. The weather has to be
+// fair until then.
+pub fn season_with_cans(take weather: Weather, cans: [(Strip, Int)]) -> Season {
+  tour: List<Strip> = [
+    :brant_spit,
+    :eider_lake,
+    :hardtack,
+    :kettle_ridge,
+    :icebox_pass,
+    :last_lantern,
+    :jawbone,
+    :grubstake,
+    :fiddler_bar,
+    :dogleg,
+    :anvil_bay,
+  ]
+  var season = Season(weather)
+  season.set_fuel(840)
+  for to in tour {
+    left = cans.filter(((strip, _)) => strip == season.at).sum(((_, pounds)) => pounds)
+    while season.fuel_at_hand() < left + 150 { season.call_for_fuel() }
+    season.set_fuel(season.fuel_at_hand() - left)
+    season.fly(to)
+  }
+
+  while season.day < 49 { season.wait() }
+  expect season.day == 49
+  season
+}
+
 pub fn carrying(take season: Season, loads: [Load]) -> Season {
   for load in loads { season.accept(load) }
   season

@@ -1,5 +1,6 @@
 import ./planner { Shortage }
-import ./samples { carrying, fair_season, flour, stocked_season, stormy_season }
+import ./samples { carrying, fair_season, flour, season_with_cans, stocked_season, stormy_season }
+import ./weather { Weather }
 
 test "a job that's short of fuel says where to leave cans, and is reachable once they're there" {
   load = flour(240, :kettle_ridge, due: 9)
@@ -22,4 +23,12 @@ test "the other obstacles are told apart" {
   busy = carrying(fair_season(), [flour(300, :brant_spit, due: 1)])
   expect judge(busy, flour(100, :dogleg, due: 1)) == :out_of_reach(:deadlines)
   expect judge(busy, flour(601, :dogleg, due: 9)) == :no_room
+}
+
+test "a job is reachable with the cans that it asked for, though it could lift them too soon" {
+  (aboard, offer) = ([flour(500, :cinder_town, due: 54)], flour(10, :icebox_pass, due: 51))
+  bare = carrying(season_with_cans(Weather.fair(), []), aboard)
+  :out_of_reach(:fuel(gaps)) = judge(bare, offer) else panic("it doesn't ask for fuel")
+  stocked = season_with_cans(Weather.fair(), gaps.map(gap => (gap.strip, gap.pounds)))
+  expect judge(carrying(stocked, aboard), offer) is :reachable(_)
 }
