@@ -1,5 +1,9 @@
+import random
 import ./planner { Shortage }
-import ./samples { carrying, fair_season, flour, season_with_cans, stocked_season, stormy_season }
+import ./samples {
+  carrying, drawn_loads, fair_season, flour, season_with_cans, stocked_season, stormy_season,
+}
+import ./strips { Strip }
 import ./weather { Weather }
 
 test "a job that's short of fuel says where to leave cans, and is reachable once they're there" {
@@ -31,4 +35,22 @@ test "a job is reachable with the cans that it asked for, though it could lift t
   :out_of_reach(:fuel(gaps)) = judge(bare, offer) else panic("it doesn't ask for fuel")
   stocked = season_with_cans(Weather.fair(), gaps.map(gap => (gap.strip, gap.pounds)))
   expect judge(carrying(stocked, aboard), offer) is :reachable(_)
+}
+
+test "any job that asks for cans is reachable once they're there" (seed: Int) {
+  set_time_limit(120s)
+  var rng = random.new(seed), weather = Weather.fair()
+  for _ in 0..3 {
+    weather.close(Strip.all[rng.below(12)], rng.between(49, 56), rng.between(1, 3), :storm)
+  }
+
+  cans: List<(Strip, Int)> = List.filled_by(3, _ => (Strip.all[rng.below(12)], 10 * rng.below(20)))
+  bare = season_with_cans(weather, cans)
+  aboard = drawn_loads(bare, rng.below(3), edit rng)
+  for to in Strip.all[1..] {
+    offer = flour(10 * rng.between(2, 30), to, due: rng.between(52, 58))
+    :out_of_reach(:fuel(gaps)) = judge(carrying(copy bare, aboard), offer) else continue
+    stocked = season_with_cans(copy weather, cans + gaps.map(gap => (gap.strip, gap.pounds)))
+    expect judge(carrying(stocked, aboard), offer) is :reachable(_)
+  }
 }
