@@ -7,14 +7,20 @@ import ./routes { Step }
 import ./season { Season }
 import ./strips { Strip }
 
-// `stops` has where the plane is at the end of each day. Returns none if there isn't the fuel.
-pub fn fuel(season: Season, stops: [Strip]) -> List<Step>? {
+pub data Shortage { strip: Strip, pounds: Int }
+
+pub type Fueling =
+  | enough(route: List<Step>)
+  | short(List<Shortage>)  // The stops would work with this much more in cans.
+
+// `stops` has where the plane is at the end of each day.
+pub fn fuel(season: Season, stops: [Strip]) -> Fueling {
   flights = flights_along(season, stops)
   var flow = Flow(flights)
   var unneeded: Int = season.fuel.aboard
   if not flights.is_empty() { unneeded -= flow.supply(0, unneeded) }
   for source in sources(season, flights) { _ = flow.supply(source.flight, source.pounds) }
-  if flow.lacking.any(pounds => pounds > 0) { return none }
+  if flow.lacking.any(pounds => pounds > 0) { return :short(shortages(flights, flow)) }
 
   var route = List.filled(stops.size, Step.wait)
   for index, flight in flights {
@@ -25,7 +31,16 @@ pub fn fuel(season: Season, stops: [Strip]) -> List<Step>? {
     route[flight.days_ahead] = :fly(stops[flight.days_ahead], needed + unneeded)
   }
 
-  route
+  :enough(route)
+}
+
+fn shortages(flights: [Flight], flow: Flow) -> List<Shortage> {
+  var missing = Map<Strip, Int>()
+  for index, pounds in flow.lacking {
+    if pounds > 0 { missing.get_or_insert(flights[index].from, 0) += pounds }
+  }
+
+  missing.map((strip, pounds) => Shortage { strip, pounds }).sorted_by(gap => Int(gap.strip))
 }
 
 // `room` is the most fuel that can take off beside the freight.

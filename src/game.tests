@@ -48,30 +48,30 @@ test "tomorrow's offers don't depend on today's answers" (seed: Int) {
   expect busy.offers() == idle.offers()
 }
 
-// This route needs every pound of the cans at Fiddler Bar. The search misses it, because it takes
-// more fuel to Icebox Pass than can be lifted out again.
-const thrifty_route: List<Step> = [
-  :fly(:dogleg, 390),
-  :fly(:fiddler_bar, 290),
-  :fly(:icebox_pass, 240),
-  :fly(:fiddler_bar, 120),
-  :fly(:dogleg, 200),
-  :fly(:cinder_town, 100),
+// The search misses this route, which makes a trip of its own to leave 50 lb at Grubstake.
+const ferry_route: List<Step> = [
+  :fly(:cinder_town, 120),
+  :fly(:grubstake, 350),
+  :fly(:cinder_town, 150),
+  :fly(:grubstake, 550),
+  :fly(:jawbone, 400),
+  :fly(:grubstake, 250),
+  :fly(:cinder_town, 150),
 ]
 
 test "a reachable offer's route outlives its acceptance, even if the search can't find it again" {
-  season = carrying(stocked_season(250), [flour(500, :cinder_town, due: 10)])
-  load = flour(10, :icebox_pass, due: 7)
+  season = carrying(fair_season(), [flour(190, :jawbone, due: 5)])
+  load = flour(10, :jawbone, due: 5)
   expect planner.find_route(carrying(season, [load]), :keep_promises) is none
 
-  offer = Offer { load, verdict: :reachable(thrifty_route) }
+  offer = Offer { load, verdict: :reachable(ferry_route) }
   var game = Game { seed: 1, season, offer, queue: [flour(10, :dogleg, due: 9)], plan: none }
   for action in [Action.accept, :refuse, :set_fuel(900), :set_fuel(0)] {
     game.act(action)
-    expect game.plan == Plan { aim: :keep_promises, route: thrifty_route }
+    expect game.plan == Plan { aim: :keep_promises, route: ferry_route }
   }
 
-  for _ in thrifty_route { game.act(:follow_plan) }
+  for _ in ferry_route { game.act(:follow_plan) }
   expect (game.season.at, game.season.kept, game.season.broken) == (:cinder_town, 2, 0)
 }
 
@@ -83,6 +83,16 @@ test "a known route isn't given up for a slower one" {
   game.act(:abandon(1))
   expect game.plan?.route.size == 10
 }
+
+// This route needs every pound of the cans at Fiddler Bar.
+const thrifty_route: List<Step> = [
+  :fly(:dogleg, 390),
+  :fly(:fiddler_bar, 290),
+  :fly(:icebox_pass, 240),
+  :fly(:fiddler_bar, 120),
+  :fly(:dogleg, 200),
+  :fly(:cinder_town, 100),
+]
 
 test "a known route is dropped once its fuel isn't there" {
   loads = [flour(500, :cinder_town, due: 10), flour(10, :icebox_pass, due: 7)]

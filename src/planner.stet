@@ -1,8 +1,8 @@
-// Finds routes. It first looks for stops that work with the fullest tanks, and then cuts the fuel
-// down to what they need. Whatever it finds has to pass `routes.achieves`.
+// Finds routes. It looks for the stops, and `fueling` works out the fuel for them. Whatever it
+// finds has to pass `routes.achieves`.
 part obstacles
 
-import ./fueling
+import ./fueling { Shortage }
 import ./loads { Load }
 import ./reach { morning, works }
 import ./routes { Aim, Step, achieves }
@@ -15,20 +15,30 @@ pub fn find_route(season: Season, aim: Aim) -> List<Step>? {
   claim if result is some(route) { works(morning(season), route, aim) }
 
   start = Trip(season, aim)
-  var stops = try search(start, season.weather, aim)
-  if aim is :deliver_late { stops = with_fewest_late(start, season.weather) else stops }
-  route = try fueling.fuel(season, stops)
+  var route = try propose(season, start, aim)
+  if aim is :deliver_late { route = with_fewest_late(season, start) else route }
   if achieves(season, route, aim) { route } else { none }
 }
 
 // When some deadlines can't be met, the others are still worth meeting.
-fn with_fewest_late(take trip: Trip, weather: Weather) -> List<Strip>? {
+fn with_fewest_late(season: Season, take trip: Trip) -> List<Step>? {
   for count in 1..trip.loads.size {
     trip.may_be_late = count
-    if search(trip, weather, :deliver_late) is some(stops) { return stops }
+    if propose(season, trip, :deliver_late) is some(route) { return route }
   }
 
   none
+}
+
+// Tries the way that would be best if fuel were no object, and then looks for one that isn't short
+// of it. `find_obstacle` asks for the cans that the first way lacks, so laying them always works.
+fn propose(season: Season, start: Trip, aim: Aim) -> List<Step>? {
+  ideal = try search(start.with_endless_fuel(), season.weather, aim)
+  if fueling.fuel(season, ideal) is :enough(route) { return route }
+
+  stops = try search(start, season.weather, aim)
+  :enough(route) = fueling.fuel(season, stops) else panic("the search had the fuel for its stops")
+  route
 }
 
 const neighbors: List<List<Strip>> = Strip.all.map(strip => strip.neighbors())
@@ -42,7 +52,7 @@ type Trip {
   loads: List<Load>,
   // How many more of the loads may land after they're due.
   may_be_late: Int,
-  // Pretends that every strip has a pump. This is only for explaining why there's no route.
+  // Pretends that every strip has a pump.
   has_endless_fuel: Bool = false,
 }
 
@@ -63,11 +73,18 @@ fn Trip.new(season: Season, aim: Aim) -> Trip {
   }
 }
 
+fn Trip.with_endless_fuel(self) -> Trip { Trip { ..self, fuel: 0, has_endless_fuel: true } }
+
 // Loads all the fuel that it can, or unloads what's over the strip's limit.
 fn Trip.refuel(edit self) {
   room = max(@at.limit - @loads.sum(load => load.weight), 0)
+  if @has_endless_fuel {
+    @fuel = room
+    return
+  }
+
   stored = @cans[Int(@at)]
-  supply = if @at.has_pump() or @has_endless_fuel { room } else { stored }
+  supply = if @at.has_pump() { room } else { stored }
   takeoff = min(room, @fuel + supply)
 
   // What the cans don't cover comes from the pump.

@@ -1,5 +1,5 @@
 import random
-import ./planner { Shortage }
+import ./fueling { Shortage }
 import ./samples {
   carrying, drawn_loads, fair_season, flour, season_with_cans, stocked_season, stormy_season,
 }

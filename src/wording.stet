@@ -32,7 +32,6 @@ const most_listed_shortages = 4
 
 pub fn obstacle(cause: Obstacle) -> Text {
   match cause {
-    :fuel([]) => "No way was found to fuel it."
     :fuel(gaps) if gaps.size > most_listed_shortages => {
       places = gaps.map(gap => gap.strip.initial()).join(", ")
       "It needs {gaps.sum(gap => gap.pounds)} lb more fuel, at {places}."
