@@ -17,7 +17,8 @@ pub fn find_route(season: Season, aim: Aim) -> List<Step>? {
   start = Trip(season, aim)
   var route = try propose(season, start, aim)
   if aim is :deliver_late { route = with_fewest_late(season, start) else route }
-  if achieves(season, route, aim) { route } else { none }
+  if not achieves(season, route, aim) { panic("the planner keeps to the season's rules") }
+  route
 }
 
 // When some deadlines can't be met, the others are still worth meeting.
