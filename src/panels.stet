@@ -206,7 +206,7 @@ pub fn plan(game: Game) {
   warning: Text = match aim {
     :keep_promises => ""
     :deliver_late => late_warning(game.season, route)
-    :retreat => "Not every load can be delivered. Try l."
+    :retreat => "No route was found for all the loads. Try l."
   }
 
   stops = if route.is_empty() { "none" } else { wording.route(game.season.at, route) }

@@ -182,7 +182,7 @@ test "an offer that's out of reach is accepted only after a warning" {
   offers = [flour(240, :kettle_ridge, due: 9)]
   expect screen_after("yy", offers).contains("No route was found for this load.")
   expect screen_after("y{escape}", offers).contains("freight 0")
-  expect screen_after("y\r", offers).contains("Not every load can be delivered.")
+  expect screen_after("y\r", offers).contains("No route was found for all the loads.")
 }
 
 test "there's a warning before a promise is lost, on its last day or earlier" {
