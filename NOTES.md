@@ -7,6 +7,13 @@
   dry, and sell on credit. Fuel that could be dropped by radio doesn't count.
 - **Is the weather known ahead?** Here the forecast is never wrong, and a route has to end within
   it, so weather can't spoil a route that has been found.
+- **Should the game plan trips just to lay cans?** Here that's left to the pilot. So about 1 in 40
+  of the offers that ask for more fuel could be flown on time by ferrying it first, such as 200 lb
+  from Anvil Bay to Jawbone in five days. A complete search would mark those reachable.
+- **What should the route do when one load can't be delivered?** Here it heads for a pump, and
+  ignores the other loads until the pilot leaves that one behind. It could serve the rest instead.
+- **Are "earnings" before or after costs?** Here they're after, so fuel that's wasted lowers the
+  score.
 
 ## Rules that must always hold
 1. I never take off with more fuel and freight than that strip's weight limit.
@@ -26,7 +33,13 @@
 - A late load pays half, and is a broken promise. One that's left behind, or is still aboard when
   the season ends, pays nothing and is broken too.
 - Fuel can't be sold back. What's unloaded in a town stays in cans, which are used before the pump.
-- A route buys what fuel it can at the start, and draws on cans in the bush only for the rest.
+- A route is chosen for the fewest days, and then miles. It uses the fuel aboard, then cans in the
+  towns on its way, then the cheaper pump and the dearer, and cans in the bush only for the rest.
+- If some deadlines can't be met, the route gives up as few as it can.
+- The cans that an offer asks for would make it reachable today. Fewer may do, by a slower way.
+- A key asks first if it would cost a promise, strand the plane or let winter take it. Leaving a
+  load behind doesn't, and nor does following a route that already says that loads will be late.
+- Cans of 10,000 lb or more are shown in whole thousands.
 - A radio call brings 150 lb for $750, in any weather, and takes two days.
 - The first three days are fair. Winter closes the five northern strips for good, from day 52 to 57.
 - The season ends after day 60, or when winter reaches the plane. Ending away from a pump costs

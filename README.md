@@ -32,11 +32,13 @@ that stay there now count toward every route.
 - **Takeoffs.** None is over its strip's weight limit, and no flight starts or ends at a closed strip.
   A flight along a lane that keeps those rules and has the fuel is never refused.
 - **Fuel.** Every pound that's bought is aboard, in cans or burned. Only a flight burns any, and it
-  burns exactly its lane's length. Cans change only at the strip where the plane is, and are used
-  before the pump. Loading by hand stops at the strip's limit.
+  burns exactly its lane's length. None is free, and away from a pump only the radio brings any.
+  Cans change only at the strip where the plane is, and are used before the pump. Loading by hand
+  stops at the strip's limit.
 - **Routes.** A reachable offer can be accepted, and you then have a route that keeps every promise
   that isn't already overdue. Its next step is never refused, and makes no load late. You still have
-  such a route after you take that step, move fuel or refuse an offer.
+  such a route after you take that step, move fuel or refuse an offer. It's never longer than the
+  offer's route, and each step shortens it.
 - **Promises and pay.** The promises that you've made add up to those kept, those broken and those
   still aboard, and the season's end breaks the last of these. Every load that lands is paid for, in
   full or by half if it's late, and nothing else earns money. The score adds up as it says above.
@@ -45,12 +47,12 @@ that stay there now count toward every route.
   its own day on, and nothing that you do changes the weather.
 
 The proofs stop short of the screen and the keys, and take the map's limits, pumps and lanes as
-given. They don't rule out a crash.
+given. They don't rule out a crash, or a game that marks nothing reachable.
 
 ## What's checked as it runs
 The search isn't trusted. On every call, before an offer is marked reachable, its route is flown on a
-copy of the season. That check is proved to pass exactly the routes that src/reach.stet describes
-in its own terms:
+copy of the season, and the planner panics if it doesn't work. That check is proved to pass exactly
+the routes that src/reach.stet describes in its own terms:
 - Each flight follows a lane between open strips, within the limit, with enough fuel to land.
 - Away from a pump, that fuel was already aboard or in the cans there, and isn't used twice.
 - Each load is delivered, on time unless it's already overdue.
@@ -61,7 +63,9 @@ It's also proved that an offer that's marked reachable has such a route as thing
 ## What's only tested
 - That the search finds routes, and the reasons given for "out of reach". That means that no route
   was found, and not that none exists.
-- That following the route comes to an end, since it's planned again each day.
+- That the cans that an offer asks for make it reachable.
+- That a route's fuel is the cheapest for its stops, and that a late route meets what deadlines it
+  can.
 - Where fog and storms fall, the offers and when they lapse, the warnings, and looking up a lane.
 - The screen and the keys. As keys are pressed at random, the routes, weights, cans and forecast are
   read off the screen and compared with the game.
@@ -74,7 +78,7 @@ a chain of cans beats plain hauling.
 |-|-|
 | strips, weather, loads | The country, its weather and its offers |
 | fuel, season | The fuel ledger, and the rules of flying and scoring |
-| routes, planner, obstacles, verdicts | Checking a route, finding one, explaining why there's none, and judging an offer |
+| routes, planner, fueling, obstacles, verdicts | Checking a route, finding one, working out its fuel, explaining why there's none, and judging an offer |
 | reach, proofs/ | What it means for a route to work, and lemmas about that. Only claims use these |
 | game, risks | The player's actions, and which of them deserve a warning |
 | app, view, panels, chart, dialogs, wording, styles, main | The interface |
