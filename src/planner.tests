@@ -93,8 +93,7 @@ test "two doomed loads don't make a third late" {
   expect routes.rehearse(season, route)?.kept == 1
 }
 
-test "a late route meets as many deadlines as any choice of them would" (seed: Int) {
-  set_time_limit(120s)
+fn check_late_route(seed: Int) {
   var rng = random.new(seed)
   empty = drawn_season(edit rng)
   loads = drawn_loads(empty, 4, edit rng)
@@ -111,6 +110,15 @@ test "a late route meets as many deadlines as any choice of them would" (seed: I
 
     if eased.count(load => load.due < 99) > after.kept { expect route_for(empty, eased) is none }
   }
+}
+
+test "a late route meets as many deadlines as any choice of them would" (seed: Int) {
+  set_time_limit(120s)
+  check_late_route(seed)
+}
+
+test "a late route meets a deadline that takes leaving fuel for the way back" {
+  check_late_route(-358022158647818)
 }
 
 test "a route leaves cans alone if it can buy the fuel on the way" {
@@ -163,4 +171,17 @@ test "no stretch of a route is cheaper with more fuel aboard, or less" (seed: In
       }
     }
   }
+}
+
+test "a route makes a trip of its own to lay cans, if the deadline allows" {
+  expect route_for(fair_season(), [flour(200, :jawbone, due: 4)]) is none
+  expect route_for(fair_season(), [flour(200, :jawbone, due: 5)]) is some([
+    :fly(:cinder_town, _),
+    :fly(:grubstake, _),
+    :fly(:cinder_town, _),
+    :fly(:grubstake, _),
+    :fly(:jawbone, _),
+    :fly(:grubstake, _),
+    :fly(:cinder_town, 150),
+  ])
 }
