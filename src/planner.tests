@@ -185,3 +185,39 @@ test "a route makes a trip of its own to lay cans, if the deadline allows" {
     :fly(:cinder_town, 150),
   ])
 }
+
+// A slow model of the search. It tries every way to go on from `stops` within a week, and returns
+// the days and miles of each one that keeps every promise. `loads` is what's still aboard.
+fn every_way(season: Season, stops: [Strip], loads: [Load]) -> List<(Int, Int)> {
+  (at, day) = (stops.last() else season.at, season.day + stops.size)
+  if loads.is_empty() and at.has_pump() {
+    :enough(route) = fueling.fuel(season, stops) else return []
+    expect achieves(season, route, :keep_promises)
+    return [(route.size, routes.miles(season.at, route))]
+  }
+
+  if stops.size == 7 or loads.any(load => load.due < day) { return [] }
+  var ways = every_way(season, stops + [at], loads)
+  for to in Strip.all {
+    miles = at.miles_to(to) else continue
+    is_open = season.weather.is_open(at, day) and season.weather.is_open(to, day)
+    if is_open and miles + loads.sum(load => load.weight) <= at.limit {
+      ways += every_way(season, stops + [to], loads.filter(load => load.to != to))
+    }
+  }
+
+  ways
+}
+
+test "no way to spend a week beats the route that's found" (seed: Int) {
+  set_time_limit(120s)
+  var rng = random.new(seed)
+  empty = drawn_season(edit rng)
+  var loads = drawn_loads(empty, rng.between(1, 2), edit rng)
+  for edit load in loads { load.due += 2 }
+  found = route_for(empty, loads).map(route => (route.size, routes.miles(empty.at, route)))
+  match every_way(carrying(empty, loads), [], loads).min() {
+    some(best) => expect found == best
+    none => expect found is not some((0..=7, _))
+  }
+}
