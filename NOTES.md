@@ -7,9 +7,10 @@
   dry, and sell on credit. Fuel that could be dropped by radio doesn't count.
 - **Is the weather known ahead?** Here the forecast is never wrong, and a route has to end within
   it, so weather can't spoil a route that has been found.
-- **Should the game plan trips just to lay cans?** Here that's left to the pilot. So about 1 in 40
-  of the offers that ask for more fuel could be flown on time by ferrying it first, such as 200 lb
-  from Anvil Bay to Jawbone in five days. A complete search would mark those reachable.
+- **Should the game plan trips just to lay cans?** Here that's left to the pilot: after a pump, a
+  route doesn't double back until it has delivered something. So 200 lb from Anvil Bay to Jawbone is
+  out of reach without cans, though it can be flown in five days by shuttling fuel to Grubstake.
+  Planning such trips would mark more offers reachable, and make a chain of cans worth less.
 - **What should the route do when one load can't be delivered?** Here it heads for a pump, and
   ignores the other loads until the pilot leaves that one behind. It could serve the rest instead.
 - **Are "earnings" before or after costs?** Here they're after, so fuel that's wasted lowers the

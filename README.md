@@ -61,8 +61,8 @@ the routes that src/reach.stet describes in its own terms:
 It's also proved that an offer that's marked reachable has such a route as things now stand.
 
 ## What's only tested
-- That the search finds routes, and the reasons given for "out of reach". That means that no route
-  was found, and not that none exists.
+- That the search finds the best route, short of shuttling cans out, and the reasons given for "out
+  of reach". It's compared with a slow model on routes of up to a week.
 - That the cans that an offer asks for make it reachable.
 - That a route's fuel is the cheapest for its stops, and that a late route meets what deadlines it
   can.
@@ -78,7 +78,7 @@ a chain of cans beats plain hauling.
 |-|-|
 | strips, weather, loads | The country, its weather and its offers |
 | fuel, season | The fuel ledger, and the rules of flying and scoring |
-| routes, planner, fueling, obstacles, verdicts | Checking a route, finding one, working out its fuel, explaining why there's none, and judging an offer |
+| routes, planner, search, fueling, obstacles, verdicts | Checking a route, finding one, working out its fuel, explaining why there's none, and judging an offer |
 | reach, proofs/ | What it means for a route to work, and lemmas about that. Only claims use these |
 | game, risks | The player's actions, and which of them deserve a warning |
 | app, view, panels, chart, dialogs, wording, styles, main | The interface |

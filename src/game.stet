@@ -222,27 +222,15 @@ fn make_plan(season: Season, known_route: [Step]) -> Plan? {
   }
 
   for aim in Aim.all {
-    found = planner.find_route(season, aim)
-    if achieves(season, known_route, aim) {
-      if found is some(route) and is_as_good(season, aim, route, known_route) {
-        return Plan { aim, route }
-      }
-
-      return Plan { aim, route: known_route }
+    is_known_good = achieves(season, known_route, aim)
+    if planner.find_route(season, aim) is some(route) {
+      // The fresh route wins a tie, since it allows for any fuel that the pilot has moved.
+      is_setback = is_known_good and aim is :keep_promises and route.size > known_route.size
+      if not is_setback { return Plan { aim, route } }
     }
 
-    if found is some(route) { return Plan { aim, route } }
+    if is_known_good { return Plan { aim, route: known_route } }
   }
 
   none
-}
-
-// A fresh route wins a tie, since it allows for any fuel that the pilot has moved.
-fn is_as_good(season: Season, aim: Aim, route: [Step], other: [Step]) -> Bool {
-  if aim is :deliver_late {
-    gain = routes.promises_kept(season, route) - routes.promises_kept(season, other)
-    if gain != 0 { return gain > 0 }
-  }
-
-  route.size <= other.size
 }

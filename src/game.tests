@@ -48,7 +48,7 @@ test "tomorrow's offers don't depend on today's answers" (seed: Int) {
   expect busy.offers() == idle.offers()
 }
 
-// The search misses this route, which makes a trip of its own to leave 50 lb at Grubstake.
+// The search won't plan this route, which makes a trip of its own to leave 50 lb at Grubstake.
 const ferry_route: List<Step> = [
   :fly(:cinder_town, 120),
   :fly(:grubstake, 350),
@@ -78,10 +78,10 @@ test "a reachable offer's route outlives its acceptance, even if the search can'
 test "a known route isn't given up for a slower one" {
   (season, offer) = offer_with_shortcut()
   var game = Game.from(1, season, [offer])
-  expect game.plan?.route.size == 11
+  expect game.plan?.route.size == 9
   game.act(:accept)
   game.act(:abandon(1))
-  expect game.plan?.route.size == 10
+  expect game.plan?.route.size == 7
 }
 
 // This route needs every pound of the cans at Fiddler Bar.

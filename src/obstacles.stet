@@ -9,13 +9,14 @@ pub type Obstacle =
 
 // This is only for when `find_route` has found no way to keep every promise.
 pub fn find_obstacle(season: Season) -> Obstacle {
-  var eased = Trip(season, :keep_promises).with_endless_fuel()
-  if search(eased, season.weather, :keep_promises) is some(stops) {
-    :short(gaps) = fueling.fuel(season, stops) else panic("find_route tries these stops first")
+  var trip = Trip(season, :keep_promises), search = Search(season.weather, season.day)
+  if search.run(trip, _ => true) is some(stops) {
+    :short(gaps) = fueling.fuel(season, stops) else panic("find_route would have found this")
     return :fuel(gaps)
   }
 
-  if search(eased, Weather.fair(), :keep_promises) is not none { return :weather }
-  for edit load in eased.loads { load.weight = 0 }
-  if search(eased, Weather.fair(), :keep_promises) is not none { :weight } else { :deadlines }
+  search = Search(Frozen.of(Weather.fair()), season.day)
+  if search.least_left(trip) is not none { return :weather }
+  for edit load in trip.loads { load.weight = 0 }
+  if search.least_left(trip) is not none { :weight } else { :deadlines }
 }

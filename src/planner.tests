@@ -71,13 +71,12 @@ test "an overdue load is still delivered, and a doomed one only by a late route"
   expect find_route(season, :keep_promises)?.size == 4
 }
 
-test "the largest search ends: cans everywhere, a load for every strip, and no deadlines" {
+test "the largest search ends: fuel everywhere, a load for every strip, and no deadlines" {
   set_time_limit(120s)
   loads = Strip.all[1..].map(to => flour(20 + 10 * (Int(to) % 3), to, due: 1))
   season = carrying(stormy_season(:cinder_town, 1, 20), loads)
-  var trip = Trip(season, :deliver_late)
-  for index, edit pounds in trip.cans { pounds = 370 + 70 * index }
-  expect search(trip, season.weather, :deliver_late) is none
+  var search = Search(season.weather, season.day)
+  expect search.run(Trip(season, :deliver_late), _ => true) is none
 }
 
 test "one doomed load doesn't make another late" {
@@ -173,22 +172,21 @@ test "no stretch of a route is cheaper with more fuel aboard, or less" (seed: In
   }
 }
 
-test "a route makes a trip of its own to lay cans, if the deadline allows" {
-  expect route_for(fair_season(), [flour(200, :jawbone, due: 4)]) is none
-  expect route_for(fair_season(), [flour(200, :jawbone, due: 5)]) is some([
-    :fly(:cinder_town, _),
-    :fly(:grubstake, _),
-    :fly(:cinder_town, _),
-    :fly(:grubstake, _),
-    :fly(:jawbone, _),
-    :fly(:grubstake, _),
-    :fly(:cinder_town, 150),
-  ])
+test "a route goes back for fuel, but doesn't shuttle cans out" {
+  var season = fair_season()
+  season.set_fuel(180)
+  season.fly(:brant_spit)
+  expect route_for(season, [flour(100, :eider_lake, due: 9)])
+    is some([:fly(:anvil_bay, _), :fly(:brant_spit, _), :fly(:eider_lake, _), ..])
+
+  // This can be done by flying from Cinder Town to Grubstake twice.
+  expect route_for(fair_season(), [flour(200, :jawbone, due: 5)]) is none
 }
 
 // A slow model of the search. It tries every way to go on from `stops` within a week, and returns
-// the days and miles of each one that keeps every promise. `loads` is what's still aboard.
-fn every_way(season: Season, stops: [Strip], loads: [Load]) -> List<(Int, Int)> {
+// the days and miles of each one that keeps every promise. `loads` is what's still aboard, and
+// `recent` is where the plane has been since the last delivery.
+fn every_way(season: Season, stops: [Strip], loads: [Load], recent: [Strip]) -> List<(Int, Int)> {
   (at, day) = (stops.last() else season.at, season.day + stops.size)
   if loads.is_empty() and at.has_pump() {
     :enough(route) = fueling.fuel(season, stops) else return []
@@ -197,12 +195,16 @@ fn every_way(season: Season, stops: [Strip], loads: [Load]) -> List<(Int, Int)> 
   }
 
   if stops.size == 7 or loads.any(load => load.due < day) { return [] }
-  var ways = every_way(season, stops + [at], loads)
+  var ways = every_way(season, stops + [at], loads, recent)
   for to in Strip.all {
     miles = at.miles_to(to) else continue
     is_open = season.weather.is_open(at, day) and season.weather.is_open(to, day)
-    if is_open and miles + loads.sum(load => load.weight) <= at.limit {
-      ways += every_way(season, stops + [to], loads.filter(load => load.to != to))
+    is_shuttling =
+      recent.find_where(strip => strip.has_pump()) is some(pump) and recent[pump..].has(to)
+    if is_open and miles + loads.sum(load => load.weight) <= at.limit and not is_shuttling {
+      left = loads.filter(load => load.to != to)
+      since: List<Strip> = if left == loads { recent + [to] } else { [to] }
+      ways += every_way(season, stops + [to], left, since)
     }
   }
 
@@ -216,7 +218,7 @@ test "no way to spend a week beats the route that's found" (seed: Int) {
   var loads = drawn_loads(empty, rng.between(1, 2), edit rng)
   for edit load in loads { load.due += 2 }
   found = route_for(empty, loads).map(route => (route.size, routes.miles(empty.at, route)))
-  match every_way(carrying(empty, loads), [], loads).min() {
+  match every_way(carrying(empty, loads), [], loads, [empty.at]).min() {
     some(best) => expect found == best
     none => expect found is not some((0..=7, _))
   }

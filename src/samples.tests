@@ -65,16 +65,13 @@ pub fn carrying(take season: Season, loads: [Load]) -> Season {
   season
 }
 
-// The offer's weight makes the search leave more cans at Brant Spit. That shows it a route of 10
-// days, where it finds only one of 11 without the offer.
+// The load aboard takes 9 days, waiting for the cans at Fiddler Bar. The offer is a reason to fly
+// to Grubstake and leave fuel there first, and that way takes 7.
 pub fn offer_with_shortcut() -> (Season, Load) {
-  var rng = random.new(425)
-  var season = Season(Weather.generate(edit rng))
-  while season.day < 16 { season.wait() }
-  season.set_fuel(630)
-  season.fly(:brant_spit)
-  season.accept(flour(270, :hardtack, due: 15))
-  (season, flour(100, :anvil_bay, due: 19))
+  var weather = Weather.fair()
+  weather.close(:fiddler_bar, 49, 4, :storm)
+  season = season_with_cans(weather, [(:fiddler_bar, 200)])
+  (carrying(season, [flour(200, :jawbone, due: 60)]), flour(10, :grubstake, due: 60))
 }
 
 // Some day before winter, after a pilot has wandered about and left cans here and there.

@@ -130,7 +130,7 @@ test "an offer that turns a detour into a wait saves fuel" {
 test "an offer whose route is quicker than the plan saves days" {
   (season, offer) = offer_with_shortcut()
   screen = screen_after("", [offer], season)
-  expect screen.lines()[19] == "Saves 1 day, adds 120 lb of fuel."
+  expect screen.lines()[19] == "Saves 2 days, adds 260 lb of fuel."
 }
 
 test "freight takes the place of fuel" {
