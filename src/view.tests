@@ -472,3 +472,18 @@ test "the screen is true for as many cans as a season can pile up" {
     season.fly(:anvil_bay)
   }
 }
+
+// The screen after these keys are typed on the first day of a season, with the rules closed.
+fn screen_in_season(seed: Int, keys: Str) -> Text {
+  var app = App { game: Game(seed) }, session = ui.Session.new((80, 24))
+  session.send_keys(keys, uses_alt: false)
+  render(edit session, edit app)
+}
+
+test "books that are out of reach don't make the nurse and the ballot box late" {
+  expect screen_in_season(4, "ynnyy\r").contains("Route A›C›G›J›G›C ")
+}
+
+test "prospectors who are out of reach don't ground the letters" {
+  expect screen_in_season(19, "y\ry\r").contains("Route A›B›A ")
+}
