@@ -1,0 +1,103 @@
+// Holds the game's route to a slow model, however many of the loads are in trouble.
+import random
+import ./fueling
+import ./game { Game }
+import ./routes { Step }
+import ./samples { carrying, drawn_loads, drawn_season }
+import ./season { Season }
+import ./strips { Strip }
+
+// In these helpers, `stops` has where the plane is at the end of each day.
+fn stops_of(season: Season, route: [Step]) -> List<Strip> {
+  var stops = List<Strip>()
+  for step in route {
+    stops.push(if step is :fly(to, _) { to } else { stops.last() else season.at })
+  }
+
+  stops
+}
+
+// Less is better: the most promises, the most loads, the fewest days and miles, and then the stops
+// that come first in the alphabet.
+type Rank = (Int, Int, Int, Int, Text)
+
+fn rank(season: Season, stops: [Strip]) -> Rank {
+  kept =
+    season.loads.count(load => stops.find(load.to) is some(days) and season.day + days <= load.due)
+  delivered = season.loads.count(load => stops.has(load.to))
+  var at = season.at, miles = 0
+  for to in stops {
+    if to != at { miles += at.miles_to(to) else panic("no lane") }
+    at = to
+  }
+
+  (-kept, -delivered, stops.size, miles, stops.map(stop => stop.initial()).join(""))
+}
+
+// Tries every flight and wait that could follow `stops`, up to `days` in all. `recent` is where the
+// plane has been since the last delivery.
+fn best_way(season: Season, days: Int, stops: [Strip], recent: [Strip]) -> Rank? {
+  if fueling.fuel(season, stops) is :short(_) { return none }
+
+  (at, day) = (stops.last() else season.at, season.day + stops.size)
+  aboard = season.loads.filter(load => not stops.has(load.to))
+  var ranks = List<Rank>()
+  if at.has_pump() { ranks.push(rank(season, stops)) }
+  if stops.size == days { return ranks.min() }
+
+  if best_way(season, days, stops + [at], recent) is some(best) { ranks.push(best) }
+  for to in Strip.all {
+    miles = at.miles_to(to) else continue
+    is_open = season.weather.is_open(at, day) and season.weather.is_open(to, day)
+    is_shuttling =
+      recent.find_where(strip => strip.has_pump()) is some(pump) and recent[pump..].has(to)
+    if is_open and miles + aboard.sum(load => load.weight) <= at.limit and not is_shuttling {
+      since: List<Strip> = if aboard.any(load => load.to == to) { [to] } else { recent + [to] }
+      if best_way(season, days, stops + [to], since) is some(best) { ranks.push(best) }
+    }
+  }
+
+  ranks.min()
+}
+
+// Some of the loads are overdue, and some are too far or too heavy. One time in four, winter is
+// near.
+fn troubled_game(seed: Int) -> Game {
+  var rng = random.new(seed)
+  var season = drawn_season(edit rng)
+  today = if rng.below(4) == 0 { rng.between(49, 60) } else { season.day }
+  while season.day < today and season.weather.sky(season.at, season.day + 1) is not :winter {
+    season.wait()
+  }
+
+  var loads = drawn_loads(season, rng.between(1, 5), edit rng)
+  for edit load in loads { load.due += [-9, 0, 0, 2, 5][rng.below(5)] }
+  loads[0].weight += rng.between(0, season.at.limit - loads.sum(load => load.weight)) / 2
+  Game.from(seed, carrying(season, loads), [])
+}
+
+test "no way to spend a week keeps more promises, delivers more or is shorter" (seed: Int) {
+  set_time_limit(120s)
+  game = troubled_game(seed)
+  season = game.season
+  best = best_way(season, 7, [], [season.at])
+  plan = game.plan else {
+    expect best is none
+    return
+  }
+
+  given = rank(season, stops_of(season, plan.route))
+  if plan.route.size <= 7 { expect best == given }
+  if best is some(other) { expect given <= other }
+}
+
+test "following the route keeps as many promises as it showed on any day" (seed: Int) {
+  set_time_limit(120s)
+  var game = troubled_game(seed), shown = 0
+  while game.plan is some(plan) and not plan.route.is_empty() {
+    shown = max(shown, game.season.kept - rank(game.season, stops_of(game.season, plan.route)).0)
+    game.act(:follow_plan)
+  }
+
+  expect game.season.kept >= shown
+}
