@@ -11,8 +11,6 @@
   route doesn't double back until it has delivered something. So 200 lb from Anvil Bay to Jawbone is
   out of reach without cans, though it can be flown in five days by shuttling fuel to Grubstake.
   Planning such trips would mark more offers reachable, and make a chain of cans worth less.
-- **What should the route do when one load can't be delivered?** Here it heads for a pump, and
-  ignores the other loads until the pilot leaves that one behind. It could serve the rest instead.
 - **Are "earnings" before or after costs?** Here they're after, so fuel that's wasted lowers the
   score.
 
@@ -23,6 +21,9 @@
    If I accept it and follow the route that the game gives me, I lose no promise.
 4. I never take off from a closed strip, or land on one.
 5. Every promise that I make is still aboard, kept or broken, and counts once.
+6. No route that follows the rules below keeps more promises than the one that I'm given.
+7. If I follow the route and accept nothing new, I keep at least as many promises as it showed, even
+   when it has late loads or leaves some out.
 
 ## Other rules
 - A day is one flight along a lane, or a wait. The forecast covers 12 days, including today.
@@ -36,7 +37,10 @@
 - Fuel can't be sold back. What's unloaded in a town stays in cans, which are used before the pump.
 - A route is chosen for the fewest days, and then miles. It uses the fuel aboard, then cans in the
   towns on its way, then the cheaper pump and the dearer, and cans in the bush only for the rest.
-- If some deadlines can't be met, the route gives up as few as it can.
+- When no route delivers every load without missing a deadline that's still ahead, the route keeps
+  the most promises, then delivers the most loads, late ones included, and then is chosen as above.
+- A load that the route leaves out stays aboard, and weighs on every takeoff. Only the pilot can
+  leave it behind, and a later route may take it up again.
 - The cans that an offer asks for would make it reachable today. Fewer may do, by a slower way.
 - A key asks first if it would cost a promise, strand the plane or let winter take it. Leaving a
   load behind doesn't, and nor does following a route that already says that loads will be late.

@@ -225,7 +225,7 @@ fn make_plan(season: Season, known_route: [Step]) -> Plan? {
     is_known_good = achieves(season, known_route, aim)
     if planner.find_route(season, aim) is some(route) {
       // The fresh route wins a tie, since it allows for any fuel that the pilot has moved.
-      is_setback = is_known_good and aim is :keep_promises and route.size > known_route.size
+      is_setback = is_known_good and is_worse(season, aim, route, known_route)
       if not is_setback { return Plan { aim, route } }
     }
 
@@ -233,4 +233,17 @@ fn make_plan(season: Season, known_route: [Step]) -> Plan? {
   }
 
   none
+}
+
+// This is only for routes that both achieve `aim`.
+fn is_worse(season: Season, aim: Aim, route: [Step], other: [Step]) -> Bool {
+  match aim {
+    :keep_promises => route.size > other.size
+    :salvage => salvaged(season, route) < salvaged(season, other)
+  }
+}
+
+// The promises that a route keeps, and then the loads that it delivers.
+fn salvaged(season: Season, route: [Step]) -> (Int, Int) {
+  (routes.promises_kept(season, route), season.loads.count(load => routes.delivers(route, load)))
 }

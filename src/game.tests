@@ -1,4 +1,6 @@
-import ./samples { carrying, fair_season, flour, offer_with_shortcut, stocked_season }
+import ./samples {
+  carrying, fair_season, flour, offer_with_shortcut, stocked_season, stormy_season,
+}
 
 test "offers come one at a time, and each is judged with the last one aboard" {
   (first, second) = (flour(500, :dogleg, due: 3), flour(300, :brant_spit, due: 3))
@@ -30,14 +32,14 @@ test "the plan settles for less as things go wrong" {
   game.act(:accept)
   expect game.plan?.aim == :keep_promises
   game.act(:wait)
-  expect game.plan?.aim == :deliver_late
+  expect game.plan?.aim == :salvage and game.plan?.route.size == 4
   game.act(:set_fuel(90))
   game.act(:fly(:brant_spit))
   expect game.plan is none
 
   game = Game.from(1, fair_season(), [flour(600, :kettle_ridge, due: 9)])
   game.act(:accept)
-  expect game.plan?.aim == :retreat
+  expect game.plan == Plan { aim: :salvage, route: [] }
 }
 
 test "tomorrow's offers don't depend on today's answers" (seed: Int) {
@@ -82,6 +84,13 @@ test "a known route isn't given up for a slower one" {
   game.act(:accept)
   game.act(:abandon(1))
   expect game.plan?.route.size == 7
+}
+
+test "beside a hopeless load, a known route isn't given up for one that does less" {
+  loads = [flour(190, :jawbone, due: each(0, 5)), flour(10, :last_lantern, due: 9)]
+  season = carrying(stormy_season(:last_lantern, 1, 20), loads)
+  expect Game.from(1, season, []).plan == Plan { aim: :salvage, route: [] }
+  expect Game.from(1, season, [], ferry_route).plan == Plan { aim: :salvage, route: ferry_route }
 }
 
 // This route needs every pound of the cans at Fiddler Bar.

@@ -9,13 +9,13 @@ pub type Obstacle =
 
 // This is only for when `find_route` has found no way to keep every promise.
 pub fn find_obstacle(season: Season) -> Obstacle {
-  var trip = Trip(season, :keep_promises), search = Search(season.weather, season.day)
+  var trip = Trip(season), search = Search(season.weather, season.day, :keep_promises)
   if search.run(trip, _ => true) is some(stops) {
     :short(gaps) = fueling.fuel(season, stops) else panic("find_route would have found this")
     return :fuel(gaps)
   }
 
-  search = Search(Frozen.of(Weather.fair()), season.day)
+  search = Search(Frozen.of(Weather.fair()), season.day, :keep_promises)
   if search.least_left(trip) is not none { return :weather }
   for edit load in trip.loads { load.weight = 0 }
   if search.least_left(trip) is not none { :weight } else { :deadlines }

@@ -1,7 +1,7 @@
 // The parts of the main screen. They only draw.
 import extra/term_ui as ui
 import extra/tui { Run, Style }
-import ./game { Game, Plan }
+import ./game { Game }
 import ./loads { Load }
 import ./routes
 import ./season { Season, payment }
@@ -198,26 +198,29 @@ pub fn manifest_line(load: Load, today: Int) {
 }
 
 pub fn plan(game: Game) {
-  Plan { aim, route } = game.plan else {
+  route = game.plan?.route else {
     ui.label("No route to a pump was found.", style: styles.bad)
     return ui.label("Wait for the weather (w), radio for fuel (r), or leave a load behind (l).")
   }
 
-  warning: Text = match aim {
-    :keep_promises => ""
-    :deliver_late => late_warning(game.season, route)
-    :retreat => "No route was found for all the loads. Try l."
-  }
-
   stops = if route.is_empty() { "none" } else { wording.route(game.season.at, route) }
+  warning = shortfall(game.season, route)
   line([styled("Route ", styles.strong), styled("{stops}  "), styled(warning, styles.bad)])
   if route.first() is some(step) {
     line([styled("Enter ", styles.key), styled(wording.next_step(game.season, step))])
   }
 }
 
-// Loads that are already overdue aren't counted, since they're marked in the plane's panel.
-fn late_warning(season: Season, route: [routes.Step]) -> Text {
-  late = season.loads.count(load => season.day <= load.due) - routes.promises_kept(season, route)
-  if late == 1 { "A load will be late." } else { "{late} loads will be late." }
+// Loads that are already overdue aren't counted as late, since they're marked in the plane's panel.
+fn shortfall(season: Season, route: [routes.Step]) -> Text {
+  late = season.loads.count(load => season.day <= load.due and routes.delivers(route, load))
+    - routes.promises_kept(season, route)
+  var sentences = List<Text>()
+  if late == 1 { sentences.push("A load will be late.") }
+  if late > 1 { sentences.push("{late} loads will be late.") }
+  if not season.loads.all(load => routes.delivers(route, load)) {
+    sentences.push("Leaves out some loads.")
+  }
+
+  sentences.join(" ")
 }

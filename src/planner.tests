@@ -66,7 +66,7 @@ test "an overdue load is still delivered, and a doomed one only by a late route"
   var season = carrying(fair_season(), [flour(100, :fiddler_bar, due: 2)])
   season.wait()
   expect find_route(season, :keep_promises) is none
-  expect find_route(season, :deliver_late)?.size == 4
+  expect find_route(season, :salvage)?.size == 4
   season.wait()
   expect find_route(season, :keep_promises)?.size == 4
 }
@@ -75,20 +75,21 @@ test "the largest search ends: fuel everywhere, a load for every strip, and no d
   set_time_limit(120s)
   loads = Strip.all[1..].map(to => flour(20 + 10 * (Int(to) % 3), to, due: 1))
   season = carrying(stormy_season(:cinder_town, 1, 20), loads)
-  var search = Search(season.weather, season.day)
-  expect search.run(Trip(season, :deliver_late), _ => true) is none
+  var search = Search(season.weather, season.day, :salvage)
+  stops = search.run(Trip(season), _ => true) else panic("no route")
+  expect not stops.is_empty() and not stops.has(:cinder_town)
 }
 
 test "one doomed load doesn't make another late" {
   season = carrying(fair_season(), [flour(100, :eider_lake, due: 1), flour(100, :dogleg, due: 1)])
-  route = find_route(season, :deliver_late) else panic("no route")
+  route = find_route(season, :salvage) else panic("no route")
   expect routes.rehearse(season, route)?.kept == 1
 }
 
 test "two doomed loads don't make a third late" {
   doomed = flour(100, :eider_lake, due: 1)
   season = carrying(fair_season(), [doomed, doomed, flour(100, :dogleg, due: 1)])
-  route = find_route(season, :deliver_late) else panic("no route")
+  route = find_route(season, :salvage) else panic("no route")
   expect routes.rehearse(season, route)?.kept == 1
 }
 
@@ -97,7 +98,7 @@ fn check_late_route(seed: Int) {
   empty = drawn_season(edit rng)
   loads = drawn_loads(empty, 4, edit rng)
   season = carrying(empty, loads)
-  route = find_route(season, :keep_promises) else find_route(season, :deliver_late) else return
+  route = find_route(season, :keep_promises) else find_route(season, :salvage) else return
   after = routes.rehearse(season, route) else panic("refused")
 
   // Each bit of `waived` lifts one load's deadline.
@@ -156,7 +157,7 @@ test "no stretch of a route is cheaper with more fuel aboard, or less" (seed: In
   var rng = random.new(seed)
   empty = drawn_season(edit rng)
   season = carrying(empty, drawn_loads(empty, rng.between(1, 3), edit rng))
-  route = find_route(season, :deliver_late) else return
+  route = find_route(season, :salvage) else return
   least = cost(season, route) else panic("refused")
   for first in 0..route.size {
     for last in first..route.size {

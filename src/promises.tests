@@ -17,21 +17,26 @@ fn stops_of(season: Season, route: [Step]) -> List<Strip> {
   stops
 }
 
-// Less is better: the most promises, the most loads, the fewest days and miles, and then the stops
-// that come first in the alphabet.
-type Rank = (Int, Int, Int, Int, Text)
+// Less is better: the most promises, the most loads, and the fewest days and miles. A tie goes to a
+// way that never waits when it could fly on, and then to the stops that come first in the alphabet.
+type Rank = (Int, Int, Int, Int, Bool, Text)
 
 fn rank(season: Season, stops: [Strip]) -> Rank {
   kept =
     season.loads.count(load => stops.find(load.to) is some(days) and season.day + days <= load.due)
   delivered = season.loads.count(load => stops.has(load.to))
-  var at = season.at, miles = 0
-  for to in stops {
-    if to != at { miles += at.miles_to(to) else panic("no lane") }
-    at = to
+  var at = season.at, since = season.day, miles = 0, dawdles = false
+  for days, to in stops {
+    if to == at { continue }
+    miles += at.miles_to(to) else panic("no lane")
+    for day in since..season.day + days {
+      if season.weather.is_open(at, day) and season.weather.is_open(to, day) { dawdles = true }
+    }
+
+    (at, since) = (to, season.day + days + 1)
   }
 
-  (-kept, -delivered, stops.size, miles, stops.map(stop => stop.initial()).join(""))
+  (-kept, -delivered, stops.size, miles, dawdles, stops.map(stop => stop.initial()).join(""))
 }
 
 // Tries every flight and wait that could follow `stops`, up to `days` in all. `recent` is where the

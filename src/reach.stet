@@ -42,9 +42,9 @@ pub spec fn works(start: Morning, route: [Step], aim: Aim) -> Bool {
 
 // Whether a route that starts `today` does what `aim` asks for one load.
 pub spec fn serves(route: [Step], today: Int, load: Load, aim: Aim) -> Bool {
-  if aim is :retreat { return true }
+  if aim is :salvage { return true }
   days = days_to(route, load.to) else return false
-  aim is :deliver_late or load.due < today or today + days <= load.due
+  load.due < today or today + days <= load.due
 }
 
 // How many days go by before the flight that first lands at `strip`.

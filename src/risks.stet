@@ -17,8 +17,8 @@ pub fn risk_of(game: Game, action: Action) -> Risk? {
   if action is :accept and game.offer?.verdict is not some(:reachable(_)) { return :out_of_reach }
   if after.plan is none and (game.plan is not none or after.season.is_over()) { return :stranding }
 
-  // A late route has already said that some of its deadlines will pass.
-  is_foretold = action is :follow_plan and game.plan?.aim == :deliver_late
+  // The route has already said which loads it gives up on.
+  is_foretold = action is :follow_plan and game.plan?.aim == :salvage
   loses_today = lost_promises(after) > lost_promises(game) and not is_foretold
   loses_later = kept_by_plan(after) < kept_by_plan(game)
   falls_behind = game.plan?.aim == :keep_promises and after.plan?.aim != :keep_promises

@@ -14,8 +14,7 @@ pub type Step = wait | fly(to: Strip, fuel: Pounds)
 // What a route has to do on its way to a pump.
 pub type Aim =
   | keep_promises  // Deliver every load, on time unless it's already overdue.
-  | deliver_late   // Deliver every load.
-  | retreat        // Nothing more.
+  | salvage        // Do what it can. Loads may land late, or be left out.
 
 pub fn follow(edit season: Season, step: Step) {
   // Away from a pump, a route has only the fuel that's aboard or in the cans there.
@@ -74,15 +73,14 @@ pub fn achieves(season: Season, route: [Step], aim: Aim) -> Bool {
   after = rehearse(season, route) else return false
   if route.size > forecast_days or not after.at.has_pump() { return false }
 
-  delivers_all = season.loads.all(load => route.any(step => step is :fly(to, _) and to == load.to))
+  delivers_all = season.loads.all(load => delivers(route, load))
 
   // Counting is enough, since a load that's overdue can't make up for one that's missed.
   proof all_on_time(season.loads, season.day, route)
   match aim {
     :keep_promises => delivers_all
       and after.kept == season.kept + season.loads.count(load => season.day <= load.due)
-    :deliver_late => delivers_all
-    :retreat => true
+    :salvage => true
   }
 }
 
@@ -95,6 +93,11 @@ pub spec fn on_time(loads: [Load], today: Int, route: [Step]) -> Int {
 pub fn promises_kept(season: Season, route: [Step]) -> Int {
   after = rehearse(season, route) else panic("the route can be flown")
   after.kept - season.kept
+}
+
+// Whether the route lands where the load is going, on time or not.
+pub fn delivers(route: [Step], load: Load) -> Bool {
+  route.any(step => step is :fly(to, _) and to == load.to)
 }
 
 // This is only for a route that can be flown.

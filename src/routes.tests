@@ -24,13 +24,13 @@ test "a route can't use the same cans twice" {
 
 test "a route has to deliver, and end at a pump" {
   expect not works(fair_season(), [:fly(:dogleg, 200)], each(Aim.all))
-  expect not works(fair_season(), []) and not works(fair_season(), [], :deliver_late)
-  expect works(fair_season(), [], :retreat)
+  expect not works(fair_season(), [])
+  expect works(fair_season(), [], :salvage)
 }
 
 test "a route that's a day late doesn't keep its promise" {
   late: List<Step> = [:wait, :fly(:dogleg, 200), :fly(:anvil_bay, 100)]
-  expect not works(fair_season(), late) and works(fair_season(), late, :deliver_late)
+  expect not works(fair_season(), late) and works(fair_season(), late, :salvage)
 }
 
 test "a route can't land in a storm, or run past the forecast" {
@@ -43,8 +43,8 @@ test "a route has to deliver each of several loads" {
   loads = [flour(100, :dogleg, due: 1), flour(100, :brant_spit, due: 1)]
   var season = carrying(fair_season(), loads)
   one_stop: List<Step> = [:fly(each(Strip.dogleg, Strip.brant_spit), 200), :fly(:anvil_bay, 100)]
-  expect not achieves(season, one_stop, :deliver_late)
-  expect achieves(season, triangle, :deliver_late)
+  expect loads.count(load => delivers(one_stop, load)) == 1
+  expect loads.all(load => delivers(triangle, load)) and achieves(season, triangle, :salvage)
 
   // Loads that are overdue have no deadline left to meet, but they still have to arrive.
   season.wait()

@@ -3,50 +3,53 @@
 part of planner
 
 // What decides where the plane can go next, apart from its fuel.
-type Trip {
-  day: Int,
-  at: Strip,
-  loads: List<Load>,
-  must_deliver: Bool,
-  // How many more of the loads may land after they're due.
-  may_be_late: Int,
-}
+type Trip { day: Int, at: Strip, loads: List<Load> }
 
-// A load that's already overdue is given until the end of the forecast.
-fn Trip.new(season: Season, aim: Aim) -> Trip {
-  var loads = season.loads
-  for edit load in loads {
-    if load.due < season.day { load.due = season.day + forecast_days }
-  }
+fn Trip.new(season: Season) -> Trip { Trip { day: season.day, at: season.at, loads: season.loads } }
 
-  may_be_late = if aim is :keep_promises { 0 } else { loads.size }
-  Trip { day: season.day, at: season.at, loads, must_deliver: aim is not :retreat, may_be_late }
-}
-
-fn Trip.is_finished(self) -> Bool { @at.has_pump() and (@loads.is_empty() or not @must_deliver) }
-
-// Whether the trip can't end by `final_day`, even with fair weather and all the fuel that it wants.
-fn Trip.is_hopeless(self, final_day: Int) -> Bool {
-  if not @must_deliver { return false }
-  @loads.count(load => @soonest(load.to) > load.due) > @may_be_late
-    or @loads.any(load => @soonest(load.to) + load.to.flights_to_pump() > final_day)
-}
+fn Trip.is_finished(self) -> Bool { @at.has_pump() and @loads.is_empty() }
 
 // The first day on which the plane could land at `strip`.
 fn Trip.soonest(self, strip: Strip) -> Int { @day + @at.flights_to(strip) - 1 }
 
-// Days, and then miles.
-type Length = (Int, Int)
+// What routes are compared by, from the most important down. `missed` counts the deadlines that
+// were still ahead, whether their loads land late or are left out.
+type Cost { missed: Int = 0, left_out: Int = 0, days: Int = 0, miles: Int = 0 }
+
+Cost is Ordered
+
+fn Cost.plus(self, other: Cost) -> Cost {
+  Cost {
+    missed: @missed + other.missed,
+    left_out: @left_out + other.left_out,
+    days: @days + other.days,
+    miles: @miles + other.miles,
+  }
+}
 
 type Search {
   weather: Frozen<Weather>,
-  final_day: Int,
+  today: Int,
+  aim: Aim,
   // The answers that `least_left` has worked out.
-  known: Map<Trip, Length?> = Map(),
+  known: Map<Trip, Cost?> = Map(),
 }
 
-fn Search.new(take weather: Frozen<Weather>, today: Int) -> Search {
-  Search { weather, final_day: today + forecast_days - 1 }
+fn Search.new(take weather: Frozen<Weather>, today: Int, aim: Aim) -> Search {
+  Search { weather, today, aim }
+}
+
+fn Search.final_day(self) -> Int { @today + forecast_days - 1 }
+
+// A load that's already overdue has no deadline left to miss.
+fn Search.is_missed_by(self, load: Load, day: Int) -> Bool { @today <= load.due < day }
+
+// Whether the trip must fall short, even with fair weather and all the fuel that it wants.
+fn Search.is_hopeless(self, trip: Trip) -> Bool {
+  trip.loads.any(load => {
+    day = trip.soonest(load.to)
+    @is_missed_by(load, day) or day + load.to.flights_to_pump() > @final_day()
+  })
 }
 
 // How a trip got to where it is.
@@ -54,22 +57,22 @@ type Track {
   trip: Trip,
   // Where the plane was at the end of each day.
   stops: List<Strip> = [],
-  miles: Int = 0,
+  cost: Cost = Cost {},
   // The strips that it has left since its last delivery, from the first pump on.
   behind: List<Strip> = [],
   // The best that the whole route could come to.
-  least: Length,
+  least: Cost,
 }
 
-// Adds the flight that leads to `next`. `left` is the least that remains after it.
-fn Track.extended(self, take next: Trip, flown: Int, left: Length) -> Track {
-  stops = @stops + List.filled(next.day - @trip.day - 1, @trip.at) + [next.at]
-  miles = @miles + flown
+// Adds the move that leads to `next`. `left` is the least that remains after it.
+fn Track.extended(self, take next: Trip, added: Cost, left: Cost) -> Track {
+  var stops = @stops
+  if added.days > 0 { stops += List.filled(added.days - 1, @trip.at) + [next.at] }
   var behind = @behind
   if @trip.at.has_pump() or not behind.is_empty() { behind.push(@trip.at) }
   if next.loads.size < @trip.loads.size { behind.clear() }
-  least = (stops.size + left.0, miles + left.1)
-  Track { trip: next, stops, miles, behind, least }
+  cost = @cost.plus(added)
+  Track { trip: next, stops, cost, behind, least: cost.plus(left) }
 }
 
 fn Track.comes_before(self, other: Track) -> Bool {
@@ -85,13 +88,13 @@ fn Search.run(edit self, start: Trip, has_fuel_for: fn([Strip]) -> Bool) -> List
     if not has_fuel_for(track.stops) { continue }
     if track.trip.is_finished() { return track.stops }
 
-    for (next, flown) in take @flights_from(track.trip) {
+    for (next, added) in take @moves_from(track.trip) {
       left = @least_left(next) else continue
 
       // Once it has fueled up, a route doesn't double back until it has delivered something. If it
       // shuttled its own cans out, the pilot would gain less by laying a chain.
       if not track.behind.has(next.at) {
-        tracks.push(track.extended(next, flown, left), Track.comes_before)
+        tracks.push(track.extended(next, added, left), Track.comes_before)
       }
     }
   }
@@ -99,47 +102,58 @@ fn Search.run(edit self, start: Trip, has_fuel_for: fn([Strip]) -> Bool) -> List
   none
 }
 
-// What it would take to finish the trip if every strip had a pump, or none if it still couldn't.
-fn Search.least_left(edit self, trip: Trip) -> Length? {
-  if trip.is_hopeless(@final_day) { return none }
-  if trip.is_finished() { return (0, 0) }
+// What it would cost to finish the trip if every strip had a pump, or none if it still couldn't.
+fn Search.least_left(edit self, trip: Trip) -> Cost? {
+  if @aim is :keep_promises and @is_hopeless(trip) { return none }
+  if trip.is_finished() { return Cost {} }
   if @known.get(trip) is some(least) { return least }
 
-  var lengths = List<Length>()
-  for (next, flown) in @flights_from(trip) {
-    (days, miles) = @least_left(next) else continue
-    lengths.push((next.day - trip.day + days, flown + miles))
+  var costs = List<Cost>()
+  for (next, added) in @moves_from(trip) {
+    left = @least_left(next) else continue
+    costs.push(added.plus(left))
   }
 
-  @known[trip] = lengths.min()
-  lengths.min()
+  @known[trip] = costs.min()
+  costs.min()
+}
+
+// The trip after each thing that the aim lets it do next, and what that costs.
+fn Search.moves_from(self, trip: Trip) -> List<(Trip, Cost)> {
+  var moves = @flights_from(trip)
+  match @aim {
+    :keep_promises => moves.retain(((_, cost)) => cost.missed == 0)
+    :salvage => if trip.at.has_pump() { moves.push(@leave_out_rest(trip)) }
+  }
+
+  moves
+}
+
+// Loads are only given up when the route ends, so until then they weigh on every takeoff.
+fn Search.leave_out_rest(self, trip: Trip) -> (Trip, Cost) {
+  missed = trip.loads.count(load => @today <= load.due)
+  (Trip { day: trip.day, at: trip.at, loads: [] }, Cost { missed, left_out: trip.loads.size })
 }
 
 const neighbors: List<List<Strip>> = Strip.all.map(strip => strip.neighbors())
 
-// The trip after each flight that it could make next, and that flight's miles. Each is made on the
-// first day that the weather allows, since there's nothing to gain by arriving later.
-fn Search.flights_from(self, trip: Trip) -> List<(Trip, Int)> {
+// Each flight is made on the first day that the weather allows, since there's nothing to gain by
+// arriving later.
+fn Search.flights_from(self, trip: Trip) -> List<(Trip, Cost)> {
   room = trip.at.limit - trip.loads.sum(load => load.weight)
   neighbors[Int(trip.at)].filter_map(to => {
     miles: Int = trip.at.miles_to(to) else panic("a lane joins neighbors")
     if miles > room { return none }
 
     day = try @first_open_day(trip.at, to, trip.day)
-    next = Trip {
-      day: day + 1,
-      at: to,
-      loads: trip.loads.filter(load => load.to != to),
-      must_deliver: trip.must_deliver,
-      may_be_late: trip.may_be_late - trip.loads.count(load => load.to == to and load.due < day),
-    }
-
-    some((next, miles))
+    next = Trip { day: day + 1, at: to, loads: trip.loads.filter(load => load.to != to) }
+    missed = trip.loads.count(load => load.to == to and @is_missed_by(load, day))
+    some((next, Cost { missed, days: next.day - trip.day, miles }))
   })
 }
 
-fn Search.first_open_day(self, from: Strip, to: Strip, today: Int) -> Int? {
-  for day in today..=@final_day {
+fn Search.first_open_day(self, from: Strip, to: Strip, earliest: Int) -> Int? {
+  for day in earliest..=@final_day() {
     if @weather.is_open(from, day) and @weather.is_open(to, day) { return day }
   }
 

@@ -182,7 +182,7 @@ test "an offer that's out of reach is accepted only after a warning" {
   offers = [flour(240, :kettle_ridge, due: 9)]
   expect screen_after("yy", offers).contains("No route was found for this load.")
   expect screen_after("y{escape}", offers).contains("freight 0")
-  expect screen_after("y\r", offers).contains("No route was found for all the loads.")
+  expect screen_after("y\r", offers).contains("Leaves out some loads.")
 }
 
 test "there's a warning before a promise is lost, on its last day or earlier" {
@@ -315,9 +315,15 @@ fn check_screen(screen: Str, game: Game) {
     expect stops_shown(lines[20].trim_prefix("Route ")) == stops_flown(season, plan.route)
   }
 
-  if game.plan?.aim == :deliver_late {
-    late = season.promised - broken_or_overdue(season) - kept_in_the_end(game)
-    expect lines[20].contains(if late == 1 { " A load will" } else { " {late} loads will" })
+  if game.plan is some(plan) {
+    visited = stops_flown(season, plan.route)
+    left_out = season.loads.filter(load => not visited.contains(load.to.initial()))
+    missed = season.promised - broken_or_overdue(season) - kept_in_the_end(game)
+    late = missed - left_out.count(load => season.day <= load.due)
+    expect lines[20].contains("late") == (late > 0)
+    expect late == 0
+      or lines[20].contains(if late == 1 { " A load will" } else { " {late} loads will" })
+    expect lines[20].contains("Leaves out") == not left_out.is_empty()
   }
 }
 
@@ -363,12 +369,13 @@ test "there's a warning if waiting for a fuel drop would cost a promise" {
   }
 }
 
-test "there's a warning if Enter would retreat past a deadline" {
+test "beside a hopeless load, Enter meets a deadline, and flying past it asks first" {
   var season = fair_season()
   season.set_fuel(500)
   season.fly(:dogleg)
   loads = [flour(10, :brant_spit, due: 2), flour(440, :last_lantern, due: 9)]
-  expect screen_after(each("1", "\r"), [], carrying(season, loads)).contains("Are you sure?")
+  expect screen_after("1", [], carrying(season, loads)).contains("Are you sure?")
+  expect screen_after("\r", [], carrying(season, loads)).contains("Kept 1  Broken 0")
 }
 
 test "Enter follows a route that's known to be late without asking" {
@@ -407,8 +414,8 @@ fn check_no_harm(before: Game, after: Game) {
   expect before.plan is none or after.plan is not none
   expect after.season.at.has_pump() or not after.season.is_over()
 
-  // A late route has said all along that it gives up some deadlines.
-  if before.plan?.aim != :deliver_late {
+  // A route that falls short has said all along that it gives up some deadlines.
+  if before.plan?.aim != :salvage {
     expect broken_or_overdue(after.season) == broken_or_overdue(before.season)
   }
 }
