@@ -41,6 +41,9 @@
   the most promises, then delivers the most loads, late ones included, and then is chosen as above.
 - A load that the route leaves out stays aboard, and weighs on every takeoff. Only the pilot can
   leave it behind, and a later route may take it up again.
+- After its stops, the route's line counts the loads that it delivers late, apart from those already
+  overdue. Then it names the strips whose loads it leaves out, or counts them if there are five or
+  more. The list of loads marks each of those "left out". With no route to a pump, none is marked.
 - The cans that an offer asks for would make it reachable today. Fewer may do, by a slower way.
 - A key asks first if it would cost a promise, strand the plane or let winter take it. Leaving a
   load behind doesn't, and nor does following a route that already says that loads will be late.

@@ -2,6 +2,7 @@
 import extra/term_ui as ui
 import ./app { App, can_pounds }
 import ./panels
+import ./routes
 import ./season { broken_penalty, drop_days, drop_pounds, drop_price, kept_bonus, recovery_fee }
 import ./styles { styled }
 import ./weather { forecast_days, last_day }
@@ -44,7 +45,9 @@ fn manifest(edit app: App, selected: Size) {
       ui.label("There are none.")
     } else {
       chosen = ui.list("loads", loads.size, selected, height: :at_most(12), index => {
-        panels.manifest_line(loads[index], season.day)
+        load = loads[index]
+        is_left_out = app.game.plan is some(plan) and not routes.delivers(plan.route, load)
+        panels.manifest_line(load, season.day, is_left_out)
       })
 
       app.dialog = :manifest(chosen)

@@ -184,7 +184,7 @@ fn weight_gauge(season: Season) {
   })
 }
 
-pub fn manifest_line(load: Load, today: Int) {
+pub fn manifest_line(load: Load, today: Int, is_left_out: Bool = false) {
   line([
     styled("{load.weight} ".pad_start(4), styles.freight),
     styled("{load.cargo.title.pad_end(16)} to {load.to.initial()} "),
@@ -194,6 +194,7 @@ pub fn manifest_line(load: Load, today: Int) {
       styled("day {load.due}".pad_end(6))
     },
     styled(dollars(payment(load, today)).pad_start(8)),
+    styled(if is_left_out { "  left out" } else { "" }, styles.bad),
   ])
 }
 
@@ -215,12 +216,11 @@ pub fn plan(game: Game) {
 fn shortfall(season: Season, route: [routes.Step]) -> Text {
   late = season.loads.count(load => season.day <= load.due and routes.delivers(route, load))
     - routes.promises_kept(season, route)
-  var sentences = List<Text>()
-  if late == 1 { sentences.push("A load will be late.") }
-  if late > 1 { sentences.push("{late} loads will be late.") }
-  if not season.loads.all(load => routes.delivers(route, load)) {
-    sentences.push("Leaves out some loads.")
-  }
 
-  sentences.join(" ")
+  // The strips are declared in alphabetical order.
+  left_out = Strip.all.filter(strip => {
+    season.loads.any(load => load.to == strip and not routes.delivers(route, load))
+  })
+
+  wording.shortfall(late, left_out)
 }

@@ -182,7 +182,7 @@ test "an offer that's out of reach is accepted only after a warning" {
   offers = [flour(240, :kettle_ridge, due: 9)]
   expect screen_after("yy", offers).contains("No route was found for this load.")
   expect screen_after("y{escape}", offers).contains("freight 0")
-  expect screen_after("y\r", offers).contains("Leaves out some loads.")
+  expect screen_after("y\r", offers).contains("Route none  Leaves out K.")
 }
 
 test "there's a warning before a promise is lost, on its last day or earlier" {
@@ -323,7 +323,13 @@ fn check_screen(screen: Str, game: Game) {
     expect lines[20].contains("late") == (late > 0)
     expect late == 0
       or lines[20].contains(if late == 1 { " A load will" } else { " {late} loads will" })
-    expect lines[20].contains("Leaves out") == not left_out.is_empty()
+    var initials = left_out.map(load => load.to.initial()).sorted()
+    initials.dedup()
+    expect (lines[20].cut_text("Leaves out ").1 else "") == match initials.size {
+      0 => ""
+      1..=4 => "{initials.join(", ")}."
+      else => "{initials.size} strips."
+    }
   }
 }
 
@@ -487,10 +493,74 @@ fn screen_in_season(seed: Int, keys: Str) -> Text {
   render(edit session, edit app)
 }
 
+fn route_line(screen: Str) -> Text { screen.lines()[20] }
+
 test "books that are out of reach don't make the nurse and the ballot box late" {
-  expect screen_in_season(4, "ynnyy\r").contains("Route A›C›G›J›G›C ")
+  expect route_line(screen_in_season(4, "ynnyy\r")) == "Route A›C›G›J›G›C  Leaves out L."
+  list = screen_in_season(4, "ynnyy\rl")
+  [marked] = list.lines().filter(line => line.contains("left out")) else panic("not just one")
+  expect marked.contains("Library books")
 }
 
 test "prospectors who are out of reach don't ground the letters" {
-  expect screen_in_season(19, "y\ry\r").contains("Route A›B›A ")
+  expect route_line(screen_in_season(19, "y\ry\r")) == "Route A›B›A  Leaves out J."
+}
+
+test "a route that has done what it can still says what it leaves out" {
+  start = screen_in_season(4, "ynnny\r")
+  expect route_line(start) == "Route A›C  Leaves out L."
+  expect start.contains("Enter load 120 lb of fuel for $120,")
+
+  landed = screen_in_season(4, "ynnny\r\r")
+  expect landed.contains("Day 2/60") and landed.contains("Kept 1  Broken 0  Score 220")
+  expect route_line(landed) == "Route none  Leaves out L."
+}
+
+test "a load that's left out is still aboard when the route ends" {
+  keys = "y\ry\rny\r"
+  expect route_line(screen_in_season(19, keys)) == "Route A›B›E›B›A  Leaves out J."
+  ended = screen_in_season(19, keys + "\r".repeat(4))
+  for text in ["Day 5/60", "> Anvil Bay", "Kept 2  Broken 0  Score -5\n", "360 Two prospectors"] {
+    expect ended.contains(text)
+  }
+}
+
+test "Enter doesn't ask as the deadline of a load that's left out goes by" {
+  keys = "yny\r"
+  expect route_line(screen_in_season(17, keys)) == "Route A›B›E›H›E›B›A  Leaves out L."
+  ended = screen_in_season(17, keys + "\r".repeat(6))
+  expect ended.contains("Day 7/60") and ended.contains("Kept 1  Broken 0  Score -285")
+}
+
+test "a route of twelve days has room to say what's late and what's left out" {
+  expect route_line(screen_in_season(10, "y\ry\ry\r"))
+    == "Route A›B›E›B›A›D›F›I›K›H›E›B›A  A load will be late. Leaves out L."
+}
+
+test "a load that's left out crowds out fuel, until it's left behind" {
+  expect route_line(screen_in_season(17, "yy\r")) == "Route none  Leaves out H, K."
+  lighter = screen_in_season(17, "yy\rl{down}x")
+  expect lighter.contains("Musher and dogs left behind.")
+  expect route_line(lighter) == "Route A›B›E›H›E›B›A"
+}
+
+test "a later route takes up a load that was left out" {
+  season = carrying(stormy_season(:cinder_town, 1, 12), [flour(10, :cinder_town, due: 13)])
+  expect route_line(screen_after("", [], season)) == "Route none  Leaves out C."
+  expect route_line(screen_after("w", [], season)) == "Route A···········›C"
+  expect not screen_after("wl", [], season).contains("left out")
+}
+
+test "up to four strips that are left out are named, once each, and more are counted" {
+  strips: List<Strip> = [:last_lantern, :hardtack, :last_lantern, :jawbone, :icebox_pass]
+  four = carrying(fair_season(), strips.map(to => flour(170, to, due: 9)))
+  expect route_line(screen_after("", [], four)) == "Route none  Leaves out H, I, J, L."
+  five = carrying(four, [flour(10, :dogleg, due: 9)])
+  expect route_line(screen_after("", [], five)) == "Route none  Leaves out 5 strips."
+}
+
+test "the mark fits a list that's long enough to scroll" {
+  load = Load { ..flour(60, :last_lantern, due: 12), pay: 12_345 }
+  screen = screen_after("l", [], carrying(fair_season(), List.filled(14, load)))
+  expect screen.count("$12,345  left out") == 12
 }

@@ -56,6 +56,23 @@ pub fn route(from: Strip, steps: [Step]) -> Text {
   text
 }
 
+// Any more might not fit the route's line.
+const most_listed_strips = 4
+
+// How a route falls short: its late loads, and the strips whose loads it leaves out.
+pub fn shortfall(late: Int, left_out: [Strip]) -> Text {
+  var sentences = List<Text>()
+  if late == 1 { sentences.push("A load will be late.") }
+  if late > 1 { sentences.push("{late} loads will be late.") }
+  if left_out.size > most_listed_strips {
+    sentences.push("Leaves out {left_out.size} strips.")
+  } else if not left_out.is_empty() {
+    sentences.push("Leaves out {left_out.map(strip => strip.initial()).join(", ")}.")
+  }
+
+  sentences.join(" ")
+}
+
 // What an offer would add to the route. Either amount may be negative.
 pub fn detour(days: Int, fuel: Int) -> Text {
   if days <= 0 and fuel <= 0 { return "It's on your way." }
