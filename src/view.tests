@@ -415,14 +415,31 @@ fn broken_or_overdue(season: Season) -> Int {
   season.broken + season.loads.count(load => load.due < season.day)
 }
 
+fn is_on_time(game: Game, load: Load) -> Bool {
+  mornings = stops_flown(game.season, game.plan?.route else [])
+  mornings.find_bytes(load.to.initial()) is some(days) and game.season.day + days - 1 <= load.due
+}
+
+fn is_next_step(take before: Game, after: Game) -> Bool {
+  before.act(:follow_plan) catch _ { return false }
+  before == after
+}
+
 fn check_no_harm(before: Game, after: Game) {
+  for load in before.season.loads {
+    // After its own step, the route may find a better one that keeps other promises.
+    if is_on_time(before, load) {
+      expect is_on_time(after, load) or is_next_step(before, after)
+    }
+  }
+
   expect kept_in_the_end(after) >= kept_in_the_end(before)
   expect before.plan is none or after.plan is not none
   expect after.season.at.has_pump() or not after.season.is_over()
 
   // A route that falls short has said all along that it gives up some deadlines.
-  if before.plan?.aim != :salvage {
-    expect broken_or_overdue(after.season) == broken_or_overdue(before.season)
+  if broken_or_overdue(after.season) != broken_or_overdue(before.season) {
+    expect before.plan?.aim == :salvage and is_next_step(before, after)
   }
 }
 
@@ -457,6 +474,15 @@ test "no key costs a promise or the plane without a warning" (seed: Int) {
     // A warning and the manifest both say what their keys will cost.
     if pressed.dialog is none | some(:warning(_, _) | :manifest(_)) { continue }
     for answered in after_each_key(pressed) { check_no_harm(game, answered.game) }
+  }
+}
+
+test "Enter never asks" (seed: Int) {
+  set_time_limit(120s)
+  var app = App { game: drawn_game(seed) }
+  while app.game.plan?.route is some([_, ..]) {
+    app.attempt(:follow_plan)
+    expect app.dialog is none
   }
 }
 
@@ -504,6 +530,19 @@ test "books that are out of reach don't make the nurse and the ballot box late" 
 
 test "prospectors who are out of reach don't ground the letters" {
   expect route_line(screen_in_season(19, "y\ry\r")) == "Route A›B›A  Leaves out J."
+}
+
+test "beside a load that's left out, waiting asks only when it would cost the letters" {
+  expect screen_in_season(19, "y\ry\rww").contains("Day 3/60")
+  third = screen_in_season(19, "y\ry\rwww")
+  expect third.contains("Day 3/60") and third.contains("Are you sure?")
+}
+
+test "there's a warning before a flight trades the route's promise for another" {
+  season = carrying(fair_season(), [flour(10, :eider_lake, due: 2), flour(10, :grubstake, due: 2)])
+  expect screen_after("", [], season).contains("Route A›B›E›")
+  expect screen_after("f1", [], season).contains("Landed at Brant Spit.")
+  expect screen_after("f2", [], season).contains("Are you sure?")
 }
 
 test "a route that has done what it can still says what it leaves out" {
