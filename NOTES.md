@@ -45,8 +45,9 @@
   overdue. Then it names the strips whose loads it leaves out, or counts them if there are five or
   more. The list of loads marks each of those "left out". With no route to a pump, none is marked.
 - The cans that an offer asks for would make it reachable today. Fewer may do, by a slower way.
-- A key asks first if it would cost a promise, strand the plane or let winter take it. Leaving a
-  load behind doesn't, and nor does following a route that already says that loads will be late.
+- A key asks first if it would cost a promise, strand the plane or let winter take it. That
+  includes trading a promise that the route would keep for another. Leaving a load behind doesn't
+  ask, and nor does Enter, since the route's line has said what's late or left out.
 - Cans of 10,000 lb or more are shown in whole thousands.
 - A radio call brings 150 lb for $750, in any weather, and takes two days.
 - The first three days are fair. Winter closes the five northern strips for good, from day 52 to 57.

@@ -1,5 +1,6 @@
 // Spots an action that the player might regret, by trying it on a copy of the game.
 import ./game { Action, Game }
+import ./loads { Load }
 import ./routes
 
 pub table Risk   | warning: Str {
@@ -9,6 +10,10 @@ pub table Risk   | warning: Str {
 }
 
 pub fn risk_of(game: Game, action: Action) -> Risk? {
+  // The route's line has already said what it gives up, and its own step never keeps fewer
+  // promises.
+  if action is :follow_plan { return none }
+
   var after = copy game
 
   // An action that's refused does no harm.
@@ -17,17 +22,19 @@ pub fn risk_of(game: Game, action: Action) -> Risk? {
   if action is :accept and game.offer?.verdict is not some(:reachable(_)) { return :out_of_reach }
   if after.plan is none and (game.plan is not none or after.season.is_over()) { return :stranding }
 
-  // The route has already said which loads it gives up on.
-  is_foretold = action is :follow_plan and game.plan?.aim == :salvage
-  loses_today = lost_promises(after) > lost_promises(game) and not is_foretold
-  loses_later = kept_by_plan(after) < kept_by_plan(game)
+  loses_today = lost_promises(after) > lost_promises(game)
+  loses_later = game.season.loads.any(load => {
+    is_kept_by_plan(game, load) and load.to != after.season.at and not is_kept_by_plan(after, load)
+  })
+
   falls_behind = game.plan?.aim == :keep_promises and after.plan?.aim != :keep_promises
   if loses_today or loses_later or falls_behind { :broken_promise } else { none }
 }
 
-// How many promises will have been kept when the route ends.
-fn kept_by_plan(game: Game) -> Int {
-  game.season.kept + routes.promises_kept(game.season, game.plan?.route else [])
+fn is_kept_by_plan(game: Game, load: Load) -> Bool {
+  game.plan is some(plan)
+    and routes.days_until_landing(plan.route, load.to) is some(days)
+    and game.season.day + days <= load.due
 }
 
 fn lost_promises(game: Game) -> Int {

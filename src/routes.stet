@@ -95,9 +95,14 @@ pub fn promises_kept(season: Season, route: [Step]) -> Int {
   after.kept - season.kept
 }
 
+// How many days go by before the flight that first lands at `strip`.
+pub fn days_until_landing(route: [Step], strip: Strip) -> Int? {
+  route.find_where(step => step is :fly(to, _) and to == strip)
+}
+
 // Whether the route lands where the load is going, on time or not.
 pub fn delivers(route: [Step], load: Load) -> Bool {
-  route.any(step => step is :fly(to, _) and to == load.to)
+  days_until_landing(route, load.to) is not none
 }
 
 // This is only for a route that can be flown.
