@@ -1,7 +1,10 @@
 import random
+import tasks
+import ./game { Game }
 import ./samples {
   carrying, drawn_loads, drawn_season, fair_season, flour, stocked_season, stormy_season,
 }
+import ./season { with_cans }
 
 fn route_for(season: Season, loads: [Load]) -> List<Step>? {
   find_route(carrying(season, loads), :keep_promises)
@@ -71,13 +74,31 @@ test "an overdue load is still delivered, and a doomed one only by a late route"
   expect find_route(season, :keep_promises)?.size == 4
 }
 
-test "the largest search ends: fuel everywhere, a load for every strip, and no deadlines" {
-  set_time_limit(120s)
+// A load for every strip, with no cans, a few or plenty.
+fn each_largest_season() -> Season {
+  (first, more) = each((0, 0), (100, 0), (370, 70))
+  cans = Strip.all.map(strip => first + more * Int(strip))
   loads = Strip.all[1..].map(to => flour(20 + 10 * (Int(to) % 3), to, due: 1))
-  season = carrying(stormy_season(:cinder_town, 1, 20), loads)
+  carrying(with_cans(stormy_season(:cinder_town, 1, 20), cans), loads)
+}
+
+test "the largest search ends, and never flies on once the fuel has run out" {
+  season = each_largest_season()
   var search = Search(season.weather, season.day, :salvage)
-  stops = search.run(Trip(season), _ => true) else panic("no route")
-  expect not stops.is_empty() and not stops.has(:cinder_town)
+  found = search.run(Trip(season), way => {
+    expect way.is_empty() or has_fuel(season, way[..way.size - 1])
+    has_fuel(season, way)
+  })
+
+  expect found is some(stops) and not stops.is_empty() and not stops.has(:cinder_town)
+}
+
+// A test measures CPU time in steps, so this gives the same result on any machine.
+test "the game works out the largest route in under a second, and it delivers some loads" {
+  season = each_largest_season()
+  limits = tasks.Limits { cpu: :total(1s) }
+  plan = tasks.isolated(limits: limits, () => Game.from(1, season, []).plan) else panic("no route")
+  expect season.loads.any(load => routes.delivers(plan.route, load))
 }
 
 test "one doomed load doesn't make another late" {

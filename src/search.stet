@@ -85,6 +85,7 @@ fn Search.run(edit self, start: Trip, has_fuel_for: fn([Strip]) -> Bool) -> List
   var tracks = Heap<Track>()
   tracks.push(Track { trip: start, least: try @least_left(start) }, Track.comes_before)
   while tracks.pop(Track.comes_before) is some(track) {
+    // Asking only about finished tracks would give the same answer, several times more slowly.
     if not has_fuel_for(track.stops) { continue }
     if track.trip.is_finished() { return track.stops }
 

@@ -1,6 +1,12 @@
 import ./samples { carrying, fair_season, flour, stormy_season }
 import ./weather { Sky, last_day }
 
+// Adds cans without flying them out. `pounds` is in the order of `Strip.all`.
+pub fn with_cans(take season: Season, pounds: [Int]) -> Season {
+  for strip in Strip.all { season.fuel.buy(strip, pounds[Int(strip)]) }
+  season
+}
+
 test "a delivery on its last day is paid in full, and counts toward the score" {
   var season = fair_season()
   season.accept(flour(300, :dogleg, due: 1))
