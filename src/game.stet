@@ -67,6 +67,10 @@ pub fn Game.from(
     days_left(result.plan) <= known_route.size
   }
 
+  claim if works(morning(old season), known_route, :salvage) {
+    does_as_well(old season, route_of(result.plan), old season, known_route)
+  }
+
   var offer: Offer? = none
   if not offers.is_empty() {
     load = offers.remove(0)
@@ -132,6 +136,12 @@ pub fn Game.act(edit self, action: Action) {
     is_at_least(@plan, plan.aim)
   }
 
+  // **A route keeps at least the promises that it showed,** even if it has late loads or leaves
+  // some out. When it has no steps left, they've all been kept.
+  claim if action is :follow_plan | :set_fuel(_) | :refuse and old @plan is some(plan) {
+    does_as_well(@season, route_of(@plan), before, plan.route)
+  }
+
   // A pilot who trusts a route that's meant to keep every promise doesn't lose one.
   claim if action is :follow_plan and is_at_least(old @plan, :keep_promises) {
     promises_lost(@season) == promises_lost(old @season)
@@ -167,6 +177,8 @@ pub fn Game.act(edit self, action: Action) {
     :follow_plan => {
       if route.is_empty() { fail Missing.route }
       proof if @plan is some(plan) { rest_works(morning(season), route, plan.aim) }
+      proof routes.on_time_today_or_later(season.loads, season.day, route)
+      proof same_are_left_out(season.loads, route)
       routes.follow(edit season, route.remove(0))
       proof if @plan is some(plan) and plan.aim is :keep_promises {
         none_is_missed(@season.loads, @season.day, plan.route)
@@ -195,6 +207,22 @@ spec fn is_at_least(plan: Plan?, aim: Aim) -> Bool {
 
 spec fn days_left(plan: Plan?) -> Int { plan?.route.size else 0 }
 
+spec fn route_of(plan: Plan?) -> [Step] {
+  if plan is some(held) { held.route } else { [] }
+}
+
+// By its end, a route will have kept more promises than the earlier one, or as many with no more
+// loads left out.
+spec fn does_as_well(now: Season, route: [Step], then: Season, earlier: [Step]) -> Bool {
+  kept = now.kept + routes.on_time(now.loads, now.day, route)
+  shown = then.kept + routes.on_time(then.loads, then.day, earlier)
+  kept > shown or (kept == shown and left_out(now.loads, route) <= left_out(then.loads, earlier))
+}
+
+spec fn left_out(loads: [Load], route: [Step]) -> Int {
+  loads.count(load => reach.days_to(route, load.to) is none)
+}
+
 spec fn promises_lost(season: Season) -> Int {
   season.broken + season.loads.count(load => load.due < season.day)
 }
@@ -221,9 +249,15 @@ fn make_plan(season: Season, known_route: [Step]) -> Plan? {
     days_left(result) <= known_route.size
   }
 
+  claim if works(morning(season), known_route, :salvage) {
+    does_as_well(season, route_of(result), season, known_route)
+  }
+
   for aim in Aim.all {
     is_known_good = achieves(season, known_route, aim)
     if planner.find_route(season, aim) is some(route) {
+      proof none_beats_keeping_all(season, route, known_route)
+
       // The fresh route wins a tie, since it allows for any fuel that the pilot has moved.
       is_setback = is_known_good and is_worse(season, aim, route, known_route)
       if not is_setback { return Plan { aim, route } }
@@ -243,7 +277,10 @@ fn is_worse(season: Season, aim: Aim, route: [Step], other: [Step]) -> Bool {
   }
 }
 
-// The promises that a route keeps, and then the loads that it delivers.
+// More is better: the most promises kept, and then the fewest loads left out.
 fn salvaged(season: Season, route: [Step]) -> (Int, Int) {
-  (routes.promises_kept(season, route), season.loads.count(load => routes.delivers(route, load)))
+  (
+    routes.promises_kept(season, route),
+    -season.loads.count(load => not routes.delivers(route, load)),
+  )
 }

@@ -38,6 +38,24 @@ proof fn none_is_missed(loads: [Load], today: Int, route: [Step]) {
   if loads.size > 0 { none_is_missed(loads[..loads.size - 1], today, route) }
 }
 
+proof fn none_beats_keeping_all(season: Season, route: [Step], other: [Step]) {
+  claim if works(morning(season), route, :keep_promises) {
+    does_as_well(season, route, season, other)
+  }
+
+  routes.all_on_time(season.loads, season.day, route)
+  routes.all_on_time(season.loads, season.day, other)
+}
+
+proof fn same_are_left_out(loads: [Load], route: [Step]) {
+  require route.size > 0
+
+  spec left = if route[0] is :fly(to, _) { loads.filter(load => load.to != to) } else { loads }
+  claim left_out(left, route[1..]) == left_out(loads, route)
+
+  if loads.size > 0 { same_are_left_out(loads[..loads.size - 1], route) }
+}
+
 // A step says how much fuel to take off with, so it doesn't matter whether that starts in the tanks
 // or in the cans. At a pump, it doesn't even matter how much there is.
 proof fn moving_fuel_keeps_route(before: Morning, after: Morning, route: [Step]) {

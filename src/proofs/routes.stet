@@ -1,7 +1,7 @@
 // Lemmas that join the check's count of promises to what happens to each load.
 part of routes
 
-proof fn on_time_today_or_later(loads: [Load], today: Int, route: [Step]) {
+pub proof fn on_time_today_or_later(loads: [Load], today: Int, route: [Step]) {
   require route.size > 0
   claim on_time(loads, today, route)
     == on_time(loads, today, [route[0]]) + on_time(
@@ -15,7 +15,7 @@ proof fn on_time_today_or_later(loads: [Load], today: Int, route: [Step]) {
   }
 }
 
-proof fn all_on_time(loads: [Load], today: Int, route: [Step]) {
+pub proof fn all_on_time(loads: [Load], today: Int, route: [Step]) {
   claim on_time(loads, today, route) <= loads.count(load => today <= load.due)
   claim (on_time(loads, today, route) == loads.count(load => today <= load.due))
     == every load in loads {
