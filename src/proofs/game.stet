@@ -42,9 +42,6 @@ proof fn none_beats_keeping_all(season: Season, route: [Step], other: [Step]) {
   claim if works(morning(season), route, :keep_promises) {
     does_as_well(season, route, season, other)
   }
-
-  routes.all_on_time(season.loads, season.day, route)
-  routes.all_on_time(season.loads, season.day, other)
 }
 
 proof fn same_are_left_out(loads: [Load], route: [Step]) {
