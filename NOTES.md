@@ -1,18 +1,7 @@
 # Notes
 
 ## Open questions about the spec
-- **Does "reachable" include getting back?** Here it does. The route has to deliver the offer and
-  every load aboard, on time unless it's already overdue, and end at a fuel pump.
-- **Does fuel that's still in a pump "really exist"?** Here it does, at that pump. Pumps never run
-  dry, and sell on credit. Fuel that could be dropped by radio doesn't count.
-- **Is the weather known ahead?** Here the forecast is never wrong, and a route has to end within
-  it, so weather can't spoil a route that has been found.
-- **Should the game plan trips just to lay cans?** Here that's left to the pilot: after a pump, a
-  route doesn't double back until it has delivered something. So 200 lb from Anvil Bay to Jawbone is
-  out of reach without cans, though it can be flown in five days by shuttling fuel to Grubstake.
-  Planning such trips would mark more offers reachable, and make a chain of cans worth less.
-- **Are "earnings" before or after costs?** Here they're after, so fuel that's wasted lowers the
-  score.
+None.
 
 ## Rules that must always hold
 1. I never take off with more fuel and freight than that strip's weight limit.
@@ -24,9 +13,15 @@
 6. No route that follows the rules below keeps more promises than the one that I'm given.
 7. If I follow the route and accept nothing new, I keep at least as many promises as it showed, even
    when it has late loads or leaves some out.
+8. A key is answered promptly. With a load for every strip, the route takes under a second.
 
 ## Other rules
-- A day is one flight along a lane, or a wait. The forecast covers 12 days, including today.
+- A day is one flight along a lane, or a wait. The forecast covers 12 days, including today, and is
+  never wrong. A route has to end at a pump within it.
+- "Reachable" includes the loads aboard and getting back. The route has to deliver the offer and
+  every load, on time unless it's already overdue, and end at a pump.
+- Fuel that's still in a pump really exists, at that pump. Pumps never run dry, and sell on credit.
+  Fuel that could be dropped by radio doesn't count.
 - The plane burns a pound a mile, whatever it carries. A limit counts only fuel and freight, and
   applies only to takeoff.
 - A load goes aboard when it's accepted. Offers that haven't been answered lapse when the day ends.
@@ -34,9 +29,13 @@
   over this strip's limit.
 - A late load pays half, and is a broken promise. One that's left behind, or is still aboard when
   the season ends, pays nothing and is broken too.
+- Earnings count after costs, so fuel that's wasted lowers the score.
 - Fuel can't be sold back. What's unloaded in a town stays in cans, which are used before the pump.
 - A route is chosen for the fewest days, and then miles. It uses the fuel aboard, then cans in the
   towns on its way, then the cheaper pump and the dearer, and cans in the bush only for the rest.
+- A route doesn't shuttle cans out unasked: after a pump, it doesn't double back until it has
+  delivered something. If the load that it doubled back for is gone, a route that's already in hand
+  is still kept, rather than one that does less.
 - When no route delivers every load without missing a deadline that's still ahead, the route keeps
   the most promises, then delivers the most loads, late ones included, and then is chosen as above.
 - A load that the route leaves out stays aboard, and weighs on every takeoff. Only the pilot can

@@ -20,13 +20,17 @@ It needs a UTF-8 terminal of at least 80 by 24.
 | `f` `e` | Fill up to this strip's limit, or empty the tanks into cans |
 | `1` to `4` | Fly to the strip with that number |
 | `w` | Wait a day |
-| `l` | List the loads aboard, or leave one behind |
+| `l` | List the loads aboard, see which the route leaves out, or leave one behind |
 | `r` | Radio for a costly drop of fuel |
 | `?` `q` | Help, quit |
 
 To lay your first cans, press Enter to close the rules, and then `f` `3` `4` `e` Enter Enter. That
 fills up, flies to Fiddler Bar, empties the tanks, and takes back just enough to get home. The 500 lb
 that stay there now count toward every route.
+
+If you take a load that's out of reach, the route keeps as many promises as it can, and then delivers
+as many loads. Its line says what will be late and what it leaves out. A load that's left out stays
+aboard, and crowds out fuel, until a later route takes it up or you leave it behind.
 
 ## What's proved
 - **Takeoffs.** None is over its strip's weight limit, and no flight starts or ends at a closed strip.
@@ -39,6 +43,10 @@ that stay there now count toward every route.
   that isn't already overdue. Its next step is never refused, and makes no load late. You still have
   such a route after you take that step, move fuel or refuse an offer. It's never longer than the
   offer's route, and each step shortens it.
+- **Routes that fall short.** Even if a route has late loads or leaves some out, its next step is never
+  refused. Taking that step, moving fuel or refusing an offer never lowers the number of promises
+  that you'll have kept when it ends, and it leaves out more loads only to keep more promises. That
+  no other route would keep more is only tested.
 - **Promises and pay.** The promises that you've made add up to those kept, those broken and those
   still aboard, and the season's end breaks the last of these. Every load that lands is paid for, in
   full or by half if it's late, and nothing else earns money. The score adds up as it says above.
@@ -62,13 +70,15 @@ It's also proved that an offer that's marked reachable has such a route as thing
 
 ## What's only tested
 - That the search finds the best route, short of shuttling cans out, and the reasons given for "out
-  of reach". It's compared with a slow model on routes of up to a week.
+  of reach". It's compared with slow models on routes of up to a week, including those that have
+  late loads or leave some out.
+- That a route for a load to every strip takes under a second, and that the search drops a way as
+  soon as its fuel runs out.
 - That the cans that an offer asks for make it reachable.
-- That a route's fuel is the cheapest for its stops, and that a late route meets what deadlines it
-  can.
+- That a route's fuel is the cheapest for its stops.
 - Where fog and storms fall, the offers and when they lapse, the warnings, and looking up a lane.
-- The screen and the keys. As keys are pressed at random, the routes, weights, cans and forecast are
-  read off the screen and compared with the game.
+- The screen and the keys. As keys are pressed at random, the routes, what's late or left out, and the
+  weights, cans and forecast are read off the screen and compared with the game.
 
 Whole seasons of careless play are also audited with separate arithmetic, and simple pilots show that
 a chain of cans beats plain hauling.
@@ -82,4 +92,5 @@ a chain of cans beats plain hauling.
 | reach, proofs/ | What it means for a route to work, and lemmas about that. Only claims use these |
 | game, risks | The player's actions, and which of them deserve a warning |
 | app, view, panels, chart, dialogs, wording, styles, main | The interface |
+| promises.tests | The slow model of routes that fall short |
 | audit.tests, pilots.tests | Tests that play whole seasons |
