@@ -14,6 +14,11 @@ None.
 7. If I follow the route and accept nothing new, I keep at least as many promises as it showed, even
    when it has late loads or leaves some out.
 8. A key is answered promptly. With a load for every strip, the route takes under a second.
+9. A stock that I want at one strip never costs me cans that I already had elsewhere in the bush.
+10. With any stocks and run, the route keeps at least as many promises as with none, and an offer
+    that's reachable with none is still reachable.
+11. If I only press Enter and refuse offers, and the stops don't change, the route spends just what
+    the box showed, and leaves just the cans that it showed.
 
 ## Other rules
 - A day is one flight along a lane, or a wait. The forecast covers 12 days, including today, and is
@@ -31,13 +36,30 @@ None.
   the season ends, pays nothing and is broken too.
 - Earnings count after costs, so fuel that's wasted lowers the score.
 - Fuel can't be sold back. What's unloaded in a town stays in cans, which are used before the pump.
-- A route is chosen for the fewest days, and then miles. It uses the fuel aboard, then cans in the
-  towns on its way, then the cheaper pump and the dearer, and cans in the bush only for the rest.
+- A route is chosen for the most promises, then the most loads, late ones included, then making the
+  run, and then the fewest days and miles. So is an offer's, so a run can bring an offer within reach.
+- Its flights use the fuel aboard, then cans in the towns on its way, then the cheaper pump and the
+  dearer, and cans in the bush only for the rest.
+- Fuel that a route leaves for its own later use is picked up again, as far as there's lift, even if
+  the route is changed. It counts as fuel aboard, and not as cans that I already had. It becomes
+  ordinary cans once the route no longer takes off from there.
+- Each bush strip has a stock, from 0 to 2,000 lb in steps of 100, which starts at 0 and stands all
+  season. Stocks never change a route's stops, or which cans its flights use.
+- Once its flights are fueled, a route uses spare lift to bring each bush strip that it takes off from
+  as near its stock as it can, from Last Lantern down, and buys no extra. That fuel comes from the same
+  places in the same order, but never from cans in the bush. It's left on the first visit that can
+  spare it. Cans above a stock stay where they are, and flying by number lays nothing.
+- A run sends the route to a bush strip. It has no weight, pay or deadline, and is no promise. Landing
+  there ends it, even by hand, and counts as a delivery. A new run replaces the old one.
+- An order for a run changes nothing if the plane is already there, or the route wouldn't make it. A
+  run that the route no longer makes is called off without a question, and the screen says so.
+- The reasons for "Out of reach" take no account of a run.
+- "Cans +500." is how the route changes the total of cans in the bush. An offer's "cans +60" compares
+  that total at its route's end with the present route's. Neither shows a 0. If an offer's route
+  doesn't make the run, "Calls off the run." replaces its line about days and fuel.
 - A route doesn't shuttle cans out unasked: after a pump, it doesn't double back until it has
-  delivered something. If the load that it doubled back for is gone, a route that's already in hand
-  is still kept, rather than one that does less.
-- When no route delivers every load without missing a deadline that's still ahead, the route keeps
-  the most promises, then delivers the most loads, late ones included, and then is chosen as above.
+  delivered something. If the load or the run that it doubled back for is gone, a route that's
+  already in hand is still kept while there's fuel for its stops, rather than one that does less.
 - A load that the route leaves out stays aboard, and weighs on every takeoff. Only the pilot can
   leave it behind, and a later route may take it up again.
 - After its stops, the route's line counts the loads that it delivers late, apart from those already
@@ -45,8 +67,9 @@ None.
   more. The list of loads marks each of those "left out". With no route to a pump, none is marked.
 - The cans that an offer asks for would make it reachable today. Fewer may do, by a slower way.
 - A key asks first if it would cost a promise, strand the plane or let winter take it. That
-  includes trading a promise that the route would keep for another. Leaving a load behind doesn't
-  ask, and nor does Enter, since the route's line has said what's late or left out.
+  includes trading a promise that the route would keep for another, even by ordering a run or calling
+  one off. Leaving a load behind doesn't ask, and nor does following the route, since its line has
+  said what's late or left out.
 - Cans of 10,000 lb or more are shown in whole thousands.
 - A radio call brings 150 lb for $750, in any weather, and takes two days.
 - The first three days are fair. Winter closes the five northern strips for good, from day 52 to 57.
