@@ -3,6 +3,7 @@
 // Fuel gets from one takeoff to a later one either aboard the plane, as far as the limits allow, or
 // in cans that wait for the plane to come back. That makes it a maximum flow problem. Each source
 // gives all that it can before a dearer one is opened, so the route costs as little as it could.
+import ./orders { Orders }
 import ./routes { Step }
 import ./season { Season }
 import ./strips { Strip }
@@ -14,19 +15,23 @@ pub type Fueling =
   | short(List<Shortage>)  // The stops would work with this much more in cans.
 
 // `stops` has where the plane is at the end of each day.
-pub fn fuel(season: Season, stops: [Strip]) -> Fueling {
+pub fn fuel(season: Season, stops: [Strip], orders: Orders = Orders {}) -> Fueling {
   flights = flights_along(season, stops)
-  var flow = Flow(flights)
-  var unneeded: Int = season.fuel.aboard
-  if not flights.is_empty() { unneeded -= flow.supply(0, unneeded) }
-  for source in sources(season, flights) { _ = flow.supply(source.flight, source.pounds) }
+  var flow = Flow(flights), sources = sources_along(season, flights, orders)
+  for edit source in sources { flow.draw_on(edit source) }
   if flow.lacking.any(pounds => pounds > 0) { return :short(shortages(flights, flow)) }
 
   var route = List.filled(stops.size, Step.wait)
+  var unneeded = pounds_left(sources, :aboard, season.at)
   for index, flight in flights {
     needed = flight.miles + flow.carried_beyond(index)
 
-    // Fuel that the route doesn't need stays aboard, until a strip is too short to lift it.
+    // Fuel that the route doesn't need stays aboard, until a strip is too short to lift it. So does
+    // what's left of a stash, from the last chance to pick it up.
+    if flights[index + 1..].all(later => later.from != flight.from) {
+      unneeded += pounds_left(sources, :stash, flight.from)
+    }
+
     unneeded = min(unneeded, flight.room - needed)
     route[flight.days_ahead] = :fly(stops[flight.days_ahead], needed + unneeded)
   }
@@ -60,26 +65,45 @@ fn flights_along(season: Season, stops: [Strip]) -> List<Flight> {
   flights
 }
 
-// Fuel that's at hand when a flight takes off.
-data Source { flight: Size, pounds: Int }
+// Where fuel comes from, in the order that it's used. Cans in a town are already paid for, and the
+// pilot's cans in the bush are hard-won.
+type Origin = aboard | stash | town_cans | pump | bush_cans
 
-// In the order that they're used: cans in a town, which are already paid for, then the pumps from
-// the cheapest up, and last the pilot's hard-won cans in the bush.
-fn sources(season: Season, flights: [Flight]) -> List<Source> {
-  var in_town = List<Source>(), pumps = List<Source>(), in_bush = List<Source>()
+// Fuel that's at hand when a flight takes off from `strip`. `pounds` is what hasn't been used.
+data Source { origin: Origin, strip: Strip, flight: Size, pounds: Int }
+
+// In the order that they're used, with the pumps from the cheapest up.
+fn sources_along(season: Season, flights: [Flight], orders: Orders) -> List<Source> {
+  var sources = List<Source>()
   for index, flight in flights {
-    if flights[..index].all(earlier => earlier.from != flight.from) {
-      cans = Source { flight: index, pounds: season.fuel.stored_at(flight.from) }
-      if flight.from.has_pump() { in_town.push(cans) } else { in_bush.push(cans) }
+    strip = flight.from
+    here = Source { origin: :aboard, strip, flight: index, pounds: season.fuel.aboard }
+    if index == 0 { sources.push(here) }
+    if strip.has_pump() {
+      sources.push(Source { ..here, origin: :pump, pounds: all_burned(flights) })
     }
 
-    if flight.from.has_pump() {
-      pumps.push(Source { flight: index, pounds: all_burned(flights) })
-    }
+    if flights[..index].any(earlier => earlier.from == strip) { continue }
+
+    stash = orders.stash_at(strip)
+    origin: Origin = if strip.has_pump() { :town_cans } else { :bush_cans }
+    sources.push(Source { ..here, origin: :stash, pounds: stash })
+    sources.push(Source { ..here, origin, pounds: season.fuel.stored_at(strip) - stash })
   }
 
-  pumps.sort_by(pump => flights[pump.flight].from.pump_price else panic("it has a pump"))
-  in_town + pumps + in_bush
+  sources.retain(source => source.pounds > 0)
+  sources.sort_by(source => (Int(source.origin), source.price()))
+  sources
+}
+
+fn Source.price(self) -> Int {
+  if @origin is :pump { @strip.pump_price else panic("it has a pump") } else { 0 }
+}
+
+fn pounds_left(sources: [Source], origin: Origin, strip: Strip) -> Int {
+  sources
+    .filter(source => source.origin == origin and source.strip == strip)
+    .sum(source => source.pounds)
 }
 
 fn all_burned(flights: [Flight]) -> Int { flights.sum(flight => flight.miles) }
@@ -109,14 +133,13 @@ fn Flow.carried_beyond(self, flight: Size) -> Int {
   if flight + 1 < @movable.size { @movable[flight + 1][flight] } else { 0 }
 }
 
-// Offers `pounds` at a flight's takeoff, and returns how much of it the route can use.
-fn Flow.supply(edit self, flight: Size, pounds: Int) -> Int {
-  var used = 0
+// Takes as much from a source as the route can use.
+fn Flow.draw_on(edit self, edit source: Source) {
   loop {
     var visited = Set<Int>()
-    sent = @send(flight, pounds - used, edit visited)
-    if sent == 0 { return used }
-    used += sent
+    sent = @send(source.flight, source.pounds, edit visited)
+    if sent == 0 { return }
+    source.pounds -= sent
   }
 }
 

@@ -3,6 +3,7 @@ part proofs/game
 
 import random
 import ./loads { Load }
+import ./orders { Orders }
 import ./planner
 import ./reach { Morning, can_deliver, gets_to_pump, morning, next_morning, works }
 import ./routes { Aim, Step, achieves }
@@ -35,6 +36,7 @@ pub type Game {
   queue: List<Load>,
   // This is none if no route was found even to a pump.
   pub readonly plan: Plan?,
+  pub readonly orders: Orders = Orders {},
 }
   // **Reachable means that there's a route,** from how things stand now and not how they once did.
   claim if @offer is some(offer) and offer.verdict is :reachable(route) {
@@ -51,12 +53,15 @@ pub fn Game.new(seed: Int) -> Game {
   Game.from(seed, season, todays_offers(seed, season))
 }
 
-// `known_route` is a route that may still work, in case the search finds none as good.
+// `known_route` is a route that may still work, in case the search finds none as good. With
+// `keeps_fuel`, it's also kept if the search finds the same stops.
 pub fn Game.from(
   seed: Int,
   take season: Season,
   take offers: List<Load>,
   known_route: [Step] = [],
+  take orders: Orders = Orders {},
+  keeps_fuel: Bool = false,
 ) -> Game {
   claim identical(result.season, old season)
   claim every aim: Aim {
@@ -71,14 +76,16 @@ pub fn Game.from(
     does_as_well(old season, route_of(result.plan), old season, known_route)
   }
 
+  plan = make_plan(season, orders, known_route, keeps_fuel)
+  orders.fit_to(season.at, plan?.route else [])
+
   var offer: Offer? = none
   if not offers.is_empty() {
     load = offers.remove(0)
-    offer = Offer { load, verdict: judge(season, load) }
+    offer = Offer { load, verdict: judge(season, load, orders) }
   }
 
-  plan = make_plan(season, known_route)
-  Game { seed, season, offer, queue: offers, plan }
+  Game { seed, season, offer, queue: offers, plan, orders }
 }
 
 // Offers that haven't been answered lapse when the day ends.
@@ -156,7 +163,7 @@ pub fn Game.act(edit self, action: Action) {
     }
   }
 
-  var season = @season
+  var season = @season, orders = @orders
   var offers = @offers()
   var route: List<Step> = copy @plan?.route else []
   match action {
@@ -173,6 +180,10 @@ pub fn Game.act(edit self, action: Action) {
     :set_fuel(amount) => {
       season.set_fuel(amount)
       proof moving_fuel_keeps_route(morning(@season), morning(season), route)
+
+      // Cans that are left by hand are the pilot's.
+      change = season.fuel.stored_at(season.at) - @season.fuel.stored_at(season.at)
+      orders.change_stash(season.at, min(change, 0))
     }
     :follow_plan => {
       if route.is_empty() { fail Missing.route }
@@ -180,6 +191,7 @@ pub fn Game.act(edit self, action: Action) {
       proof routes.on_time_today_or_later(season.loads, season.day, route)
       proof same_are_left_out(season.loads, route)
       routes.follow(edit season, route.remove(0))
+      orders.note_step(@season, season, route)
       proof if @plan is some(plan) and plan.aim is :keep_promises {
         none_is_missed(@season.loads, @season.day, plan.route)
         prove season.loads == next_morning(morning(@season), plan.route[0]).loads
@@ -197,7 +209,10 @@ pub fn Game.act(edit self, action: Action) {
   }
 
   if season.day != @season.day { offers = todays_offers(@seed, season) }
-  self = Game.from(@seed, season, offers, route)
+
+  // Fueling the same stops afresh could draw on other cans than the pilot was shown.
+  keeps_fuel = action is :follow_plan | :refuse
+  self = Game.from(@seed, season, offers, route, orders, keeps_fuel)
 }
 
 // The aims are declared from best to worst.
@@ -239,7 +254,7 @@ fn todays_offers(seed: Int, season: Season) -> List<Load> {
   loads.offers(season.at, season.day, edit rng)
 }
 
-fn make_plan(season: Season, known_route: [Step]) -> Plan? {
+fn make_plan(season: Season, orders: Orders, known_route: [Step], keeps_fuel: Bool) -> Plan? {
   claim if result is some(plan) { works(morning(season), plan.route, plan.aim) }
   claim every aim: Aim {
     if works(morning(season), known_route, aim) { is_at_least(result, aim) }
@@ -255,12 +270,13 @@ fn make_plan(season: Season, known_route: [Step]) -> Plan? {
 
   for aim in Aim.all {
     is_known_good = achieves(season, known_route, aim)
-    if planner.find_route(season, aim) is some(route) {
+    if planner.find_route(season, aim, orders) is some(route) {
       proof none_beats_keeping_all(season, route, known_route)
 
       // The fresh route wins a tie, since it allows for any fuel that the pilot has moved.
       is_setback = is_known_good and is_worse(season, aim, route, known_route)
-      if not is_setback { return Plan { aim, route } }
+      is_repeat = is_known_good and keeps_fuel and routes.have_same_stops(route, known_route)
+      if not is_setback and not is_repeat { return Plan { aim, route } }
     }
 
     if is_known_good { return Plan { aim, route: known_route } }

@@ -4,6 +4,7 @@ part obstacles, search
 
 import ./fueling { Shortage }
 import ./loads { Load }
+import ./orders { Orders }
 import ./reach { morning, works }
 import ./routes { Aim, Step, achieves }
 import ./season { Season }
@@ -12,12 +13,13 @@ import ./weather { Weather, forecast_days }
 
 // Finds the route that keeps the most promises, then delivers the most loads, and then takes the
 // fewest days and miles.
-pub fn find_route(season: Season, aim: Aim) -> List<Step>? {
+pub fn find_route(season: Season, aim: Aim, orders: Orders = Orders {}) -> List<Step>? {
   claim if result is some(route) { works(morning(season), route, aim) }
 
   var search = Search(season.weather, season.day, aim)
   stops = try search.run(Trip(season), way => has_fuel(season, way))
-  :enough(route) = fueling.fuel(season, stops) else panic("the search had the fuel for its stops")
+  :enough(route) =
+    fueling.fuel(season, stops, orders) else panic("the search had the fuel for its stops")
   if not achieves(season, route, aim) { panic("the planner keeps to the season's rules") }
   route
 }

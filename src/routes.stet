@@ -5,11 +5,15 @@ part proofs/routes
 import ./loads { Load }
 import ./reach { can_take, days_to, gets_to_pump, morning, next_morning }
 import ./season { Season }
-import ./strips { Lane, Pounds, Strip }
+import ./strips { Lane, Pounds, Strip, strip_count }
 import ./weather { forecast_days }
 
 // One day of a route. `fuel` is how much to take off with.
 pub type Step = wait | fly(to: Strip, fuel: Pounds)
+
+pub fn Step.destination(self) -> Strip? {
+  if self is :fly(to, _) { to } else { none }
+}
 
 // What a route has to do on its way to a pump.
 pub type Aim =
@@ -103,6 +107,29 @@ pub fn days_until_landing(route: [Step], strip: Strip) -> Int? {
 // Whether the route lands where the load is going, on time or not.
 pub fn delivers(route: [Step], load: Load) -> Bool {
   days_until_landing(route, load.to) is not none
+}
+
+pub fn takes_off_from(start: Strip, route: [Step], strip: Strip) -> Bool {
+  way = [start] + route.filter_map(step => step.destination())
+  way[..way.size - 1].has(strip)
+}
+
+// Whether two routes differ in nothing but their fuel.
+pub fn have_same_stops(route: [Step], other: [Step]) -> Bool {
+  route.map(step => step.destination()) == other.map(step => step.destination())
+}
+
+// How far a route runs down each strip's cans, in the order of `Strip.all`. It counts as far as the
+// route can be flown.
+pub fn cans_drawn(start: Season, route: [Step]) -> [Pounds; strip_count] {
+  var season = copy start, drawn: [Pounds; strip_count] = [0; strip_count]
+  for step in route {
+    at = season.at
+    follow(edit season, step) catch _ { break }
+    drawn[Int(at)] = max(drawn[Int(at)], start.fuel.stored_at(at) - season.fuel.stored_at(at))
+  }
+
+  drawn
 }
 
 // This is only for a route that can be flown.
