@@ -44,7 +44,7 @@ None.
   the route is changed. It counts as fuel aboard, and not as cans that I already had. It becomes
   ordinary cans once the route no longer takes off from there.
 - Each bush strip has a stock, from 0 to 2,000 lb in steps of 100, which starts at 0 and stands all
-  season. Stocks never change a route's stops, or which cans its flights use.
+  season. Stocks never change a route's stops, or which cans in the bush its flights use.
 - Once its flights are fueled, a route uses spare lift to bring each bush strip that it takes off from
   as near its stock as it can, from Last Lantern down, and buys no extra. That fuel comes from the same
   places in the same order, but never from cans in the bush. It's left on the first visit that can

@@ -3,7 +3,7 @@ part proofs/game
 
 import random
 import ./loads { Load }
-import ./orders { Orders }
+import ./orders { Orders, Stock }
 import ./planner
 import ./reach { Morning, can_deliver, gets_to_pump, morning, next_morning, works }
 import ./routes { Aim, Step, achieves }
@@ -21,6 +21,7 @@ pub type Action =
   | wait
   | abandon(index: Size)
   | call_for_fuel
+  | set_stock(Strip, Stock)
 
 // An action that has nothing to act on.
 pub type Missing = offer | route | load
@@ -206,12 +207,18 @@ pub fn Game.act(edit self, action: Action) {
       season.abandon(index)
     }
     :call_for_fuel => season.call_for_fuel()
+    :set_stock(strip, stock) => orders.stocks[Int(strip)] = stock
   }
 
   if season.day != @season.day { offers = todays_offers(@seed, season) }
 
   // Fueling the same stops afresh could draw on other cans than the pilot was shown.
-  keeps_fuel = action is :follow_plan | :refuse
+  keeps_fuel = action is :follow_plan | :refuse | :set_stock(_, _)
+
+  // The search may not find the route in hand again. It still has to lay what it now has lift for,
+  // and mustn't be lost just because its old fuel no longer fits.
+  is_stale = not keeps_fuel and (orders.has_stocks() or not achieves(season, route, :salvage))
+  if is_stale or action is :set_stock(_, _) { route = planner.refuel(season, route, orders) }
   self = Game.from(@seed, season, offers, route, orders, keeps_fuel)
 }
 

@@ -135,3 +135,23 @@ test "nothing is offered once winter has reached the plane" {
   game.act(:wait)
   expect game.offer is none
 }
+
+fn Game.stops(self) -> List<Strip> { routes.stops(@season.at, @plan?.route else []) }
+
+test "a route that the search can't find again still lays stocks" {
+  season = carrying(fair_season(), [flour(190, :jawbone, due: 5)])
+  var game = Game.from(1, season, [], ferry_route)
+  game.act(:set_stock(:grubstake, 100))
+  game.act(:set_fuel(each(0, 500)))
+  expect game.stops() == routes.stops(:anvil_bay, ferry_route)
+  for _ in ferry_route { game.act(:follow_plan) }
+  expect game.season.fuel.cans.sum() == 100 and game.season.fuel.stored_at(:grubstake) == 100
+}
+
+test "with stocks or without, such a route survives a load that it has room for" {
+  season = carrying(fair_season(), [flour(190, :jawbone, due: 5)])
+  var game = Game.from(1, season, [flour(30, :last_lantern, due: 1)], ferry_route)
+  if each(false, true) { game.act(:set_stock(:grubstake, 2000)) }
+  game.act(:accept)
+  expect game.stops() == routes.stops(:anvil_bay, ferry_route)
+}

@@ -3,11 +3,22 @@ import ./routes { Step }
 import ./season { Season }
 import ./strips { Pounds, Strip, strip_count }
 
+pub const most_stock = 2000
+
+// How many pounds of cans the pilot wants at a strip in the bush.
+pub type Stock = Int where 0 <= it <= most_stock
+
+// The arrays are in the order of `Strip.all`.
 pub data Orders {
-  // How much of each strip's cans the route left there for its own later use, in the order of
-  // `Strip.all`. The rest are the pilot's.
+  stocks: [Stock; strip_count] = [0; strip_count],
+  // How much of each strip's cans the route left there for its own later use. The rest are the
+  // pilot's.
   stashes: [Pounds; strip_count] = [0; strip_count],
 }
+
+pub fn Orders.stock_at(self, strip: Strip) -> Stock { @stocks[Int(strip)] }
+
+pub fn Orders.has_stocks(self) -> Bool { @stocks.any(stock => stock > 0) }
 
 pub fn Orders.stash_at(self, strip: Strip) -> Pounds { @stashes[Int(strip)] }
 

@@ -1,6 +1,11 @@
 // Plays the game, to see what becomes of the cans.
+import random
 import ./game { Action, Game }
-import ./samples { carrying, fair_season, flour }
+import ./samples {
+  carrying, drawn_loads, drawn_season, drawn_stocks, fair_season, flour, stocked_season,
+}
+import ./season { with_cans }
+import ./strips { bush }
 
 fn played(take game: Game, actions: [Action]) -> Game {
   for action in actions { game.act(action) }
@@ -66,4 +71,123 @@ test "cans that are taken by hand come out of the stash, and those that are left
   game = played(game_at_eider_lake(), [:follow_plan, :set_fuel(70), :set_fuel(10)])
   expect cans_of(game.season) == [(:brant_spit, 80)]
   expect game.orders.stash_at(:brant_spit) == 20
+}
+
+fn ending_with(season: Season, stocks: [(Strip, Stock)]) -> Season {
+  var game = Game.from(1, season, [])
+  for (strip, stock) in stocks { game.act(:set_stock(strip, stock)) }
+  at_route_end(game).season
+}
+
+test "spare lift goes to the northern stock first, and only where the route takes off" {
+  season = carrying(fair_season(), [flour(250, :fiddler_bar, due: 9)])
+  after = ending_with(season, [(:dogleg, 200), (:fiddler_bar, 200), (:grubstake, 100)])
+  expect cans_of(after) == [(:dogleg, 50), (:fiddler_bar, 200)] and after.spent == 650
+}
+
+test "a stock counts the cans that are there, and takes none away" {
+  season = carrying(stocked_season(300), [flour(10, :fiddler_bar, due: 9)])
+  (stock, cans) = each((100, 300), (300, 300), (400, 400), (2000, 790))
+  after = ending_with(season, [(:fiddler_bar, stock)])
+  expect cans_of(after) == [(:fiddler_bar, cans)]
+  expect after.spent - season.spent == 400 + cans - 300
+}
+
+test "cans aren't moved up the chain to fill a stock" {
+  season = carrying(stocked_season(), [flour(10, :icebox_pass, due: 9)])
+  expect cans_of(ending_with(season, [(:icebox_pass, 500)]))
+    == [(:fiddler_bar, 500), (:icebox_pass, 250)]
+}
+
+test "fuel that a short strip can't lift counts toward its stock" {
+  var season = carrying(fair_season(), [flour(0, :eider_lake, due: 9)])
+  season.set_fuel(900)
+  expect cans_of(ending_with(season, [])) == [(:brant_spit, 60)]
+  expect cans_of(ending_with(season, [(:brant_spit, 100)])) == [(:brant_spit, 100)]
+}
+
+test "changing a stock on the way doesn't shift the flights onto other cans" {
+  cans = Strip.all.map(strip => if strip is :dogleg | :fiddler_bar { 300 } else { 0 })
+  season = carrying(with_cans(fair_season(), cans), [flour(200, :kettle_ridge, due: 9)])
+  game = played(Game.from(1, season, []), List.filled(each(0..8), Action.follow_plan))
+  after = at_route_end(played(game, [:set_stock(:icebox_pass, 500)])).season
+  expect cans_of(after) == [(:dogleg, 150), (:fiddler_bar, 290)]
+}
+
+// A game that's some way along its route, with stocks, and often with cans on the way.
+fn game_under_way(edit rng: random.Rng) -> Game {
+  cans = Strip.all.map(_ => 10 * max(rng.between(-30, 30), 0))
+  empty = with_cans(drawn_season(edit rng), cans)
+  season = carrying(empty, drawn_loads(empty, rng.between(1, 4), edit rng))
+  var game = Game.from(1, season, [], orders: drawn_stocks(edit rng))
+  for _ in 0..rng.below(6) {
+    game.act(:follow_plan) catch _ { break }
+  }
+
+  game
+}
+
+fn stops_of(game: Game) -> List<Strip>? {
+  game.plan.map(plan => routes.stops(game.season.at, plan.route))
+}
+
+// How things would stand after the route, as it is now.
+fn promised_end(game: Game) -> Season {
+  routes.rehearse(game.season, game.plan?.route else []) else panic("refused")
+}
+
+test "a stock changes no stops, and costs no cans that the pilot already had" (seed: Int) {
+  set_time_limit(120s)
+  var rng = random.new(seed)
+  game = game_under_way(edit rng)
+  bare = played(game, bush.map(strip => Action.set_stock(strip, 0)))
+  stocks = drawn_stocks(edit rng)
+  changed = played(game, bush.map(strip => Action.set_stock(strip, stocks.stock_at(strip))))
+  for stocked in [game, changed] {
+    expect stops_of(stocked) == stops_of(bare)
+    expect (stocked.offer?.verdict is some(:reachable(_)))
+      == (bare.offer?.verdict is some(:reachable(_)))
+    for strip in bush {
+      had = game.season.fuel.stored_at(strip) - game.orders.stash_at(strip)
+      without = promised_end(bare).fuel.stored_at(strip)
+      expect promised_end(stocked).fuel.stored_at(strip) >= min(had, without)
+    }
+  }
+}
+
+test "a stock that's changed and put back leaves the route's figures as they were" (seed: Int) {
+  set_time_limit(120s)
+  var rng = random.new(seed)
+  game = game_under_way(edit rng)
+  strip = bush[rng.below(bush.size)]
+  again = played(game, [
+    :set_stock(strip, 100 * rng.below(21)),
+    :set_stock(strip, game.orders.stock_at(strip)),
+  ])
+  (first, second) = (promised_end(game), promised_end(again))
+  expect (first.spent, first.fuel.cans.sum()) == (second.spent, second.fuel.cans.sum())
+
+  // It may take one town's cans in place of the other's.
+  expect bush.all(other => first.fuel.stored_at(other) == second.fuel.stored_at(other))
+}
+
+test "while its stops stand, a route spends and leaves just what it said" (seed: Int) {
+  set_time_limit(120s)
+  var rng = random.new(seed)
+  var game = game_under_way(edit rng)
+  var shown = promised_end(game)
+  while stops_of(game) is some([_, ..]) {
+    stops = stops_of(game) else []
+    action: Action = if game.offer is not none and rng.below(2) == 0 {
+      :refuse
+    } else {
+      :follow_plan
+    }
+
+    game.act(action)
+    rest = if action is :refuse { stops } else { copy stops[1..] }
+    if stops_of(game) != rest { shown = promised_end(game) }
+  }
+
+  expect (game.season.spent, cans_of(game.season)) == (shown.spent, cans_of(shown))
 }

@@ -24,4 +24,14 @@ pub fn find_route(season: Season, aim: Aim, orders: Orders = Orders {}) -> List<
   route
 }
 
+// Works out a route's fuel again, or returns it as it was if its stops can't be flown. Its flights
+// use the same cans as before, so that a stock at one strip doesn't run down another.
+pub fn refuel(season: Season, route: [Step], orders: Orders) -> List<Step> {
+  if not fueling.has_room(season, route) { return route }
+  stops = routes.stops(season.at, route)
+  :enough(refueled) =
+    fueling.fuel(season, stops, orders, routes.cans_drawn(season, route)) else return route
+  refueled
+}
+
 fn has_fuel(season: Season, stops: [Strip]) -> Bool { fueling.fuel(season, stops) is :enough(_) }

@@ -109,6 +109,17 @@ pub fn delivers(route: [Step], load: Load) -> Bool {
   days_until_landing(route, load.to) is not none
 }
 
+// Where the plane is at the end of each day.
+pub fn stops(from: Strip, route: [Step]) -> List<Strip> {
+  var at = from, ends = List<Strip>()
+  for step in route {
+    at = step.destination() else at
+    ends.push(at)
+  }
+
+  ends
+}
+
 pub fn takes_off_from(start: Strip, route: [Step], strip: Strip) -> Bool {
   way = [start] + route.filter_map(step => step.destination())
   way[..way.size - 1].has(strip)

@@ -1,8 +1,9 @@
 // Situations that the tests of several modules start from.
 import random
 import ./loads { Load }
+import ./orders { Orders }
 import ./season { Season }
-import ./strips { Pounds, Strip }
+import ./strips { Pounds, Strip, bush }
 import ./weather { Weather }
 
 pub fn flour(weight: Pounds, to: Strip, due: Int) -> Load {
@@ -103,4 +104,14 @@ pub fn drawn_loads(season: Season, count: Size, edit rng: random.Rng) -> List<Lo
     due = season.day + max(season.at.flights_to(to) + rng.between(-2, 3), 0)
     flour(10 * rng.between(1, 45 / count), to, due)
   })
+}
+
+// Stocks at about half of the strips. Most are small enough for a route to fill.
+pub fn drawn_stocks(edit rng: random.Rng) -> Orders {
+  var orders = Orders {}
+  for strip in bush {
+    orders.stocks[Int(strip)] = [0, 0, 0, 0, 100, 100, 200, 500, 2000][rng.below(9)]
+  }
+
+  orders
 }

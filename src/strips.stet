@@ -46,6 +46,9 @@ pub const lanes: List<Lane> = [
 
 pub fn Strip.has_pump(self) -> Bool { @pump_price is not none }
 
+// The strips that have no pump, from Last Lantern down.
+pub const bush: List<Strip> = Strip.all.filter(strip => not strip.has_pump()).reversed()
+
 // Each title begins with a different letter, which stands for the strip on the chart.
 pub fn Strip.initial(self) -> Str { @title.first_bytes(1) }
 

@@ -116,6 +116,7 @@ pub fn outcome(before: Season, action: Action, after: Season) -> Text {
     }
     :abandon(index) => "{before.loads[index].cargo.title} left behind. That's a promise broken."
     :call_for_fuel => "A passing Cub drops {drop_pounds} lb of fuel in cans."
+    :set_stock(strip, stock) => "You want {stock} lb in cans at {strip.initial()}."
   }
 }
 

@@ -1,0 +1,115 @@
+// Holds a route's stocks to a slow model. It moves no fuel, but finds the tightest bottleneck by
+// trying every set of takeoffs.
+import random
+import ./planner
+import ./samples { carrying, drawn_loads, drawn_season, drawn_stocks }
+import ./season { with_cans }
+
+// `lift` is how much fuel it can take beyond what it burns.
+data Takeoff { from: Strip, miles: Int, lift: Int }
+
+fn takeoffs_of(take season: Season, route: [Step]) -> List<Takeoff> {
+  var takeoffs = List<Takeoff>()
+  for step in route {
+    if step is :fly(to, _) {
+      miles = season.at.miles_to(to) else panic("no lane")
+      takeoffs.push(Takeoff {
+        from: season.at,
+        miles,
+        lift: season.at.limit - season.freight() - miles,
+      })
+    }
+
+    routes.follow(edit season, step)
+  }
+
+  takeoffs
+}
+
+// What there is to use. `cans` is in the order of `Strip.all`.
+data Supply { aboard: Int, cans: List<Int>, pumps: List<Strip> }
+
+// The most fuel that can be burned or left as `wanted`. No more can reach a set of takeoffs than
+// starts there or is flown in, and the others can use no more than they ask for.
+fn most_used(takeoffs: [Takeoff], supply: Supply, wanted: [Int]) -> Int {
+  firsts = takeoffs.map(takeoff => takeoffs.find_where(other => other.from == takeoff.from))
+  lasts = takeoffs.map(takeoff => takeoffs.find_last_where(other => other.from == takeoff.from))
+  var least = Int.max_value()
+  for set in 0..(1 << takeoffs.size) {
+    var total = 0, has_waiting_cans = [false; strip_count], is_bottleneck = true
+    for index, takeoff in takeoffs {
+      strip = Int(takeoff.from)
+      if (set >> index) % 2 == 0 {
+        total += takeoff.miles + if lasts[index] == index { wanted[strip] } else { 0 }
+        has_waiting_cans[strip] = true
+        continue
+      }
+
+      // Any amount could come from a pump, or from an earlier visit that's outside the set.
+      if supply.pumps.has(takeoff.from) or has_waiting_cans[strip] {
+        is_bottleneck = false
+        break
+      }
+
+      if firsts[index] == index { total += supply.cans[strip] }
+      if index == 0 {
+        total += supply.aboard
+      } else if (set >> (index - 1)) % 2 == 0 {
+        total += takeoffs[index - 1].lift
+      }
+    }
+
+    if is_bottleneck { least = min(least, total) }
+  }
+
+  least
+}
+
+fn check_stocks(seed: Int) {
+  var rng = random.new(seed)
+  empty = with_cans(drawn_season(edit rng), Strip.all.map(_ => 10 * max(rng.between(-30, 30), 0)))
+  season = carrying(empty, drawn_loads(empty, rng.between(1, 4), edit rng))
+  orders = drawn_stocks(edit rng)
+  plain = planner.find_route(season, :salvage) else return
+  stocked = planner.find_route(season, :salvage, orders) else panic("stocks cost the route")
+  expect routes.stops(season.at, stocked) == routes.stops(season.at, plain)
+
+  // Of the cans in the bush, it may use just what the flights take when there are no stocks.
+  takeoffs = takeoffs_of(season, plain)
+  drawn = routes.cans_drawn(season, plain)
+  cans: List<Int> = Strip.all.map(strip => if strip.has_pump() {
+    season.fuel.stored_at(strip)
+  } else {
+    drawn[Int(strip)]
+  })
+
+  supply = Supply { aboard: season.fuel.aboard, cans, pumps: [:anvil_bay, :cinder_town] }
+
+  without = routes.rehearse(season, plain) else panic("refused")
+  after = routes.rehearse(season, stocked) else panic("refused")
+  var laid = List.filled(strip_count, 0), used = takeoffs.sum(takeoff => takeoff.miles)
+  for index, strip in reverse Strip.all {
+    if strip.has_pump() { continue }
+    left = season.fuel.stored_at(strip) - drawn[index]
+    laid[index] = max(orders.stocks[index] - left, 0)
+    if laid[index] > 0 { laid[index] = most_used(takeoffs, supply, laid) - used }
+    used += laid[index]
+
+    // More is left only where the strip can't lift the fuel that was aboard to begin with.
+    expected = left + laid[index]
+    expect expected <= after.fuel.stored_at(strip) <= max(expected, without.fuel.stored_at(strip))
+  }
+
+  free = most_used(takeoffs, Supply { ..supply, pumps: [] }, laid)
+  cheap = most_used(takeoffs, Supply { ..supply, pumps: [:anvil_bay] }, laid)
+  expect after.spent - season.spent == (cheap - free) + 2 * (used - cheap)
+}
+
+test "stocks get all the lift that's spare, from the north down, at the least cost" (seed: Int) {
+  set_time_limit(120s)
+  check_stocks(seed)
+}
+
+test "a stock waits for a later visit, if another can only be laid from what's aboard" {
+  check_stocks(549755813858)
+}
