@@ -22,9 +22,11 @@ pub type Action =
   | abandon(index: Size)
   | call_for_fuel
   | set_stock(Strip, Stock)
+  | order_run(Strip)
+  | call_off_run
 
 // An action that has nothing to act on.
-pub type Missing = offer | route | load
+pub type Missing = offer | route | load | run | route_for_run(Strip)
 
 pub data Offer { load: Load, verdict: Verdict }
 pub data Plan { aim: Aim, route: List<Step> }
@@ -172,7 +174,10 @@ pub fn Game.act(edit self, action: Action) {
       offer = @offer else fail Missing.offer
       proof if offer.verdict is :reachable(found) { can_be_accepted(season, offer.load, found) }
       season.accept(offers.remove(0))
-      if offer.verdict is :reachable(found) { route = found }
+      if offer.verdict is :reachable(found) {
+        route = copy found
+        if orders.is_run_missed_by(route) { orders.run = none }
+      }
     }
     :refuse => {
       if offers.is_empty() { fail Missing.offer }
@@ -208,18 +213,27 @@ pub fn Game.act(edit self, action: Action) {
     }
     :call_for_fuel => season.call_for_fuel()
     :set_stock(strip, stock) => orders.stocks[Int(strip)] = stock
+    :order_run(strip) => orders.run = strip
+    :call_off_run => {
+      if orders.run is none { fail Missing.run }
+      orders.run = none
+    }
   }
 
+  if orders.run == season.at { orders.run = none }
   if season.day != @season.day { offers = todays_offers(@seed, season) }
 
   // Fueling the same stops afresh could draw on other cans than the pilot was shown.
-  keeps_fuel = action is :follow_plan | :refuse | :set_stock(_, _)
+  keeps_fuel = action is :follow_plan | :refuse | :set_stock(_, _) | :order_run(_) | :call_off_run
 
   // The search may not find the route in hand again. It still has to lay what it now has lift for,
   // and mustn't be lost just because its old fuel no longer fits.
   is_stale = not keeps_fuel and (orders.has_stocks() or not achieves(season, route, :salvage))
   if is_stale or action is :set_stock(_, _) { route = planner.refuel(season, route, orders) }
-  self = Game.from(@seed, season, offers, route, orders, keeps_fuel)
+
+  next = Game.from(@seed, season, offers, route, orders, keeps_fuel)
+  if action is :order_run(strip) and next.orders.run is none { fail Missing.route_for_run(strip) }
+  self = next
 }
 
 // The aims are declared from best to worst.
@@ -281,7 +295,7 @@ fn make_plan(season: Season, orders: Orders, known_route: [Step], keeps_fuel: Bo
       proof none_beats_keeping_all(season, route, known_route)
 
       // The fresh route wins a tie, since it allows for any fuel that the pilot has moved.
-      is_setback = is_known_good and is_worse(season, aim, route, known_route)
+      is_setback = is_known_good and is_worse(season, orders, aim, route, known_route)
       is_repeat = is_known_good and keeps_fuel and routes.have_same_stops(route, known_route)
       if not is_setback and not is_repeat { return Plan { aim, route } }
     }
@@ -293,10 +307,12 @@ fn make_plan(season: Season, orders: Orders, known_route: [Step], keeps_fuel: Bo
 }
 
 // This is only for routes that both achieve `aim`.
-fn is_worse(season: Season, aim: Aim, route: [Step], other: [Step]) -> Bool {
+fn is_worse(season: Season, orders: Orders, aim: Aim, route: [Step], other: [Step]) -> Bool {
+  (misses_run, other_misses_run) = (orders.is_run_missed_by(route), orders.is_run_missed_by(other))
   match aim {
-    :keep_promises => route.size > other.size
-    :salvage => salvaged(season, route) < salvaged(season, other)
+    :keep_promises => (misses_run, route.size) > (other_misses_run, other.size)
+    :salvage =>
+      (salvaged(season, route), not misses_run) < (salvaged(season, other), not other_misses_run)
   }
 }
 

@@ -155,3 +155,53 @@ test "with stocks or without, such a route survives a load that it has room for"
   game.act(:accept)
   expect game.stops() == routes.stops(:anvil_bay, ferry_route)
 }
+
+test "landing ends a run, even by hand, and it's no promise" {
+  var game = Game.from(1, fair_season(), [])
+  game.act(:order_run(:dogleg))
+  game.act(:set_fuel(900))
+  expect game.orders.run == :dogleg
+  game.act(each(Action.follow_plan, Action.fly(:dogleg)))
+  expect game.orders.run is none and game.stops() == [:anvil_bay]
+  expect (game.season.promised, game.season.earned) == (0, 0)
+}
+
+test "a new run replaces the old one, unless the plane is there or no route would make it" {
+  var game = Game.from(1, stormy_season(:hardtack, 1, 20), [])
+  for action in [
+    Action.set_fuel(900),
+    :fly(:dogleg),
+    :order_run(:grubstake),
+    :order_run(:brant_spit),
+  ] {
+    game.act(action)
+  }
+
+  before = copy game
+  strip = each(Strip.dogleg, Strip.hardtack)
+  expect game.act(:order_run(strip)) fails :route_for_run(_)
+  expect game == before and game.stops() == [:brant_spit, :anvil_bay]
+  game.act(:call_off_run)
+  expect game.stops() == [:anvil_bay]
+  expect game.act(:call_off_run) fails Missing.run
+}
+
+test "a run is called off once no route makes it, and doesn't come back" {
+  var game = Game.from(1, stormy_season(:dogleg, 3, 12), [])
+  game.act(:order_run(:dogleg))
+  game.act(:wait)
+  expect game.orders.run is none
+  while game.season.day < 15 { game.act(:wait) }
+  expect game.stops() == []
+}
+
+test "a route that doubled back for a run outlives it, and may serve for another" {
+  var game = Game.from(1, fair_season(), [flour(190, :kettle_ridge, due: 9)])
+  game.act(:order_run(:dogleg))
+  game.act(:accept)
+  shown = game.plan
+  expect game.stops()[..3] == [:dogleg, :anvil_bay, :dogleg]
+  game.act(each(Action.call_off_run, Action.order_run(:icebox_pass)))
+  expect game.plan == shown
+  expect game.act(:order_run(:jawbone)) fails :route_for_run(_)
+}

@@ -7,7 +7,7 @@ pub type Obstacle =
   | weight  // Some strip is too short for the freight and the fuel to leave it.
   | deadlines
 
-// This is only for when `find_route` has found no way to keep every promise.
+// This is only for when `find_route` has found no way to keep every promise. It leaves out any run.
 pub fn find_obstacle(season: Season) -> Obstacle {
   var trip = Trip(season), search = Search(season.weather, season.day, :keep_promises)
   if search.run(trip, _ => true) is some(stops) {

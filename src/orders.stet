@@ -11,6 +11,8 @@ pub type Stock = Int where 0 <= it <= most_stock
 // The arrays are in the order of `Strip.all`.
 pub data Orders {
   stocks: [Stock; strip_count] = [0; strip_count],
+  // A strip that the route should land at, if that costs no promise or load.
+  run: Strip? = none,
   // How much of each strip's cans the route left there for its own later use. The rest are the
   // pilot's.
   stashes: [Pounds; strip_count] = [0; strip_count],
@@ -36,8 +38,14 @@ pub fn Orders.note_step(edit self, before: Season, after: Season, rest: [Step]) 
   @stashes[Int(at)] = min(@stash_at(at), routes.cans_drawn(after, rest)[Int(at)])
 }
 
+// Whether there's a run that the route doesn't make.
+pub fn Orders.is_run_missed_by(self, route: [Step]) -> Bool {
+  @run is some(strip) and routes.days_until_landing(route, strip) is none
+}
+
 // Drops whatever a route from `at` isn't going to do.
 pub fn Orders.fit_to(edit self, at: Strip, route: [Step]) {
+  if @is_run_missed_by(route) { @run = none }
   for strip in Strip.all {
     if not routes.takes_off_from(at, route, strip) { @stashes[Int(strip)] = 0 }
   }

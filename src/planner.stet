@@ -11,13 +11,13 @@ import ./season { Season }
 import ./strips { Strip }
 import ./weather { Weather, forecast_days }
 
-// Finds the route that keeps the most promises, then delivers the most loads, and then takes the
-// fewest days and miles.
+// Finds the route that keeps the most promises, then delivers the most loads, then makes the run,
+// and then takes the fewest days and miles. Stocks and stashes have no say in its stops.
 pub fn find_route(season: Season, aim: Aim, orders: Orders = Orders {}) -> List<Step>? {
   claim if result is some(route) { works(morning(season), route, aim) }
 
   var search = Search(season.weather, season.day, aim)
-  stops = try search.run(Trip(season), way => has_fuel(season, way))
+  stops = try search.run(Trip(season, orders.run), way => has_fuel(season, way))
   :enough(route) =
     fueling.fuel(season, stops, orders) else panic("the search had the fuel for its stops")
   if not achieves(season, route, aim) { panic("the planner keeps to the season's rules") }

@@ -101,6 +101,16 @@ test "the game works out the largest route in under a second, and it delivers so
   expect season.loads.any(load => routes.delivers(plan.route, load))
 }
 
+test "with every stock wanted, a run in place of a load is ordered in under a second too" {
+  var season = each_largest_season()
+  run = each(Strip.dogleg, Strip.last_lantern)
+  season.abandon(Int(run) - 1)
+  orders = Orders { stocks: [2000; 12], run }
+  limits = tasks.Limits { cpu: :total(1s) }
+  plan = tasks.isolated(limits: limits, () => Game.from(1, season, [], orders: orders).plan)
+  expect plan?.route is some([_, ..])
+}
+
 test "one doomed load doesn't make another late" {
   season = carrying(fair_season(), [flour(100, :eider_lake, due: 1), flour(100, :dogleg, due: 1)])
   route = find_route(season, :salvage) else panic("no route")

@@ -2,10 +2,11 @@
 import random
 import ./fueling
 import ./game { Game }
+import ./orders { Orders }
 import ./routes { Step }
-import ./samples { carrying, drawn_loads, drawn_season }
+import ./samples { carrying, drawn_loads, drawn_season, drawn_stocks }
 import ./season { Season }
-import ./strips { Strip }
+import ./strips { Strip, bush }
 
 // In these helpers, `stops` has where the plane is at the end of each day.
 fn stops_of(season: Season, route: [Step]) -> List<Strip> {
@@ -17,11 +18,12 @@ fn stops_of(season: Season, route: [Step]) -> List<Strip> {
   stops
 }
 
-// Less is better: the most promises, the most loads, and the fewest days and miles. A tie goes to a
-// way that never waits when it could fly on, and then to the stops that come first in the alphabet.
-type Rank = (Int, Int, Int, Int, Bool, Text)
+// Less is better: the most promises, the most loads, the run, and the fewest days and miles. A tie
+// goes to a way that never waits when it could fly on, and then to the stops that come first in the
+// alphabet.
+type Rank = (Int, Int, Bool, Int, Int, Bool, Text)
 
-fn rank(season: Season, stops: [Strip]) -> Rank {
+fn rank(season: Season, stops: [Strip], run: Strip? = none) -> Rank {
   kept =
     season.loads.count(load => stops.find(load.to) is some(days) and season.day + days <= load.due)
   delivered = season.loads.count(load => stops.has(load.to))
@@ -36,29 +38,39 @@ fn rank(season: Season, stops: [Strip]) -> Rank {
     (at, since) = (to, season.day + days + 1)
   }
 
-  (-kept, -delivered, stops.size, miles, dawdles, stops.map(stop => stop.initial()).join(""))
+  misses_run = run is some(strip) and not stops.has(strip)
+  (
+    -kept,
+    -delivered,
+    misses_run,
+    stops.size,
+    miles,
+    dawdles,
+    stops.map(stop => stop.initial()).join(""),
+  )
 }
 
 // Tries every flight and wait that could follow `stops`, up to `days` in all. `recent` is where the
-// plane has been since the last delivery.
-fn best_way(season: Season, days: Int, stops: [Strip], recent: [Strip]) -> Rank? {
+// plane has been since the last delivery, and making the run counts as one.
+fn best_way(season: Season, run: Strip?, days: Int, stops: [Strip], recent: [Strip]) -> Rank? {
   if fueling.fuel(season, stops) is :short(_) { return none }
 
   (at, day) = (stops.last() else season.at, season.day + stops.size)
   aboard = season.loads.filter(load => not stops.has(load.to))
   var ranks = List<Rank>()
-  if at.has_pump() { ranks.push(rank(season, stops)) }
+  if at.has_pump() { ranks.push(rank(season, stops, run)) }
   if stops.size == days { return ranks.min() }
 
-  if best_way(season, days, stops + [at], recent) is some(best) { ranks.push(best) }
+  if best_way(season, run, days, stops + [at], recent) is some(best) { ranks.push(best) }
   for to in Strip.all {
     miles = at.miles_to(to) else continue
     is_open = season.weather.is_open(at, day) and season.weather.is_open(to, day)
     is_shuttling =
       recent.find_where(strip => strip.has_pump()) is some(pump) and recent[pump..].has(to)
     if is_open and miles + aboard.sum(load => load.weight) <= at.limit and not is_shuttling {
-      since: List<Strip> = if aboard.any(load => load.to == to) { [to] } else { recent + [to] }
-      if best_way(season, days, stops + [to], since) is some(best) { ranks.push(best) }
+      delivers = aboard.any(load => load.to == to) or (run == to and not stops.has(to))
+      since: List<Strip> = if delivers { [to] } else { recent + [to] }
+      if best_way(season, run, days, stops + [to], since) is some(best) { ranks.push(best) }
     }
   }
 
@@ -81,19 +93,54 @@ fn troubled_game(seed: Int) -> Game {
   Game.from(seed, carrying(season, loads), [])
 }
 
-test "no way to spend a week keeps more promises, delivers more or is shorter" (seed: Int) {
-  set_time_limit(120s)
-  game = troubled_game(seed)
+fn check_route(game: Game, run: Strip?) {
   season = game.season
-  best = best_way(season, 7, [], [season.at])
+  best = best_way(season, run, 7, [], [season.at])
   plan = game.plan else {
     expect best is none
     return
   }
 
-  given = rank(season, stops_of(season, plan.route))
+  given = rank(season, stops_of(season, plan.route), run)
   if plan.route.size <= 7 { expect best == given }
   if best is some(other) { expect given <= other }
+}
+
+test "no way to spend a week keeps more promises, delivers more or is shorter" (seed: Int) {
+  set_time_limit(120s)
+  check_route(troubled_game(seed), none)
+}
+
+// Stocks, and a run that may not be possible.
+fn drawn_orders(season: Season, edit rng: random.Rng) -> Orders {
+  others = bush.filter(strip => strip != season.at)
+  Orders {
+    ..drawn_stocks(edit rng),
+    run: others[max(rng.below(others.size), rng.below(others.size))],
+  }
+}
+
+test "no way to spend a week beats the route for a run" (seed: Int) {
+  set_time_limit(120s)
+  var rng = random.new(seed)
+  season = troubled_game(seed).season
+  orders = drawn_orders(season, edit rng)
+  check_route(Game.from(seed, season, [], orders: orders), orders.run)
+}
+
+test "stocks and a run cost no promise, and put no offer out of reach" (seed: Int) {
+  set_time_limit(120s)
+  var rng = random.new(seed)
+  season = troubled_game(seed).season
+  offers = drawn_loads(season, 3, edit rng)
+  orders = drawn_orders(season, edit rng)
+  (plain, busy) = (Game.from(seed, season, offers), Game.from(seed, season, offers, orders: orders))
+  expect (plain.plan is none) == (busy.plan is none)
+  expect rank(season, stops_of(season, busy.plan?.route else [])).0
+    <= rank(season, stops_of(season, plain.plan?.route else [])).0
+
+  // An offer that's still out of reach is so for the same reason.
+  if busy.offer?.verdict is not some(:reachable(_)) { expect busy.offer == plain.offer }
 }
 
 test "following the route keeps as many promises as it showed on any day" (seed: Int) {

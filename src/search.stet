@@ -3,18 +3,20 @@
 part of planner
 
 // What decides where the plane can go next, apart from its fuel.
-type Trip { day: Int, at: Strip, loads: List<Load> }
+type Trip { day: Int, at: Strip, loads: List<Load>, run: Strip? = none }
 
-fn Trip.new(season: Season) -> Trip { Trip { day: season.day, at: season.at, loads: season.loads } }
+fn Trip.new(season: Season, run: Strip? = none) -> Trip {
+  Trip { day: season.day, at: season.at, loads: season.loads, run }
+}
 
-fn Trip.is_finished(self) -> Bool { @at.has_pump() and @loads.is_empty() }
+fn Trip.is_finished(self) -> Bool { @at.has_pump() and @loads.is_empty() and @run is none }
 
 // The first day on which the plane could land at `strip`.
 fn Trip.soonest(self, strip: Strip) -> Int { @day + @at.flights_to(strip) - 1 }
 
 // What routes are compared by, from the most important down. `missed` counts the deadlines that
 // were still ahead, whether their loads land late or are left out.
-type Cost { missed: Int = 0, left_out: Int = 0, days: Int = 0, miles: Int = 0 }
+type Cost { missed: Int = 0, left_out: Int = 0, runs_off: Int = 0, days: Int = 0, miles: Int = 0 }
 
 Cost is Ordered
 
@@ -22,6 +24,7 @@ fn Cost.plus(self, other: Cost) -> Cost {
   Cost {
     missed: @missed + other.missed,
     left_out: @left_out + other.left_out,
+    runs_off: @runs_off + other.runs_off,
     days: @days + other.days,
     miles: @miles + other.miles,
   }
@@ -58,7 +61,7 @@ type Track {
   // Where the plane was at the end of each day.
   stops: List<Strip> = [],
   cost: Cost = Cost {},
-  // The strips that it has left since its last delivery, from the first pump on.
+  // The strips that it has left since its last delivery or run, from the first pump on.
   behind: List<Strip> = [],
   // The best that the whole route could come to.
   least: Cost,
@@ -70,7 +73,7 @@ fn Track.extended(self, take next: Trip, added: Cost, left: Cost) -> Track {
   if added.days > 0 { stops += List.filled(added.days - 1, @trip.at) + [next.at] }
   var behind = @behind
   if @trip.at.has_pump() or not behind.is_empty() { behind.push(@trip.at) }
-  if next.loads.size < @trip.loads.size { behind.clear() }
+  if next.loads.size < @trip.loads.size or next.run != @trip.run { behind.clear() }
   cost = @cost.plus(added)
   Track { trip: next, stops, cost, behind, least: cost.plus(left) }
 }
@@ -122,18 +125,21 @@ fn Search.least_left(edit self, trip: Trip) -> Cost? {
 // The trip after each thing that the aim lets it do next, and what that costs.
 fn Search.moves_from(self, trip: Trip) -> List<(Trip, Cost)> {
   var moves = @flights_from(trip)
-  match @aim {
-    :keep_promises => moves.retain(((_, cost)) => cost.missed == 0)
-    :salvage => if trip.at.has_pump() { moves.push(@leave_out_rest(trip)) }
+  if @aim is :keep_promises { moves.retain(((_, cost)) => cost.missed == 0) }
+  if trip.at.has_pump() and (@aim is :salvage or trip.loads.is_empty()) {
+    moves.push(@leave_out_rest(trip))
   }
 
   moves
 }
 
-// Loads are only given up when the route ends, so until then they weigh on every takeoff.
+// Loads are only given up when the route ends, so until then they weigh on every takeoff. The run
+// is given up with them.
 fn Search.leave_out_rest(self, trip: Trip) -> (Trip, Cost) {
   missed = trip.loads.count(load => @today <= load.due)
-  (Trip { day: trip.day, at: trip.at, loads: [] }, Cost { missed, left_out: trip.loads.size })
+  runs_off = if trip.run is none { 0 } else { 1 }
+  cost = Cost { missed, left_out: trip.loads.size, runs_off }
+  (Trip { day: trip.day, at: trip.at, loads: [] }, cost)
 }
 
 const neighbors: List<List<Strip>> = Strip.all.map(strip => strip.neighbors())
@@ -147,7 +153,8 @@ fn Search.flights_from(self, trip: Trip) -> List<(Trip, Cost)> {
     if miles > room { return none }
 
     day = try @first_open_day(trip.at, to, trip.day)
-    next = Trip { day: day + 1, at: to, loads: trip.loads.filter(load => load.to != to) }
+    run = if trip.run == to { none } else { trip.run }
+    next = Trip { day: day + 1, at: to, loads: trip.loads.filter(load => load.to != to), run }
     missed = trip.loads.count(load => load.to == to and @is_missed_by(load, day))
     some((next, Cost { missed, days: next.day - trip.day, miles }))
   })

@@ -24,6 +24,8 @@ pub fn missing(what: Missing) -> Text {
     :offer => "There are no more offers today."
     :route => "There's no route to follow. Take a load, fly by number, or wait."
     :load => "There's no load aboard."
+    :run => "There's no run to call off."
+    :route_for_run(strip) => "No route can make a run to {strip.initial()}."
   }
 }
 
@@ -117,6 +119,8 @@ pub fn outcome(before: Season, action: Action, after: Season) -> Text {
     :abandon(index) => "{before.loads[index].cargo.title} left behind. That's a promise broken."
     :call_for_fuel => "A passing Cub drops {drop_pounds} lb of fuel in cans."
     :set_stock(strip, stock) => "You want {stock} lb in cans at {strip.initial()}."
+    :order_run(strip) => "The route will call at {strip.title}."
+    :call_off_run => "You change your mind."
   }
 }
 
