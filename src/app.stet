@@ -1,15 +1,26 @@
 // The state of the interface, and what the player can do to it.
 import ./game { Action, Game, Missing }
+import ./orders { most_stock }
 import ./risks { Risk }
 import ./season { Refusal }
+import ./strips { Strip }
 import ./wording
 
 // How much fuel one key press moves.
 pub const can_pounds = 30
 
+// How much one key press changes a stock.
+pub const stock_step = 100
+
 pub type Notice = news(Text) | problem(Text)
 
-pub type Dialog = warning(Action, Risk) | manifest(selected: Size) | radio | help | quit
+pub type Dialog =
+  | warning(Action, Risk)
+  | manifest(selected: Size)
+  | cans(selected: Size)
+  | radio
+  | help
+  | quit
 
 pub data App { game: Game, notice: Notice = :news(""), dialog: Dialog? = none }
 
@@ -34,6 +45,13 @@ pub fn App.go_ahead(edit self) {
 
 // This needs no warning, since the manifest says what it costs.
 pub fn App.abandon(edit self, index: Size) { @act(:abandon(index)) }
+
+// This needs no warning, since a stock never changes the route's stops. The box stays open.
+pub fn App.change_stock(edit self, strip: Strip, pounds: Int) {
+  open = @dialog
+  @act(:set_stock(strip, (@game.orders.stock_at(strip) + pounds).clamp(0, most_stock)))
+  @dialog = open
+}
 
 // This is private, so that a key can't skip the warning.
 fn App.act(edit self, action: Action) {

@@ -1,9 +1,10 @@
 // The boxes that open over the main screen. While one is open, only its own keys work.
 import extra/term_ui as ui
-import ./app { App, can_pounds }
+import ./app { App, can_pounds, stock_step }
 import ./panels
 import ./routes
 import ./season { broken_penalty, drop_days, drop_pounds, drop_price, kept_bonus, recovery_fee }
+import ./strips { bush }
 import ./styles { styled }
 import ./weather { forecast_days, last_day }
 import ./wording { dollars }
@@ -15,6 +16,7 @@ pub fn show(edit app: App) {
   match dialog {
     :warning(_, risk) => if confirm(edit app, "Are you sure?", risk.warning) { app.go_ahead() }
     :manifest(selected) => manifest(edit app, selected)
+    :cans(selected) => cans(edit app, selected)
     :help => help(edit app)
     :quit => quit(edit app)
     :radio => {
@@ -56,6 +58,46 @@ fn manifest(edit app: App, selected: Size) {
     }
 
     if ui.is_pressed(:escape, help: "go back") { app.dialog = none }
+    ui.key_help()
+  })
+}
+
+fn cans(edit app: App, selected: Size) {
+  (now, ending, orders) = (app.game.season, app.game.ending(), app.game.orders)
+  ui.dialog("cans", "Cans", width: :fixed(64), gap: 1, () => {
+    var chosen = selected
+    ui.column(() => {
+      ui.label("  Strip            Now   Wanted   At end", style: styles.muted)
+      chosen = ui.list("strips", bush.size, selected, height: :fixed(bush.size), index => {
+        strip = bush[index]
+        ui.styled_text([
+          styled("{strip.initial().lower_ascii()} ", styles.key),
+          styled(strip.title.pad_end(12)),
+          styled("{now.fuel.stored_at(strip)}".pad_start(8), styles.fuel),
+          styled("{orders.stock_at(strip)}".pad_start(9), styles.strong),
+          styled("{ending.fuel.stored_at(strip)}".pad_start(9), styles.fuel),
+        ])
+      })
+    })
+
+    for index, strip in bush {
+      letter = Char(strip.initial()[0])
+      if ui.is_pressed(:char(letter.lower_ascii())) or ui.is_pressed(:char(letter)) {
+        chosen = index
+      }
+    }
+
+    app.dialog = :cans(chosen)
+    ui.label("The route will still spend {dollars(ending.spent - now.spent)} on fuel.")
+    strip = bush[chosen]
+    if ui.is_pressed(:char('+'), help: "more") or ui.is_pressed(:char('=')) {
+      app.change_stock(strip, stock_step)
+    }
+
+    if ui.is_pressed(:char('-'), help: "less") { app.change_stock(strip, -stock_step) }
+    if ui.is_pressed(:enter, help: "run there") { app.attempt(:order_run(strip)) }
+    if ui.is_pressed(:char('x'), help: "call off") { app.attempt(:call_off_run) }
+    if ui.is_pressed(:escape, help: "close") { app.dialog = none }
     ui.key_help()
   })
 }

@@ -236,6 +236,9 @@ pub fn Game.act(edit self, action: Action) {
   self = next
 }
 
+// The season as it will be when the route ends.
+pub fn Game.ending(self) -> Season { routes.ending(@season, @plan?.route else []) }
+
 // The aims are declared from best to worst.
 spec fn is_at_least(plan: Plan?, aim: Aim) -> Bool {
   plan is some(held) and Int(held.aim) <= Int(aim)

@@ -93,10 +93,14 @@ pub spec fn on_time(loads: [Load], today: Int, route: [Step]) -> Int {
   loads.count(load => days_to(route, load.to) is some(days) and today + days <= load.due)
 }
 
+// The season as it will be after the route. This is only for a route that can be flown.
+pub fn ending(season: Season, route: [Step]) -> Season {
+  rehearse(season, route) else panic("the route can be flown")
+}
+
 // How many of the loads aboard land on time. This is only for a route that can be flown.
 pub fn promises_kept(season: Season, route: [Step]) -> Int {
-  after = rehearse(season, route) else panic("the route can be flown")
-  after.kept - season.kept
+  ending(season, route).kept - season.kept
 }
 
 // How many days go by before the flight that first lands at `strip`.

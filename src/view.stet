@@ -86,6 +86,7 @@ fn handle_keys(edit app: App) {
 
   if ui.is_pressed(:char('w')) { app.attempt(:wait) }
   if ui.is_pressed(:char('l')) { app.dialog = :manifest(0) }
+  if ui.is_pressed(:char('c')) { app.dialog = :cans(0) }
   if ui.is_pressed(:char('r')) { app.dialog = :radio }
   if ui.is_pressed(:char('?')) { app.dialog = :help }
   if ui.is_pressed(:char('q')) { app.dialog = :quit }

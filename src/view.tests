@@ -4,10 +4,11 @@ import ./game { Game }
 import ./loads { Load }
 import ./routes { Step, follow }
 import ./samples {
-  carrying, drawn_loads, drawn_season, fair_season, flour, offer_with_shortcut, stormy_season,
+  carrying, drawn_loads, drawn_season, drawn_stocks, fair_season, flour, offer_with_shortcut,
+  stormy_season,
 }
 import ./season { Season }
-import ./strips { Strip }
+import ./strips { Strip, bush }
 import ./weather { Weather }
 
 const up = "\x1b[A"
@@ -333,36 +334,35 @@ fn check_screen(screen: Str, game: Game) {
   }
 }
 
-// Presses the keys that `choices` picks, checks each screen, and returns them all.
-fn explore(seed: Int, choices: [u8]) -> List<Text> {
-  var app = App(seed), session = ui.Session.new((80, 24)), screens = List<Text>()
+fn check_app(screen: Str, app: App) {
+  if app.dialog is some(:cans(_)) and not app.game.season.is_over() { check_box(screen, app.game) }
+  if app.dialog is not none { return }
+  expect screen.contains("Reachable") == (app.game.offer?.verdict is some(:reachable(_)))
+  expect not screen.contains("…")
+
+  // Once the season is over, its summary covers the screen.
+  if not app.game.season.is_over() { check_screen(screen, app.game) }
+}
+
+// Presses the keys that `choices` picks, and checks each screen.
+fn explore(take app: App, choices: [u8]) {
+  var session = ui.Session.new((80, 24))
   for choice in choices {
     screen = render(edit session, edit app)
     if session.has_quit() { break }
-    if app.dialog is none {
-      expect screen.contains("Reachable") == (app.game.offer?.verdict is some(:reachable(_)))
-      expect not screen.contains("…")
-
-      // Once the season is over, its summary covers the screen.
-      if not app.game.season.is_over() { check_screen(screen, app.game) }
-    }
-
-    screens.push(screen)
+    check_app(screen, app)
     events = session.active_events()
     session.send_event(events[choice % events.size])
   }
-
-  screens
 }
 
 test "whatever is pressed, only a reachable offer is marked so" (seed: Int, choices: List<u8>) {
   set_time_limit(120s)
-  _ = explore(seed, choices)
+  explore(App(seed), choices)
 }
 
 test "a shortage at many strips is summed up, so that it fits" {
-  screens = explore(3, [177, 73, 239, 244, 190, 1, 128, 48, 223, 52, 39, 127, 0])
-  expect screens.any(screen => screen.contains("lb more fuel, at"))
+  expect screen_in_season(3, "r\rr\ryw\rwwy").contains("lb more fuel, at")
 }
 
 test "there's a warning if waiting for a fuel drop would cost a promise" {
@@ -404,12 +404,13 @@ test "a stranded pilot is warned before winter takes the plane" {
   expect screen_after(each("ww", "r\r"), [], season).contains("Are you sure?")
 }
 
-// How many promises a pilot has kept by the end of the route.
-fn kept_in_the_end(game: Game) -> Int {
-  var season = game.season
-  for step in (game.plan?.route else []) { follow(edit season, step) }
-  season.kept
+fn flown(take season: Season, route: [Step]) -> Season {
+  for step in route { follow(edit season, step) }
+  season
 }
+
+// How many promises a pilot has kept by the end of the route.
+fn kept_in_the_end(game: Game) -> Int { flown(game.season, game.plan?.route else []).kept }
 
 fn broken_or_overdue(season: Season) -> Int {
   season.broken + season.loads.count(load => load.due < season.day)
@@ -516,7 +517,9 @@ test "the screen is true for as many cans as a season can pile up" {
 fn screen_in_season(seed: Int, keys: Str) -> Text {
   var app = App { game: Game(seed) }, session = ui.Session.new((80, 24))
   session.send_keys(keys, uses_alt: false)
-  render(edit session, edit app)
+  screen = render(edit session, edit app)
+  check_app(screen, app)
+  screen
 }
 
 fn route_line(screen: Str) -> Text { screen.lines()[20] }
@@ -602,4 +605,88 @@ test "the mark fits a list that's long enough to scroll" {
   load = Load { ..flour(60, :last_lantern, due: 12), pay: 12_345 }
   screen = screen_after("l", [], carrying(fair_season(), List.filled(14, load)))
   expect screen.count("$12,345  left out") == 12
+}
+
+// A strip's row in the box: its cans now, its stock, and its cans when the route ends.
+fn box_row(screen: Str, strip: Strip) -> List<Int> {
+  label = "│ {strip.initial().lower_ascii()} {strip.title}"
+  row = screen.cut_text(label).1 else panic("{strip.title} isn't in the box")
+  row.cut_text("│").0.words().filter_map(word => word.to_int())
+}
+
+fn check_box(screen: Str, game: Game) {
+  (now, after) = (game.season, flown(game.season, game.plan?.route else []))
+  for strip in bush {
+    index = Int(strip)
+    expect box_row(screen, strip)
+      == [now.fuel.cans[index], game.orders.stocks[index], after.fuel.cans[index]]
+  }
+
+  expect screen.contains("spend ${(after.spent - now.spent).with_commas()} on fuel.")
+}
+
+test "the box lists the bush from the north down, and a letter or an arrow selects a strip" {
+  screen = screen_in_season(5, "c")
+  letters = screen.lines().filter_map(line => line.cut_text("│ ").1?.first_bytes(1))
+  expect letters.join("").contains("lkjihgfedb") and screen.contains("escape close")
+  (keys, strip) = each(
+    ("", Strip.last_lantern),
+    (down + down, Strip.jawbone),
+    ("f" + up, Strip.grubstake),
+    ("B" + down, Strip.brant_spit),
+    ("eac", Strip.eider_lake),
+  )
+  changed = screen_in_season(5, "c{keys}+")
+  expect bush.all(other => box_row(changed, other)[1] == if other == strip { 100 } else { 0 })
+}
+
+test "a stock stops at 0 and 2,000, and takes no time or fuel" {
+  expect box_row(screen_in_season(5, "cf--+"), :fiddler_bar) == [0, 100, 0]
+  expect box_row(screen_in_season(5, "cf{"+".repeat(22)}-"), :fiddler_bar) == [0, 1900, 0]
+  closed = screen_in_season(5, "cf=={escape}")
+  expect closed.lines()[..22] == screen_in_season(5, "").lines()[..22]
+  expect box_row(screen_in_season(5, "cf=={escape}wwc"), :fiddler_bar) == [0, 200, 0]
+}
+
+test "the box's figures follow a stock at once" {
+  screen = screen_in_season(5, "cf\rcf++")
+  expect box_row(screen, :fiddler_bar) == [0, 200, 200] and screen.contains("spend $600 ")
+}
+
+test "x closes the box, whether or not there's a run" {
+  expect route_line(screen_in_season(5, "cf\rcx")) == "Route none"
+  expect screen_in_season(5, "cx").contains("There's no run to call off.")
+}
+
+test "there's a warning before ordering a run, or calling it off, trades a promise for another" {
+  loads = [flour(10, :brant_spit, due: 1), flour(10, :dogleg, due: 1)]
+  season = carrying(stormy_season(:eider_lake, 1, 2), loads)
+  expect screen_after("", [], season).contains("Route A›B›D›A ")
+  expect screen_after("ce\r", [], season).contains("Are you sure?")
+  expect screen_after("ce\r{escape}", [], season).contains("Route A›B›D›A ")
+  expect screen_after("ce\r\r", [], season).contains("Route A›D›F›E›B›A ")
+  expect screen_after("ce\r\rcx", [], season).contains("Are you sure?")
+}
+
+// The same as `drawn_game`, with stocks, and with a run if the route would make it.
+fn busy_game(seed: Int) -> Game {
+  var game = drawn_game(seed), rng = random.new(seed)
+  stocks = drawn_stocks(edit rng)
+  for strip in bush { game.act(:set_stock(strip, stocks.stock_at(strip))) }
+  game.act(:order_run(bush[rng.below(bush.size)])) catch _ {}
+  game
+}
+
+test "the screen and the box are true with stocks and a run" (seed: Int, choices: List<u8>) {
+  set_time_limit(120s)
+  explore(App { game: busy_game(seed), dialog: :cans(0) }, choices)
+}
+
+test "with stocks and a run, no key costs a promise or the plane without a warning" (seed: Int) {
+  set_time_limit(120s)
+  game = busy_game(seed)
+  box = App { game, dialog: :cans(seed.floor_mod(bush.size)) }
+  for pressed in after_each_key(App { game }) + after_each_key(box) {
+    check_no_harm(game, pressed.game)
+  }
 }
