@@ -12,7 +12,7 @@ pub const can_pounds = 30
 // How much one key press changes a stock.
 pub const stock_step = 100
 
-pub type Notice = news(Text) | problem(Text)
+pub type Notice = news(Text) | problem(Text) | run_off(news: Text, to: Strip)
 
 pub type Dialog =
   | warning(Action, Risk)
@@ -56,7 +56,7 @@ pub fn App.change_stock(edit self, strip: Strip, pounds: Int) {
 // This is private, so that a key can't skip the warning.
 fn App.act(edit self, action: Action) {
   @dialog = none
-  before = @game.season
+  (before, run) = (@game.season, @game.orders.run)
   @game.act(action) catch e {
     @notice = :problem(match e {
       Refusal(refusal) => wording.refusal(refusal)
@@ -66,7 +66,12 @@ fn App.act(edit self, action: Action) {
     return
   }
 
-  @notice = :news(wording.outcome(before, action, @game.season))
+  news = wording.outcome(before, action, @game.season)
+  @notice = if run is some(to) and @game.orders.run is none and @game.season.at != to {
+    :run_off(news, to)
+  } else {
+    :news(news)
+  }
 }
 
 // Loads as much of `pounds` as there is here, without going over the strip's limit.

@@ -104,7 +104,7 @@ fn cans(edit app: App, selected: Size) {
 
 const rules: List<Text> = [
   "You have a small plane and {last_day} days. A flight takes a day, and burns a pound of fuel a mile. Fuel and freight together must fit the limit of the strip that you take off from.",
-  "Only two towns ($) sell fuel, and the best jobs are too far for one tank. So when you're light, fill up and leave cans in the bush. Fiddler Bar is a good place to start.",
+  "Only two towns ($) sell fuel, and the best jobs are too far for one tank. So when you're light, fill up and leave cans in the bush. Fiddler Bar is a good place to start. Press c to have routes lay them for you.",
   "Each strip's row ends in a {forecast_days}-day forecast. Be in a town when winter comes. You score your profit, +{kept_bonus} for each promise kept and -{broken_penalty} for each one broken.",
 ]
 
@@ -113,6 +113,7 @@ const keys: List<(Text, Text)> = [
   ("Enter", "take the route's next step, loading any fuel that it needs"),
   ("+ -", "load or leave a {can_pounds} lb can"),
   ("f e", "fill up, or empty the tanks into cans here"),
+  ("c", "set the stocks of cans that you want, or order a run to lay one"),
   ("1-4 w", "fly to the numbered strip, or wait a day"),
   ("l r", "list or abandon loads, or radio for costly fuel"),
 ]

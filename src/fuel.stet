@@ -1,5 +1,5 @@
 // Where all the fuel is. Only this module can make fuel, move it or burn it.
-import ./strips { Pounds, Strip, strip_count }
+import ./strips { Pounds, Strip, bush, strip_count }
 
 pub type Fuel {
   pub readonly bought: Pounds = 0,
@@ -18,6 +18,8 @@ pub fn Fuel.new() -> Fuel {
 }
 
 pub fn Fuel.stored_at(self, strip: Strip) -> Pounds { @cans[Int(strip)] }
+
+pub fn Fuel.stored_in_bush(self) -> Int { bush.sum(strip => @stored_at(strip)) }
 
 // New fuel arrives in cans on the ground.
 pub fn Fuel.buy(edit self, strip: Strip, amount: Pounds) {

@@ -19,10 +19,14 @@ const gauge_cell_pounds = 25
 
 fn line(take runs: List<Run>) { ui.styled_text(runs, wraps: false) }
 
-fn heading(title: Str) {
+// `note` goes at the right, and may take all the room that the title leaves.
+fn heading(title: Str, note: Str = "") {
   ui.canvas(height: :fixed(1), (edit frame) => {
     frame.put(0, 0, "─".repeat(frame.columns), styles.muted)
     frame.put(1, 0, " {title} ", styles.strong)
+    if not note.is_empty() {
+      frame.put(frame.columns - note.size - 1, 0, " {note}", styles.key)
+    }
   })
 }
 
@@ -145,14 +149,23 @@ fn verdict_details(game: Game, verdict: Verdict) {
       planned = game.plan?.route else []
       days = route.size - planned.size
       fuel = routes.miles(at, route) - routes.miles(at, planned)
-      ui.label(wording.route(at, route), style: styles.good)
-      ui.label(wording.detour(days, fuel))
+      cans = routes.ending(game.season, route).fuel.stored_in_bush()
+        - game.ending().fuel.stored_in_bush()
+      line([
+        styled(wording.route(at, route), styles.good),
+        styled(if cans == 0 { "" } else { " cans {wording.signed(cans)}" }, styles.fuel),
+      ])
+      if game.orders.is_run_missed_by(route) {
+        ui.label("Calls off the run.", style: styles.bad)
+      } else {
+        ui.label(wording.detour(days, fuel))
+      }
     }
   }
 }
 
-pub fn plane(season: Season) {
-  heading("Plane: {season.freight() + season.fuel.aboard} of {season.at.limit} lb")
+pub fn plane(season: Season, run_note: Str) {
+  heading("Plane: {season.freight() + season.fuel.aboard} of {season.at.limit} lb", run_note)
   weight_gauge(season)
   spare = season.spare_weight()
   line([
@@ -207,9 +220,15 @@ pub fn plan(game: Game) {
   stops = if route.is_empty() { "none" } else { wording.route(game.season.at, route) }
   warning = shortfall(game.season, route)
   line([styled("Route ", styles.strong), styled("{stops}  "), styled(warning, styles.bad)])
-  if route.first() is some(step) {
+  step = route.first() else return
+
+  // The first line may be full, so the cans go on the second.
+  cans = game.ending().fuel.stored_in_bush() - game.season.fuel.stored_in_bush()
+  ui.row(() => {
     line([styled("Enter ", styles.key), styled(wording.next_step(game.season, step))])
-  }
+    ui.spacer()
+    if cans != 0 { ui.label("Cans {wording.signed(cans)}.", style: styles.fuel) }
+  })
 }
 
 // Loads that are already overdue aren't counted as late, since they're marked in the plane's panel.

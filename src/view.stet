@@ -7,16 +7,13 @@ import ./dialogs
 import ./panels { side_columns }
 import ./styles { styled }
 
-const key_hints: List<(Text, Text)> = [
-  ("+/-", "fuel"),
-  ("f", "fill"),
-  ("e", "empty"),
-  ("1-4", "fly"),
-  ("w", "wait"),
-  ("l", "loads"),
-  ("r", "radio"),
-  ("?", "help"),
-  ("q", "quit"),
+// There's only room for a wide gap between groups of keys.
+const key_hints: List<List<(Text, Text)>> = [
+  [("+/-", "fuel"), ("f", "fill"), ("e", "empty")],
+  [("1-4", "fly"), ("w", "wait")],
+  [("l", "loads"), ("c", "cans"), ("r", "radio")],
+  [("?", "help")],
+  [("q", "quit")],
 ]
 
 const least_columns = 80
@@ -38,6 +35,7 @@ pub fn show(edit app: App) {
 
 fn main_screen(app: App) {
   game = app.game
+  (notice, run_note) = messages(app)
   panels.header(game.season)
   ui.row(height: :fill, gap: 1, () => {
     ui.column(width: :fill, () => {
@@ -50,21 +48,34 @@ fn main_screen(app: App) {
 
   ui.row(height: :fixed(6), gap: 1, () => {
     ui.column(width: :fill, () => panels.offer(game))
-    ui.column(width: :fixed(side_columns), () => panels.plane(game.season))
+    ui.column(width: :fixed(side_columns), () => panels.plane(game.season, run_note))
   })
 
   ui.column(height: :fixed(2), () => panels.plan(game))
-  match app.notice {
-    :news(text) => ui.label(text)
-    :problem(text) => ui.label(text, style: styles.bad)
-  }
+  ui.label(notice, style: if app.notice is :problem(_) { styles.bad } else { styles.plain })
 
   var hints = List<Run>()
-  for (key, effect) in key_hints {
-    hints.extend([styled(key, styles.key), styled(" {effect}  ", styles.muted)])
+  for index, group in key_hints {
+    if index > 0 { hints.push(styled(" ")) }
+    for (key, effect) in group {
+      hints.extend([styled(key, styles.key), styled(" {effect} ", styles.muted)])
+    }
   }
 
   ui.styled_text(hints, wraps: false)
+}
+
+// The notice's line, and what the plane's heading says about the run.
+fn messages(app: App) -> (Text, Text) {
+  match app.notice {
+    :news(text) | :problem(text) =>
+      (text, app.game.orders.run.map(to => "Run to {to.initial()}.") else "")
+    :run_off(news, to) => {
+      // The report of a delivery may fill the line.
+      off = "The run to {to.initial()} is off."
+      if news.size + 1 + off.size <= least_columns { ("{news} {off}", "") } else { (news, off) }
+    }
+  }
 }
 
 fn handle_keys(edit app: App) {

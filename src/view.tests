@@ -218,6 +218,10 @@ test "the manifest lists every load, and the chosen one can be left behind" {
 test "the help fits the screen, and so do the keys below it" {
   expect screen_after("?").contains("radio for costly fuel") and not screen_after("?").contains("…")
   expect screen_after("?\r").contains("? help  q quit")
+  expect screen_after("?").contains("Press c") and screen_after("?").contains("order a run")
+  expect screen_after("?").contains("enter play")
+  expect screen_after("").lines()[23]
+    == "+/- fuel f fill e empty  1-4 fly w wait  l loads c cans r radio  ? help  q quit"
 }
 
 test "the season ends with its score, and another can be played" {
@@ -287,6 +291,17 @@ fn stops_flown(take season: Season, route: [Step]) -> Text {
   stops
 }
 
+fn cans_in_bush(season: Season) -> Int {
+  season.fuel.cans.sum() - season.fuel.stored_at(:anvil_bay) - season.fuel.stored_at(:cinder_town)
+}
+
+// Reads an amount such as "Cans +500.", which always has a sign, and is left out if it's 0.
+fn change_shown(line: Str, label: Str) -> Int {
+  amount = (line.cut_text(label).1 else return 0).cut(' ').0.trim_suffix(".")
+  expect amount[0] is '+' | '-' and amount.to_int() != 0
+  amount.to_int() else panic("{amount} isn't a number")
+}
+
 // Checks the figures that a pilot decides by against the game itself.
 fn check_screen(screen: Str, game: Game) {
   season = game.season
@@ -308,8 +323,18 @@ fn check_screen(screen: Str, game: Game) {
     expect forecast == skies.map(sky => ["·", "≡", "#", "*"][Int(sky)]).join("")
   }
 
-  if game.offer?.verdict is some(:reachable(route)) {
+  run = game.orders.run
+  expect screen.contains("Run to") == (run is not none)
+  if run is some(strip) { expect lines[14].ends_with(" Run to {strip.initial()}.") }
+
+  cans_at_end = cans_in_bush(flown(season, game.plan?.route else []))
+  expect change_shown(lines[21], "Cans ") == cans_at_end - cans_in_bush(season)
+  if game.offer is some(offer) and offer.verdict is :reachable(route) {
     expect stops_shown(lines[18]) == stops_flown(season, route)
+    loaded = flown(carrying(season, [offer.load]), route)
+    expect change_shown(lines[18], " cans ") == cans_in_bush(loaded) - cans_at_end
+    calls_off = run is some(strip) and not stops_flown(season, route).contains(strip.initial())
+    expect lines[19].starts_with("Calls off the run.") == calls_off
   }
 
   if game.plan is some(plan) and not plan.route.is_empty() {
@@ -689,4 +714,118 @@ test "with stocks and a run, no key costs a promise or the plane without a warni
   for pressed in after_each_key(App { game }) + after_each_key(box) {
     check_no_harm(game, pressed.game)
   }
+}
+
+fn expect_texts(screen: Str, texts: [Str]) {
+  for text in texts { expect screen.contains(text) }
+}
+
+// The strips' cans, as the box shows them after these keys.
+fn cans_after(seed: Int, keys: Str) -> List<(Strip, Int)> {
+  box = screen_in_season(seed, keys + "c")
+  bush.map(strip => (strip, box_row(box, strip)[0])).filter(((_, pounds)) => pounds > 0)
+}
+
+test "two runs lay a chain, and the second leaves the first one's cans alone" {
+  first = "cf+++++\r"
+  expect_texts(screen_in_season(5, first), ["Route A›D›F›D›A\n", "Run to F.", "Cans +500."])
+  box = screen_in_season(5, first + "c")
+  expect box_row(box, :fiddler_bar) == [0, 500, 500] and box.contains("$900")
+
+  home = first + "\r".repeat(4)
+  expect_texts(screen_in_season(5, home), ["Day 5/60", "Score -900", "Route none"])
+  expect not screen_in_season(5, home).contains("Run to")
+  expect cans_after(5, home) == [(:fiddler_bar, 500)]
+
+  second = home + "ci+++++\r"
+  expect_texts(screen_in_season(5, second), ["Route A›D›F›I›F›D›A\n", "Cans +260."])
+  end = second + "\r".repeat(6)
+  expect screen_in_season(5, end).contains("Score -1,800")
+  expect cans_after(5, end) == [(:icebox_pass, 260), (:fiddler_bar, 500)]
+}
+
+test "an offer says what it does to the cans" {
+  nurse = "cf+++++\rn"
+  expect screen_in_season(5, nurse).lines()[18..20]
+    == ["A›B›E›H›E›B›A›D›F›D›A", "Adds 6 days and 640 lb of fuel."]
+  expect screen_in_season(5, nurse + "nn").lines()[18..20]
+    == ["A›D›F›D›A cans -250", "It's on your way."]
+  expect screen_in_season(5, nurse + "nny").contains("Cans +250.")
+  expect screen_in_season(5, nurse + "nnyc").contains("$650 on fuel")
+}
+
+test "stocks send the plane nowhere, but a load's route lays them" {
+  stocks = "cf++d++g+{escape}"
+  expect route_line(screen_in_season(5, stocks)) == "Route none"
+  expect screen_in_season(5, stocks + "nnn").lines()[18] == "A›D›F›D›A cans +250"
+  end = stocks + "nnny" + "\r".repeat(4)
+  expect screen_in_season(5, end).contains("Kept 1  Broken 0  Score -145")
+  expect cans_after(5, end) == [(:fiddler_bar, 200), (:dogleg, 50)]
+}
+
+test "a run that's flown by hand lays nothing, until the route takes off again" {
+  landed = screen_in_season(5, "cd\rf3")
+  expect_texts(landed, ["> Dogleg       850    -", "fuel 800 ", "Route D›A\n"])
+  expect not landed.contains("Run to") and not landed.contains("is off")
+  expect screen_in_season(5, "cd\rf3cd\r").contains("No route can make a run to D.")
+  stocked = "cd\rf3cd\rcd++{escape}"
+  expect screen_in_season(5, stocked).contains("leave 200 lb of fuel here, and fly to Anvil Bay")
+  expect_texts(screen_in_season(5, stocked + "\r"), ["> Anvil Bay", "fuel 500 "])
+}
+
+test "an offer calls off a run without a question, and a run that can't be made changes nothing" {
+  expect_texts(screen_in_season(5, "cl\r"), ["Route A›D›F›I›L›J›G›C\n", "Run to L."])
+  expect screen_in_season(5, "cl\rn").lines()[18..20] == ["A›B›E›H›E›B›A", "Calls off the run."]
+  accepted = screen_in_season(5, "cl\rny")
+  expect accepted.lines()[22] == "You've given your word. The run to L is off."
+  expect not accepted.contains("Are you sure?")
+
+  both = "Route A›B›E›H›E›B›A›D›F›D›A\n"
+  expect screen_in_season(5, "cl\rnycf\r").contains(both)
+  expect_texts(screen_in_season(5, "cl\rnycf\rck\r"), [
+    "No route can make a run to K.",
+    "Run to F.",
+    both,
+  ])
+  expect_texts(screen_in_season(5, "cl\rnycf\rck\rcx"), [
+    "Route A›B›E›H›E›B›A\n",
+    "The run to F is off.",
+  ])
+}
+
+test "a run brings an offer within reach" {
+  expect_texts(screen_in_season(7, "n"), ["District nurse", "To Kettle Ridge", "Out of reach"])
+  expect_texts(screen_in_season(7, "ncd\r"), [
+    "Route A›D›A\n", "Reachable", "\nA›D›A›D›F›I›K›I›F·›D›A\n",
+  ])
+  expect screen_in_season(7, "ncd\ryc").contains("$1,060 on fuel")
+  end = "ncd\ry" + "\r".repeat(11)
+  expect_texts(screen_in_season(7, end), ["Day 12/60", "Kept 1  Broken 0  Score 2,150"])
+  expect screen_in_season(7, end).count("▮") == 1
+}
+
+test "with no stocks, a route takes just the cans that it said" {
+  offered = "f34e\r\rnn"
+  expect screen_in_season(10, offered).lines()[18] == "A›D›F›I›L›I›F›D›A cans -170"
+  expect screen_in_season(10, offered + "y").contains("Cans -170.")
+  end = offered + "y" + "\r".repeat(8)
+  expect screen_in_season(10, end).contains("Score 1,270")
+  expect cans_after(10, end) == [(:fiddler_bar, 330)]
+}
+
+test "with no stocks, a route spends just what the box showed" {
+  expect route_line(screen_in_season(76, "nynny")) == "Route A›B›D›A›D›F›I›K›H›E›B›A"
+  expect screen_in_season(76, "nynnyc").contains("$1,170 on fuel")
+  end = screen_in_season(76, "nynny" + "\r".repeat(11))
+  expect end.contains("Kept 2  Broken 0  Score 940") and end.count("▮") == 1
+}
+
+test "there's room to say that a run is off, after the longest report of a landing" {
+  load = Load { ..flour(10, :cinder_town, due: 9), cargo: :coffee, pay: 12_345 }
+  season = carrying(stormy_season(:brant_spit, 3, 20), [load])
+  expect_texts(screen_after("cb\r+++++2", [], season), [
+    "Landed at Cinder Town. Coffee and sugar delivered on time, for $12,345.",
+    "Plane: 30 of 750 lb",
+    "The run to B is off.",
+  ])
 }

@@ -89,6 +89,11 @@ pub fn detour(days: Int, fuel: Int) -> Text {
   "Adds {days.with_noun("day", "days")} and {fuel} lb of fuel."
 }
 
+// A change in the cans, with its sign. It has no commas, so that it fits after the longest route.
+pub fn signed(pounds: Int) -> Text {
+  if pounds > 0 { "+{pounds}" } else { "{pounds}" }
+}
+
 pub fn next_step(season: Season, step: Step) -> Text {
   :fly(to, fuel) = step else return "wait a day for the weather"
   change = fuel - season.fuel.aboard
