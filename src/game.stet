@@ -48,6 +48,9 @@ pub type Game {
 
   claim if @plan is some(plan) { works(morning(@season), plan.route, plan.aim) }
 
+  // **A run only stands while the route makes it.**
+  claim makes_run(route_of(@plan), @orders.run)
+
 pub fn Game.new(seed: Int) -> Game {
   claim starts_fair(result.season.weather) and has_usual_winter(result.season.weather)
 
@@ -67,11 +70,13 @@ pub fn Game.from(
   keeps_fuel: Bool = false,
 ) -> Game {
   claim identical(result.season, old season)
+  claim result.orders.run is none or result.orders.run == old orders.run
   claim every aim: Aim {
     if works(morning(old season), known_route, aim) { is_at_least(result.plan, aim) }
   }
 
-  claim if works(morning(old season), known_route, :keep_promises) {
+  claim if works(morning(old season), known_route, :keep_promises)
+      and makes_run(known_route, old orders.run) {
     days_left(result.plan) <= known_route.size
   }
 
@@ -152,6 +157,18 @@ pub fn Game.act(edit self, action: Action) {
     does_as_well(@season, route_of(@plan), before, plan.route)
   }
 
+  // **Stocks and runs cost no promise,** take no time and move no fuel.
+  claim if action is :set_stock(_, _) | :order_run(_) | :call_off_run {
+    identical(@season, before)
+      and if old @plan is some(plan) {
+        is_at_least(@plan, plan.aim) and does_as_well(@season, route_of(@plan), before, plan.route)
+      }
+  }
+
+  // An order that's taken stands, and landing there ends it.
+  claim if succeeds and action is :order_run(strip) { @orders.run == strip }
+  claim if succeeds { @orders.run != @season.at }
+
   // A pilot who trusts a route that's meant to keep every promise doesn't lose one.
   claim if action is :follow_plan and is_at_least(old @plan, :keep_promises) {
     promises_lost(@season) == promises_lost(old @season)
@@ -229,7 +246,11 @@ pub fn Game.act(edit self, action: Action) {
   // The search may not find the route in hand again. It still has to lay what it now has lift for,
   // and mustn't be lost just because its old fuel no longer fits.
   is_stale = not keeps_fuel and (orders.has_stocks() or not achieves(season, route, :salvage))
-  if is_stale or action is :set_stock(_, _) { route = planner.refuel(season, route, orders) }
+  if is_stale or action is :set_stock(_, _) {
+    spec stale = route
+    route = planner.refuel(season, route, orders)
+    proof same_stops_serve_alike(season.loads, season.day, route, stale)
+  }
 
   next = Game.from(@seed, season, offers, route, orders, keeps_fuel)
   if action is :order_run(strip) and next.orders.run is none { fail Missing.route_for_run(strip) }
@@ -242,6 +263,10 @@ pub fn Game.ending(self) -> Season { routes.ending(@season, @plan?.route else []
 // The aims are declared from best to worst.
 spec fn is_at_least(plan: Plan?, aim: Aim) -> Bool {
   plan is some(held) and Int(held.aim) <= Int(aim)
+}
+
+spec fn makes_run(route: [Step], run: Strip?) -> Bool {
+  if run is some(strip) { reach.days_to(route, strip) is not none } else { true }
 }
 
 spec fn days_left(plan: Plan?) -> Int { plan?.route.size else 0 }
@@ -284,7 +309,8 @@ fn make_plan(season: Season, orders: Orders, known_route: [Step], keeps_fuel: Bo
     if works(morning(season), known_route, aim) { is_at_least(result, aim) }
   }
 
-  claim if works(morning(season), known_route, :keep_promises) {
+  claim if works(morning(season), known_route, :keep_promises)
+      and makes_run(known_route, orders.run) {
     days_left(result) <= known_route.size
   }
 
@@ -311,6 +337,16 @@ fn make_plan(season: Season, orders: Orders, known_route: [Step], keeps_fuel: Bo
 
 // This is only for routes that both achieve `aim`.
 fn is_worse(season: Season, orders: Orders, aim: Aim, route: [Step], other: [Step]) -> Bool {
+  claim if aim is :salvage
+      and works(morning(season), route, aim)
+      and works(morning(season), other, aim) {
+    result or does_as_well(season, route, season, other)
+  }
+
+  claim if aim is :keep_promises and makes_run(other, orders.run) {
+    result or route.size <= other.size
+  }
+
   (misses_run, other_misses_run) = (orders.is_run_missed_by(route), orders.is_run_missed_by(other))
   match aim {
     :keep_promises => (misses_run, route.size) > (other_misses_run, other.size)

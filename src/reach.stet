@@ -81,6 +81,12 @@ pub spec fn next_morning(now: Morning, step: Step) -> Morning {
   }
 }
 
+// Whether two routes wait on the same days, and fly to the same strips on the others.
+pub spec fn same_stops(route: [Step], other: [Step]) -> Bool {
+  route.size == other.size
+    and every day in 0..route.size { route[day].destination() == other[day].destination() }
+}
+
 spec fn cans_here(now: Morning) -> Int { now.cans[Int(now.at)] }
 
 spec fn sky_over(now: Morning, strip: Strip) -> Sky {

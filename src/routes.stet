@@ -131,6 +131,8 @@ pub fn takes_off_from(start: Strip, route: [Step], strip: Strip) -> Bool {
 
 // Whether two routes differ in nothing but their fuel.
 pub fn have_same_stops(route: [Step], other: [Step]) -> Bool {
+  claim result == reach.same_stops(route, other)
+
   route.map(step => step.destination()) == other.map(step => step.destination())
 }
 
