@@ -5,7 +5,9 @@ import random
 import ./loads { Load }
 import ./orders { Orders, Stock }
 import ./planner
-import ./reach { Morning, can_deliver, gets_to_pump, morning, next_morning, works }
+import ./reach {
+  Morning, can_deliver, cans_left, fuel_bill, gets_to_pump, morning, next_morning, works,
+}
 import ./routes { Aim, Step, achieves }
 import ./season { Season }
 import ./strips { Pounds, Strip, strip_count }
@@ -84,6 +86,12 @@ pub fn Game.from(
     does_as_well(old season, route_of(result.plan), old season, known_route)
   }
 
+  claim if keeps_fuel
+      and works(morning(old season), known_route, :salvage)
+      and reach.same_stops(route_of(result.plan), known_route) {
+    route_of(result.plan) == known_route
+  }
+
   plan = make_plan(season, orders, known_route, keeps_fuel)
   orders.fit_to(season.at, plan?.route else [])
 
@@ -155,6 +163,15 @@ pub fn Game.act(edit self, action: Action) {
   // some out. When it has no steps left, they've all been kept.
   claim if action is :follow_plan | :set_fuel(_) | :refuse and old @plan is some(plan) {
     does_as_well(@season, route_of(@plan), before, plan.route)
+  }
+
+  // **While its stops stand, a route spends and leaves just what it showed.** When it has no steps
+  // left, that's what has been spent and left.
+  claim if succeeds and action is :follow_plan | :refuse and old @plan is some(plan) {
+    rest = if action is :follow_plan { plan.route[1..] } else { plan.route[..] }
+    if reach.same_stops(route_of(@plan), rest) {
+      ends_alike(@season, route_of(@plan), before, plan.route)
+    }
   }
 
   // **Stocks and runs cost no promise,** take no time and move no fuel.
@@ -258,7 +275,14 @@ pub fn Game.act(edit self, action: Action) {
 }
 
 // The season as it will be when the route ends.
-pub fn Game.ending(self) -> Season { routes.ending(@season, @plan?.route else []) }
+pub fn Game.ending(self) -> Season {
+  claim if @plan is some(plan) {
+    result.spent == @season.spent + fuel_bill(morning(@season), plan.route)
+      and result.fuel.cans == cans_left(morning(@season), plan.route)
+  }
+
+  routes.ending(@season, @plan?.route else [])
+}
 
 // The aims are declared from best to worst.
 spec fn is_at_least(plan: Plan?, aim: Aim) -> Bool {
@@ -281,6 +305,11 @@ spec fn does_as_well(now: Season, route: [Step], then: Season, earlier: [Step]) 
   kept = now.kept + routes.on_time(now.loads, now.day, route)
   shown = then.kept + routes.on_time(then.loads, then.day, earlier)
   kept > shown or (kept == shown and left_out(now.loads, route) <= left_out(then.loads, earlier))
+}
+
+spec fn ends_alike(now: Season, route: [Step], then: Season, earlier: [Step]) -> Bool {
+  now.spent + fuel_bill(morning(now), route) == then.spent + fuel_bill(morning(then), earlier)
+    and cans_left(morning(now), route) == cans_left(morning(then), earlier)
 }
 
 spec fn left_out(loads: [Load], route: [Step]) -> Int {
@@ -318,10 +347,19 @@ fn make_plan(season: Season, orders: Orders, known_route: [Step], keeps_fuel: Bo
     does_as_well(season, route_of(result), season, known_route)
   }
 
+  claim if keeps_fuel
+      and works(morning(season), known_route, :salvage)
+      and reach.same_stops(route_of(result), known_route) {
+    route_of(result) == known_route
+  }
+
   for aim in Aim.all {
     is_known_good = achieves(season, known_route, aim)
     if planner.find_route(season, aim, orders) is some(route) {
       proof none_beats_keeping_all(season, route, known_route)
+      proof if reach.same_stops(route, known_route) {
+        same_stops_serve_alike(season.loads, season.day, route, known_route)
+      }
 
       // The fresh route wins a tie, since it allows for any fuel that the pilot has moved.
       is_setback = is_known_good and is_worse(season, orders, aim, route, known_route)

@@ -81,6 +81,24 @@ pub spec fn next_morning(now: Morning, step: Step) -> Morning {
   }
 }
 
+// What the route pays at the pumps.
+pub spec fn fuel_bill(now: Morning, route: [Step]) -> Int {
+  step = route.first() else return 0
+  step_bill(now, step) + fuel_bill(next_morning(now, step), route[1..])
+}
+
+pub spec fn step_bill(now: Morning, step: Step) -> Int {
+  :fly(_, fuel) = step else return 0
+  price = now.at.pump_price else return 0
+  price * max(fuel - now.aboard - cans_here(now), 0)
+}
+
+// The cans at each strip when the route ends.
+pub spec fn cans_left(now: Morning, route: [Step]) -> [Int] {
+  step = route.first() else return now.cans
+  cans_left(next_morning(now, step), route[1..])
+}
+
 // Whether two routes wait on the same days, and fly to the same strips on the others.
 pub spec fn same_stops(route: [Step], other: [Step]) -> Bool {
   route.size == other.size

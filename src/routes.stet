@@ -3,7 +3,7 @@
 part proofs/routes
 
 import ./loads { Load }
-import ./reach { can_take, days_to, gets_to_pump, morning, next_morning }
+import ./reach { can_take, cans_left, days_to, fuel_bill, gets_to_pump, morning, next_morning }
 import ./season { Season }
 import ./strips { Lane, Pounds, Strip, strip_count }
 import ./weather { forecast_days }
@@ -39,6 +39,11 @@ pub fn follow(edit season: Season, step: Step) {
     season.kept == old season.kept + on_time(before.loads, before.day, [step])
   }
 
+  // It costs only its fuel, unless winter catches the plane in the bush.
+  claim if succeeds and (season.at.has_pump() or not season.is_over()) {
+    season.spent == old season.spent + reach.step_bill(before, step)
+  }
+
   match step {
     :wait => season.wait()
     :fly(to, fuel) => {
@@ -53,6 +58,8 @@ pub fn rehearse(take season: Season, route: [Step]) -> Season? {
   claim (result is some(after) and after.at.has_pump()) == gets_to_pump(morning(old season), route)
   claim if result is some(after) and after.at.has_pump() {
     after.kept == old season.kept + on_time(old season.loads, old season.day, route)
+      and after.spent == old season.spent + fuel_bill(morning(old season), route)
+      and after.fuel.cans == cans_left(morning(old season), route)
   }
 
   spec start = season
@@ -60,7 +67,10 @@ pub fn rehearse(take season: Season, route: [Step]) -> Season? {
     invariant gets_to_pump(morning(season), route[done..]) == gets_to_pump(morning(start), route)
     invariant if gets_to_pump(morning(start), route) {
       season.kept + on_time(season.loads, season.day, route[done..])
-        == start.kept + on_time(start.loads, start.day, route)
+          == start.kept + on_time(start.loads, start.day, route)
+        and season.spent + fuel_bill(morning(season), route[done..])
+          == start.spent + fuel_bill(morning(start), route)
+        and cans_left(morning(season), route[done..]) == cans_left(morning(start), route)
     }
 
     proof on_time_today_or_later(season.loads, season.day, route[done..])
