@@ -5,7 +5,7 @@ import ./game { Action, Game }
 import ./loads { Load }
 import ./routes { Step }
 import ./season { Season }
-import ./strips { Strip }
+import ./strips { Strip, bush }
 
 fn careless_action(game: Game, edit rng: random.Rng) -> Action {
   season = game.season
@@ -20,6 +20,17 @@ fn careless_action(game: Game, edit rng: random.Rng) -> Action {
     10..=14 => :fly(Strip.all[rng.below(Strip.all.size)])
     15..=18 => :follow_plan
     else => if game.offer?.verdict is some(:reachable(_)) { :accept } else { :refuse }
+  }
+}
+
+// One action in four has to do with stocks or runs.
+fn careless_order(game: Game, edit rng: random.Rng) -> Action {
+  strip = bush[rng.below(bush.size)]
+  match rng.below(20) {
+    0 | 1 => :set_stock(strip, 100 * rng.below(21))
+    2 | 3 => :order_run(strip)
+    4 => :call_off_run
+    else => careless_action(game, edit rng)
   }
 }
 
@@ -54,12 +65,11 @@ fn accept_and_follow(take game: Game) {
   expect game.season.broken == start.broken + start.loads.count(load => load.due < start.day)
 }
 
-test "whatever the pilot does, the rules hold and a reachable offer can be delivered" (seed: Int) {
-  set_time_limit(120s)
+fn audit_season(seed: Int, pilot: fn(Game, edit random.Rng) -> Action) {
   var game = Game(seed), rng = random.new(seed), miles_flown = 0
   while not game.season.is_over() {
     before = game.season
-    game.act(careless_action(game, edit rng)) catch _ { continue }
+    game.act(pilot(game, edit rng)) catch _ { continue }
 
     season = game.season
     if season.at != before.at {
@@ -75,4 +85,14 @@ test "whatever the pilot does, the rules hold and a reachable offer can be deliv
       accept_and_follow(copy game)
     }
   }
+}
+
+test "whatever the pilot does, the rules hold and a reachable offer can be delivered" (seed: Int) {
+  set_time_limit(120s)
+  audit_season(seed, careless_action)
+}
+
+test "the same goes for a pilot who sets stocks and orders runs" (seed: Int) {
+  set_time_limit(120s)
+  audit_season(seed, careless_order)
 }
