@@ -53,6 +53,7 @@ None.
   there ends it, even by hand, and counts as a delivery. A new run replaces the old one.
 - An order for a run changes nothing if the plane is already there, or the route wouldn't make it. A
   run that the route no longer makes is called off without a question, and the screen says so.
+- If a landing's report leaves no room to say that the run is off, that goes in the plane's heading.
 - The reasons for "Out of reach" take no account of a run.
 - "Cans +500." is how the route changes the total of cans in the bush. An offer's "cans +60" compares
   that total at its route's end with the present route's. Neither shows a 0. If an offer's route
@@ -70,7 +71,7 @@ None.
   includes trading a promise that the route would keep for another, even by ordering a run or calling
   one off. Leaving a load behind doesn't ask, and nor does following the route, since its line has
   said what's late or left out.
-- Cans of 10,000 lb or more are shown in whole thousands.
+- The table of strips shows cans of 10,000 lb or more in whole thousands. The box shows them exactly.
 - A radio call brings 150 lb for $750, in any weather, and takes two days.
 - The first three days are fair. Winter closes the five northern strips for good, from day 52 to 57.
 - The season ends after day 60, or when winter reaches the plane. Ending away from a pump costs

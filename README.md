@@ -21,12 +21,20 @@ It needs a UTF-8 terminal of at least 80 by 24.
 | `1` to `4` | Fly to the strip with that number |
 | `w` | Wait a day |
 | `l` | List the loads aboard, see which the route leaves out, or leave one behind |
+| `c` | Set the stocks of cans that you want, or order a run to lay one |
 | `r` | Radio for a costly drop of fuel |
 | `?` `q` | Help, quit |
 
-To lay your first cans, press Enter to close the rules, and then `f` `3` `4` `e` Enter Enter. That
-fills up, flies to Fiddler Bar, empties the tanks, and takes back just enough to get home. The 500 lb
-that stay there now count toward every route.
+To lay your first cans, press Enter to close the rules, and then `c` `f` `+` `+` `+` `+` `+` Enter.
+That asks for a stock of 500 lb at Fiddler Bar, and orders a run there. Each Enter then takes a step
+of the route, until you're home. The 500 lb that stay there now count toward every route. By hand,
+the same trip is `f` `3` `4` `e` Enter Enter.
+
+The box that `c` opens shows each bush strip's cans now, its stock and its cans when the route ends,
+and what the route will still spend. A strip's letter, or up and down, selects it, and `+` and `-`
+change its stock. Enter orders a run to it, and `x` calls off any run. A stock never changes where you
+fly, but any route that takes off from there tops it up with its spare lift. A run sends you there,
+unless that would cost a promise or a load. Each offer says what it would do to your cans and your run.
 
 If you take a load that's out of reach, the route keeps as many promises as it can, and then delivers
 as many loads. Its line says what will be late and what it leaves out. A load that's left out stays
@@ -47,6 +55,12 @@ aboard, and crowds out fuel, until a later route takes it up or you leave it beh
   refused. Taking that step, moving fuel or refusing an offer never lowers the number of promises
   that you'll have kept when it ends, and it leaves out more loads only to keep more promises. That
   no other route would keep more is only tested.
+- **Stocks and runs.** Setting a stock, ordering a run or calling one off takes no time, moves no fuel
+  and never lowers the number of promises that your route keeps. A run only stands while the route
+  lands there, and ends when the plane does.
+- **The route's figures.** What it will spend and the cans that it will leave are worked out exactly
+  from its steps. Taking a step or refusing an offer changes neither the total spent by its end nor
+  those cans, unless its stops change.
 - **Promises and pay.** The promises that you've made add up to those kept, those broken and those
   still aboard, and the season's end breaks the last of these. Every load that lands is paid for, in
   full or by half if it's late, and nothing else earns money. The score adds up as it says above.
@@ -68,17 +82,25 @@ the routes that src/reach.stet describes in its own terms:
 
 It's also proved that an offer that's marked reachable has such a route as things now stand.
 
+When a route's fuel is worked out again, as after a stock changes, the planner panics unless the route
+has the same stops and can still be flown.
+
 ## What's only tested
 - That the search finds the best route, short of shuttling cans out, and the reasons given for "out
   of reach". It's compared with slow models on routes of up to a week, including those that have
-  late loads or leave some out.
+  late loads, leave some out or have a run to make.
+- That stocks change no stops, that stocks and a run put no offer out of reach, and that the route
+  keeps at least as many promises as it would if there had been none.
+- That stocks get all the spare lift, from the north down and at the least cost, and never cost you cans
+  that you had elsewhere in the bush. The amounts are compared with a slow model.
+- That a route picks up the fuel that it left for itself, even if you step in on the way.
 - That a route for a load to every strip takes under a second, and that the search drops a way as
   soon as its fuel runs out.
 - That the cans that an offer asks for make it reachable.
 - That a route's fuel is the cheapest for its stops.
 - Where fog and storms fall, the offers and when they lapse, the warnings, and looking up a lane.
 - The screen and the keys. As keys are pressed at random, the routes, what's late or left out, and the
-  weights, cans and forecast are read off the screen and compared with the game.
+  weights, cans, run, box and forecast are read off the screen and compared with the game.
 
 Whole seasons of careless play are also audited with separate arithmetic, and simple pilots show that
 a chain of cans beats plain hauling.
@@ -89,8 +111,10 @@ a chain of cans beats plain hauling.
 | strips, weather, loads | The country, its weather and its offers |
 | fuel, season | The fuel ledger, and the rules of flying and scoring |
 | routes, planner, search, fueling, obstacles, verdicts | Checking a route, finding one, working out its fuel, explaining why there's none, and judging an offer |
+| orders | The stocks, the run, and the fuel that a route has left for itself |
 | reach, proofs/ | What it means for a route to work, and lemmas about that. Only claims use these |
 | game, risks | The player's actions, and which of them deserve a warning |
 | app, view, panels, chart, dialogs, wording, styles, main | The interface |
-| promises.tests | The slow model of routes that fall short |
+| promises.tests | The slow model of routes that fall short, or have a run |
+| fueling.tests | The slow model of stocks |
 | audit.tests, pilots.tests | Tests that play whole seasons |
