@@ -47,8 +47,8 @@ None.
   season. Stocks never change a route's stops, or which cans in the bush its flights use.
 - Once its flights are fueled, a route uses spare lift to bring each bush strip that it takes off from
   as near its stock as it can, from Last Lantern down, and buys no extra. That fuel comes from the same
-  places in the same order, but never from cans in the bush. It's left on the first visit that can
-  spare it. Cans above a stock stay where they are, and flying by number lays nothing.
+  places in the same order, but never from cans in the bush. It's left on the way out if that
+  costs nothing. Cans above a stock stay where they are, and flying by number lays nothing.
 - A run sends the route to a bush strip. It has no weight, pay or deadline, and is no promise. Landing
   there ends it, even by hand, and counts as a delivery. A new run replaces the old one.
 - An order for a run changes nothing if the plane is already there, or the route wouldn't make it. A

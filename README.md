@@ -49,15 +49,15 @@ aboard, and crowds out fuel, until a later route takes it up or you leave it beh
   stops at the strip's limit.
 - **Routes.** A reachable offer can be accepted, and you then have a route that keeps every promise
   that isn't already overdue. Its next step is never refused, and makes no load late. You still have
-  such a route after you take that step, move fuel or refuse an offer. It's never longer than the
-  offer's route, and each step shortens it.
+  such a route after you take that step, move fuel or refuse an offer. None of those makes it longer
+  than the offer's route, and each step shortens it.
 - **Routes that fall short.** Even if a route has late loads or leaves some out, its next step is never
   refused. Taking that step, moving fuel or refusing an offer never lowers the number of promises
   that you'll have kept when it ends, and it leaves out more loads only to keep more promises. That
   no other route would keep more is only tested.
 - **Stocks and runs.** Setting a stock, ordering a run or calling one off takes no time, moves no fuel
   and never lowers the number of promises that your route keeps. A run only stands while the route
-  lands there, and ends when the plane does.
+  lands there, and landing there ends it.
 - **The route's figures.** What it will spend and the cans that it will leave are worked out exactly
   from its steps. Taking a step or refusing an offer changes neither the total spent by its end nor
   those cans, unless its stops change.
