@@ -1,7 +1,11 @@
 # Notes
 
 ## Open questions about the spec
-None.
+- Should a route that Enter carries into day 41 stop laying its stocks at once? The ticket says that
+  the route stops buying and carrying fuel for them, but rule 11 says that it spends and leaves what
+  the box showed. Rule 11 is kept. The stocks go to 0, but that route keeps its fuel for as long as I
+  only follow it and refuse offers, and its stops stand. So the box can show 0 wanted and 500 at the
+  end. Any other action drops that fuel. To drop it at once, rule 11 would need an exception.
 
 ## Rules that must always hold
 1. I never take off with more fuel and freight than that strip's weight limit.
@@ -19,6 +23,9 @@ None.
     that's reachable with none is still reachable.
 11. If I only press Enter and refuse offers, and the stops don't change, the route spends just what
     the box showed, and leaves just the cans that it showed.
+12. Stocks are cleared just once in a season, and never before day 41.
+13. Clearing them moves no fuel and costs nothing. Every can stays where it is.
+14. Clearing them changes no route's stops, and calls off no run.
 
 ## Other rules
 - A day is one flight along a lane, or a wait. The forecast covers 12 days, including today, and is
@@ -43,8 +50,14 @@ None.
 - Fuel that a route leaves for its own later use is picked up again, as far as there's lift, even if
   the route is changed. It counts as fuel aboard, and not as cans that I already had. It becomes
   ordinary cans once the route no longer takes off from there.
-- Each bush strip has a stock, from 0 to 2,000 lb in steps of 100, which starts at 0 and stands all
-  season. Stocks never change a route's stops, or which cans in the bush its flights use.
+- Each bush strip has a stock, from 0 to 2,000 lb in steps of 100, which starts at 0. Stocks never
+  change a route's stops, or which cans in the bush its flights use.
+- Every stock goes to 0, without a question, on the morning of day 41, or of day 42 if a radio call
+  skips that. The day's offers are judged afterward, and earlier routes don't plan for it. A stock
+  that's set later stands until the season ends.
+- If any stock was above 0, "Winter clears the stocks." shows for as long as the day's report does. It
+  ends the report's line, after any word that the run is off. If there's no room, it ends the route's
+  line, and if that's full too, the chart is drawn a row shorter and it goes above that.
 - Once its flights are fueled, a route uses spare lift to bring each bush strip that it takes off from
   as near its stock as it can, from Last Lantern down, and buys no extra. That fuel comes from the same
   places in the same order, but never from cans in the bush. It's left on the way out if that
