@@ -3,7 +3,7 @@ part proofs/game
 
 import random
 import ./loads { Load }
-import ./orders { Orders, Stock }
+import ./orders { Orders, Stock, clearing_day }
 import ./planner
 import ./reach {
   Morning, can_deliver, cans_left, fuel_bill, gets_to_pump, morning, next_morning, works,
@@ -255,6 +255,7 @@ pub fn Game.act(edit self, action: Action) {
   }
 
   if orders.run == season.at { orders.run = none }
+  if @season.day < clearing_day <= season.day { orders.clear_stocks() }
   if season.day != @season.day { offers = todays_offers(@seed, season) }
 
   // Fueling the same stops afresh could draw on other cans than the pilot was shown.
@@ -263,9 +264,13 @@ pub fn Game.act(edit self, action: Action) {
   // The search may not find the route in hand again. It still has to lay what it now has lift for,
   // and mustn't be lost just because its old fuel no longer fits.
   is_stale = not keeps_fuel and (orders.has_stocks() or not achieves(season, route, :salvage))
-  if is_stale or action is :set_stock(_, _) {
+
+  // A route that's only followed has to spend and leave what it showed, even for cleared stocks.
+  drops_cleared_stocks = orders.lays_cleared_stocks and action is not :follow_plan | :refuse
+  if is_stale or drops_cleared_stocks or action is :set_stock(_, _) {
     spec stale = route
     route = planner.refuel(season, route, orders)
+    orders.lays_cleared_stocks = false
     proof same_stops_serve_alike(season.loads, season.day, route, stale)
   }
 

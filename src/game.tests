@@ -1,5 +1,5 @@
 import ./samples {
-  carrying, fair_season, flour, offer_with_shortcut, stocked_season, stormy_season,
+  carrying, fair_season, flour, offer_with_shortcut, on_day, stocked_season, stormy_season,
 }
 
 test "offers come one at a time, and each is judged with the last one aboard" {
@@ -204,4 +204,14 @@ test "a route that doubled back for a run outlives it, and may serve for another
   game.act(each(Action.call_off_run, Action.order_run(:icebox_pass)))
   expect game.plan == shown
   expect game.act(:order_run(:jawbone)) fails :route_for_run(_)
+}
+
+test "a route that the search can't find again keeps its stops, and buys nothing for cleared stocks" {
+  season = carrying(on_day(40, fair_season()), [flour(190, :jawbone, due: 50)])
+  var game = Game.from(1, season, [], ferry_route)
+  game.act(:set_stock(:grubstake, 100))
+  expect game.ending().fuel.stored_in_bush() == 100
+  game.act(each(Action.wait, Action.call_for_fuel))
+  expect game.stops() == routes.stops(:anvil_bay, ferry_route)
+  expect game.ending().fuel.bought == game.ending().fuel.burned
 }

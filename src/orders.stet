@@ -5,6 +5,9 @@ import ./strips { Pounds, Strip, strip_count }
 
 pub const most_stock = 2000
 
+// The stocks are cleared on the morning that winter first shows in the forecast.
+pub const clearing_day = 41
+
 // How many pounds of cans the pilot wants at a strip in the bush.
 pub type Stock = Int where 0 <= it <= most_stock
 
@@ -16,11 +19,18 @@ pub data Orders {
   // How much of each strip's cans the route left there for its own later use. The rest are the
   // pilot's.
   stashes: [Pounds; strip_count] = [0; strip_count],
+  // Whether the route in hand may still have fuel for stocks that have been cleared.
+  lays_cleared_stocks: Bool = false,
 }
 
 pub fn Orders.stock_at(self, strip: Strip) -> Stock { @stocks[Int(strip)] }
 
 pub fn Orders.has_stocks(self) -> Bool { @stocks.any(stock => stock > 0) }
+
+pub fn Orders.clear_stocks(edit self) {
+  @lays_cleared_stocks = @has_stocks()
+  @stocks = [0; strip_count]
+}
 
 pub fn Orders.stash_at(self, strip: Strip) -> Pounds { @stashes[Int(strip)] }
 

@@ -2,10 +2,11 @@
 import random
 import ./game { Action, Game }
 import ./samples {
-  carrying, drawn_loads, drawn_season, drawn_stocks, fair_season, flour, stocked_season,
+  carrying, drawn_loads, drawn_season, drawn_stocks, fair_season, flour, on_day, stocked_season,
 }
 import ./season { with_cans }
 import ./strips { bush }
+import ./verdicts
 
 fn played(take game: Game, actions: [Action]) -> Game {
   for action in actions { game.act(action) }
@@ -115,9 +116,9 @@ test "changing a stock on the way doesn't shift the flights onto other cans" {
 }
 
 // A game that's some way along its route, with stocks, and often with cans on the way.
-fn game_under_way(edit rng: random.Rng) -> Game {
+fn game_under_way(edit rng: random.Rng, first_day: Int? = none) -> Game {
   cans = Strip.all.map(_ => 10 * max(rng.between(-30, 30), 0))
-  empty = with_cans(drawn_season(edit rng), cans)
+  empty = with_cans(drawn_season(edit rng, first_day), cans)
   season = carrying(empty, drawn_loads(empty, rng.between(1, 4), edit rng))
   var game = Game.from(1, season, [], orders: drawn_stocks(edit rng))
   for _ in 0..rng.below(6) {
@@ -158,8 +159,12 @@ test "a stock changes no stops, and costs no cans that the pilot already had" (s
 test "a stock that's changed and put back leaves the route's figures as they were" (seed: Int) {
   set_time_limit(120s)
   var rng = random.new(seed)
-  game = game_under_way(edit rng)
+  var game = game_under_way(edit rng)
   strip = bush[rng.below(bush.size)]
+
+  // Fuel for stocks that winter has cleared doesn't come back.
+  if game.orders.lays_cleared_stocks { game.act(:set_stock(strip, 0)) }
+
   again = played(game, [
     :set_stock(strip, 100 * rng.below(21)),
     :set_stock(strip, game.orders.stock_at(strip)),
@@ -190,4 +195,99 @@ test "while its stops stand, a route spends and leaves just what it said" (seed:
   }
 
   expect (game.season.spent, cans_of(game.season)) == (shown.spent, cans_of(shown))
+}
+
+test "the stocks are cleared on the day that winter first shows in the forecast" (seed: Int) {
+  var game = played(Game(seed), bush.map(strip => Action.set_stock(strip, 100)))
+  while Strip.all.all(
+    strip => game.season.weather.sky(strip, game.season.day + 11) is not :winter
+  ) {
+    expect bush.all(strip => game.orders.stock_at(strip) == 100)
+    game.act(:wait)
+  }
+
+  expect game.season.day == 41 and not game.orders.has_stocks()
+}
+
+// The route goes A›D›F›D›A, and spends $900 to leave 500 lb at Fiddler Bar.
+fn game_with_run(day: Int) -> Game {
+  game = Game.from(1, on_day(day, fair_season()), [])
+  played(game, [:set_stock(:fiddler_bar, 500), :order_run(:fiddler_bar)])
+}
+
+test "the stocks are cleared however day 40 ends, and no sooner" {
+  action: Action = each(Action.wait, Action.fly(:dogleg), Action.follow_plan, Action.call_for_fuel)
+  game = played(game_with_run(each(38..=40)), [:set_fuel(900), action])
+  expect game.orders.stock_at(:fiddler_bar) == if game.season.day < 41 { 500 } else { 0 }
+  expect game.orders.run == :fiddler_bar
+}
+
+test "a stock that's set again stands until the season ends" {
+  action: Action = each(Action.wait, Action.call_for_fuel)
+  var game = played(game_with_run(40), [action, :set_stock(:dogleg, 200), :refuse, :set_fuel(30)])
+  while not game.season.is_over() { game.act(action) }
+  expect game.orders.stock_at(:dogleg) == 200
+}
+
+test "a route that's only followed into day 41 still spends and leaves what it showed" {
+  var game = played(game_with_run(each(39, 40)), [:follow_plan, :follow_plan])
+  expect not game.orders.has_stocks()
+  while game.offer is not none { game.act(:refuse) }
+  season = at_route_end(game).season
+  expect season.spent == 900 and cans_of(season) == [(:fiddler_bar, 500)]
+}
+
+test "such a route stops laying the cleared stocks once the pilot does anything else" {
+  action: Action = each(
+    Action.wait,
+    Action.fly(:fiddler_bar),
+    Action.set_fuel(800),
+    Action.set_stock(:fiddler_bar, 0),
+    Action.order_run(:fiddler_bar),
+    Action.call_off_run,
+  )
+  season = at_route_end(played(game_with_run(40), [:follow_plan, action])).season
+  expect cans_of(season) == []
+}
+
+// Day 40, with stocks, and with a run if the route would make it.
+fn game_before_clearing(edit rng: random.Rng) -> Game {
+  var game = game_under_way(edit rng, first_day: 35)
+  while game.season.day < 40 {
+    game.act(:follow_plan) catch _ { game.act(:wait) }
+  }
+
+  game.act(:order_run(bush[rng.below(bush.size)])) catch _ {}
+  game
+}
+
+test "winter clears the stocks just as the pilot could have, the night before" (seed: Int) {
+  set_time_limit(120s)
+  var rng = random.new(seed)
+  game = game_before_clearing(edit rng)
+  bare = played(game, bush.map(strip => Action.set_stock(strip, 0)))
+  flights = game.season.at.neighbors().map(strip => Action.fly(strip))
+  for action in flights + [Action.wait, :call_for_fuel] {
+    by_hand = played(bare, [action]) catch _ { continue }
+    by_winter = played(game, [action])
+    expect by_winter.season == by_hand.season and by_winter.orders == by_hand.orders
+    expect by_winter.plan == by_hand.plan and by_winter.offer == by_hand.offer
+  }
+}
+
+test "after Enter, clearing changes the offer's fuel, but not the route or the run" (seed: Int) {
+  set_time_limit(120s)
+  var rng = random.new(seed)
+  game = game_before_clearing(edit rng)
+  cleared = played(game, [:follow_plan]) catch :route { return }
+  route = game.plan?.route else panic("it was followed")
+  season = routes.ending(game.season, route[..1])
+  var orders = Orders { ..game.orders, stashes: cleared.orders.stashes }
+  if orders.run == season.at { orders.run = none }
+  uncleared = Game.from(1, season, [], route[1..], orders, keeps_fuel: true)
+  expect cleared.season == season and not cleared.orders.has_stocks()
+  expect stops_of(cleared) == stops_of(uncleared) and cleared.orders.run == uncleared.orders.run
+  if cleared.offer is some(offer) {
+    expect offer.verdict == verdicts.judge(season, offer.load, cleared.orders)
+  }
 }

@@ -61,6 +61,11 @@ pub fn season_with_cans(take weather: Weather, cans: [(Strip, Int)]) -> Season {
   season
 }
 
+pub fn on_day(day: Int, take season: Season) -> Season {
+  while season.day < day { season.wait() }
+  season
+}
+
 pub fn carrying(take season: Season, loads: [Load]) -> Season {
   for load in loads { season.accept(load) }
   season
@@ -76,9 +81,9 @@ pub fn offer_with_shortcut() -> (Season, Load) {
 }
 
 // Some day before winter, after a pilot has wandered about and left cans here and there.
-pub fn drawn_season(edit rng: random.Rng) -> Season {
+pub fn drawn_season(edit rng: random.Rng, day: Int? = none) -> Season {
   var season = Season(Weather.generate(edit rng))
-  today = rng.between(1, 48)
+  today = day else rng.between(1, 48)
   while season.day < today {
     if season.at.has_pump() {
       season.set_fuel(season.at.limit)
