@@ -12,7 +12,10 @@ pub const can_pounds = 30
 // How much one key press changes a stock.
 pub const stock_step = 100
 
-pub type Notice = news(Text) | problem(Text) | run_off(news: Text, to: Strip)
+// What an action did, and what became of the orders because of it.
+pub data News { report: Text = "", run_off: Strip? = none, are_stocks_cleared: Bool = false }
+
+pub type Notice = news(News) | problem(Text)
 
 pub type Dialog =
   | warning(Action, Risk)
@@ -22,7 +25,7 @@ pub type Dialog =
   | help
   | quit
 
-pub data App { game: Game, notice: Notice = :news(""), dialog: Dialog? = none }
+pub data App { game: Game, notice: Notice = :news(News {}), dialog: Dialog? = none }
 
 pub fn App.new(seed: Int) -> App { App { game: Game(seed), dialog: :help } }
 
@@ -56,7 +59,7 @@ pub fn App.change_stock(edit self, strip: Strip, pounds: Int) {
 // This is private, so that a key can't skip the warning.
 fn App.act(edit self, action: Action) {
   @dialog = none
-  (before, run) = (@game.season, @game.orders.run)
+  (before, orders) = (@game.season, @game.orders)
   @game.act(action) catch e {
     @notice = :problem(match e {
       Refusal(refusal) => wording.refusal(refusal)
@@ -66,12 +69,14 @@ fn App.act(edit self, action: Action) {
     return
   }
 
-  news = wording.outcome(before, action, @game.season)
-  @notice = if run is some(to) and @game.orders.run is none and @game.season.at != to {
-    :run_off(news, to)
-  } else {
-    :news(news)
-  }
+  after = @game.season
+  @notice = :news(News {
+    report: wording.outcome(before, action, after),
+    run_off: if @game.orders.run is none and orders.run != after.at { orders.run } else { none },
+    are_stocks_cleared: after.day != before.day
+      and orders.has_stocks()
+      and not @game.orders.has_stocks(),
+  })
 }
 
 // Loads as much of `pounds` as there is here, without going over the strip's limit.

@@ -211,15 +211,18 @@ pub fn manifest_line(load: Load, today: Int, is_left_out: Bool = false) {
   ])
 }
 
-pub fn plan(game: Game) {
-  route = game.plan?.route else {
-    ui.label("No route to a pump was found.", style: styles.bad)
-    return ui.label("Wait for the weather (w), radio for fuel (r), or leave a load behind (l).")
-  }
+// `note` goes at the right of the route's line.
+pub fn plan(game: Game, note: Str) {
+  ui.row(() => {
+    line(route_summary(game))
+    ui.spacer()
+    ui.label(note)
+  })
 
-  stops = if route.is_empty() { "none" } else { wording.route(game.season.at, route) }
-  warning = shortfall(game.season, route)
-  line([styled("Route ", styles.strong), styled("{stops}  "), styled(warning, styles.bad)])
+  route = game.plan?.route else return ui.label(
+    "Wait for the weather (w), radio for fuel (r), or leave a load behind (l)."
+  )
+
   step = route.first() else return
 
   // The first line may be full, so the cans go on the second.
@@ -229,6 +232,16 @@ pub fn plan(game: Game) {
     ui.spacer()
     if cans != 0 { ui.label("Cans {wording.signed(cans)}.", style: styles.fuel) }
   })
+}
+
+// How much of its line the route takes.
+pub fn route_columns(game: Game) -> Int { route_summary(game).sum(run => run.text.char_count()) }
+
+fn route_summary(game: Game) -> List<Run> {
+  route = game.plan?.route else return [styled("No route to a pump was found.", styles.bad)]
+  stops = if route.is_empty() { "none" } else { wording.route(game.season.at, route) }
+  warning = shortfall(game.season, route)
+  [styled("Route ", styles.strong), styled("{stops}  "), styled(warning, styles.bad)]
 }
 
 // Loads that are already overdue aren't counted as late, since they're marked in the plane's panel.

@@ -83,7 +83,9 @@ pub fn offer_with_shortcut() -> (Season, Load) {
 // Some day before winter, after a pilot has wandered about and left cans here and there.
 pub fn drawn_season(edit rng: random.Rng, day: Int? = none) -> Season {
   var season = Season(Weather.generate(edit rng))
-  today = day else rng.between(1, 48)
+
+  // A radio call may take the pilot two days past this.
+  today = if day is some(chosen) { chosen - 2 } else { rng.between(1, 48) }
   while season.day < today {
     if season.at.has_pump() {
       season.set_fuel(season.at.limit)
@@ -98,7 +100,7 @@ pub fn drawn_season(edit rng: random.Rng, day: Int? = none) -> Season {
   }
 
   season.set_fuel(10 * rng.between(0, season.fuel.aboard / 10))
-  season
+  on_day(day else today, season)
 }
 
 // Loads that fit aboard together. Their deadlines are tight, and some can't be met.

@@ -19,6 +19,9 @@ const key_hints: List<List<(Text, Text)>> = [
 const least_columns = 80
 const least_rows = 24
 
+// What's said on the notice's line, in the plane's heading, and in two places for overflow.
+data Messages { notice: Text, in_heading: Text, after_route: Text = "", above_chart: Text = "" }
+
 pub fn show(edit app: App) {
   ui.with_size((columns, rows) => {
     if columns < least_columns or rows < least_rows {
@@ -27,19 +30,20 @@ pub fn show(edit app: App) {
       return
     }
 
-    main_screen(app)
+    main_screen(app, columns)
     handle_keys(edit app)
     dialogs.show(edit app)
   })
 }
 
-fn main_screen(app: App) {
+fn main_screen(app: App, columns: Int) {
   game = app.game
-  (notice, run_note) = messages(app)
+  messages = place_messages(app, columns)
   panels.header(game.season)
   ui.row(height: :fill, gap: 1, () => {
     ui.column(width: :fill, () => {
       panels.legend()
+      if not messages.above_chart.is_empty() { ui.label(messages.above_chart) }
       ui.canvas((edit frame) => chart.draw(edit frame, game))
     })
 
@@ -48,11 +52,14 @@ fn main_screen(app: App) {
 
   ui.row(height: :fixed(6), gap: 1, () => {
     ui.column(width: :fill, () => panels.offer(game))
-    ui.column(width: :fixed(side_columns), () => panels.plane(game.season, run_note))
+    ui.column(width: :fixed(side_columns), () => panels.plane(game.season, messages.in_heading))
   })
 
-  ui.column(height: :fixed(2), () => panels.plan(game))
-  ui.label(notice, style: if app.notice is :problem(_) { styles.bad } else { styles.plain })
+  ui.column(height: :fixed(2), () => panels.plan(game, messages.after_route))
+  ui.label(
+    messages.notice,
+    style: if app.notice is :problem(_) { styles.bad } else { styles.plain },
+  )
 
   var hints = List<Run>()
   for index, group in key_hints {
@@ -65,17 +72,37 @@ fn main_screen(app: App) {
   ui.styled_text(hints, wraps: false)
 }
 
-// The notice's line, and what the plane's heading says about the run.
-fn messages(app: App) -> (Text, Text) {
-  match app.notice {
-    :news(text) | :problem(text) =>
-      (text, app.game.orders.run.map(to => "Run to {to.initial()}.") else "")
-    :run_off(news, to) => {
-      // The report of a delivery may fill the line.
-      off = "The run to {to.initial()} is off."
-      if news.size + 1 + off.size <= least_columns { ("{news} {off}", "") } else { (news, off) }
+// The report of a delivery may fill the notice's line, so other news goes wherever there's room.
+fn place_messages(app: App, columns: Int) -> Messages {
+  in_heading = app.game.orders.run.map(to => "Run to {to.initial()}.") else ""
+  news = match app.notice {
+    :problem(text) => return Messages { notice: text, in_heading }
+    :news(latest) => latest
+  }
+
+  var messages = Messages { notice: news.report, in_heading }
+  if news.run_off is some(to) {
+    off = "The run to {to.initial()} is off."
+    if messages.notice.size + 1 + off.size <= least_columns {
+      messages.notice += " {off}"
+    } else {
+      messages.in_heading = off
     }
   }
+
+  if news.are_stocks_cleared {
+    cleared = "Winter clears the stocks."
+    if messages.notice.size + 1 + cleared.size <= columns {
+      messages.notice += " {cleared}"
+    } else if panels.route_columns(app.game) + 1 + cleared.size <= columns {
+      messages.after_route = cleared
+    } else {
+      // The chart is the only panel that can give up a row and still show everything.
+      messages.above_chart = cleared
+    }
+  }
+
+  messages
 }
 
 fn handle_keys(edit app: App) {

@@ -5,7 +5,7 @@ import ./loads { Load }
 import ./routes { Step, follow }
 import ./samples {
   carrying, drawn_loads, drawn_season, drawn_stocks, fair_season, flour, offer_with_shortcut,
-  stormy_season,
+  on_day, stormy_season,
 }
 import ./season { Season }
 import ./strips { Strip, bush }
@@ -484,9 +484,9 @@ fn after_each_key(start: App) -> List<App> {
 }
 
 // The middle of a season, with an offer waiting, and often with a promise in trouble.
-fn drawn_game(seed: Int) -> Game {
+fn drawn_game(seed: Int, day: Int? = none) -> Game {
   var rng = random.new(seed)
-  season = drawn_season(edit rng)
+  season = drawn_season(edit rng, day)
   loads = drawn_loads(season, rng.between(1, 4), edit rng)
   Game.from(seed, carrying(season, loads[1..]), [loads[0]])
 }
@@ -694,8 +694,8 @@ test "there's a warning before ordering a run, or calling it off, trades a promi
 }
 
 // The same as `drawn_game`, with stocks, and with a run if the route would make it.
-fn busy_game(seed: Int) -> Game {
-  var game = drawn_game(seed), rng = random.new(seed)
+fn busy_game(seed: Int, day: Int? = none) -> Game {
+  var game = drawn_game(seed, day), rng = random.new(seed)
   stocks = drawn_stocks(edit rng)
   for strip in bush { game.act(:set_stock(strip, stocks.stock_at(strip))) }
   game.act(:order_run(bush[rng.below(bush.size)])) catch _ {}
@@ -828,4 +828,161 @@ test "there's room to say that a run is off, after the longest report of a landi
     "Plane: 30 of 750 lb",
     "The run to B is off.",
   ])
+}
+
+const winter_news = "Winter clears the stocks."
+
+fn waits(days: Size) -> Text { "w".repeat(days) }
+
+fn notice_line(screen: Str) -> Text { screen.lines()[22] }
+
+// The stocks that are above 0, as the box shows them after these keys.
+fn stocks_after(seed: Int, keys: Str) -> List<(Strip, Int)> {
+  box = screen_in_season(seed, keys + "c")
+  bush.map(strip => (strip, box_row(box, strip)[1])).filter(((_, pounds)) => pounds > 0)
+}
+
+test "winter clears the stocks on day 41, and one that's set again is laid" {
+  eve = "cf+++++i+++{escape}" + waits(39)
+  expect screen_in_season(5, eve).contains("Day 40/60")
+  expect stocks_after(5, eve) == [(:icebox_pass, 300), (:fiddler_bar, 500)]
+  expect notice_line(screen_in_season(5, eve + "w")) == "A day goes by. {winter_news}"
+  expect stocks_after(5, eve + "w") == []
+
+  again = eve + "wcf+++\r"
+  expect_texts(screen_in_season(5, again), ["Route A›D›F›D›A\n", "Cans +300."])
+  expect screen_in_season(5, again + "c").contains("$700 on fuel")
+
+  home = again + "\r".repeat(4)
+  screen = screen_in_season(5, home)
+  expect_texts(screen, ["Day 45/60", "Score -700"])
+  expect notice_line(screen) == "Landed at Anvil Bay." and not screen.contains(winter_news)
+  expect cans_after(5, home) == [(:fiddler_bar, 300)]
+  expect stocks_after(5, home) == [(:fiddler_bar, 300)]
+}
+
+test "clearing the stocks leaves the cans where they are" {
+  keys = "cf+++++\r" + "\r".repeat(4) + waits(36)
+  expect_texts(screen_in_season(5, keys), ["Day 41/60", winter_news, "Score -900"])
+  expect cans_after(5, keys) == [(:fiddler_bar, 500)]
+  run = screen_in_season(5, keys + "cf\r")
+  expect route_line(run) == "Route A›D›F›D›A" and not run.lines()[21].contains("Cans")
+  box = screen_in_season(5, keys + "cf\rc")
+  expect box_row(box, :fiddler_bar) == [500, 0, 500] and box.contains("$400 on fuel")
+}
+
+test "with no stocks, winter says nothing, and doesn't clear one that's set later" {
+  later = waits(40) + "cf++{escape}w"
+  (keys, day) = each((waits(40), 41), (later, 42))
+  screen = screen_in_season(5, keys)
+  expect screen.contains("Day {day}/60") and not screen.contains(winter_news)
+  expect notice_line(screen) == "A day goes by."
+  expect stocks_after(5, later) == [(:fiddler_bar, 200)]
+}
+
+test "if a radio call skips day 41, the stocks are cleared on day 42" {
+  keys = "cf+++++{escape}" + waits(39) + "r\r"
+  screen = screen_in_season(5, keys)
+  expect_texts(screen, ["Day 42/60", "Score -750", "> Anvil Bay    900  150"])
+  expect notice_line(screen) == "A passing Cub drops 150 lb of fuel in cans. {winter_news}"
+  expect stocks_after(5, keys) == []
+}
+
+test "a run outlasts its stock, and buys only the fuel that it burns" {
+  screen = screen_in_season(5, waits(39) + "cf+++++\rw")
+  expect_texts(screen, ["Day 41/60", winter_news, "Run to F.", "Route A›D›F›D›A\n"])
+  expect screen.lines()[21] == "Enter load 400 lb of fuel for $400, and fly to Dogleg"
+}
+
+test "fuel that's flown into day 41 by hand isn't left for a cleared stock" {
+  keys = "cd++{escape}" + waits(39) + "f3"
+  screen = screen_in_season(7, keys)
+  expect screen.contains("Day 41/60")
+  expect screen.lines()[20..23]
+    == ["Route D›C", "Enter fly to Cinder Town", "Landed at Dogleg. {winter_news}"]
+  landed = screen_in_season(7, keys + "\r")
+  expect landed.contains("fuel 700 ") and landed.count("▮") == 1
+}
+
+test "the next season's stocks are cleared on its own day 41" {
+  keys = "cf+{escape}" + waits(60) + "pcf+{escape}" + waits(40)
+  expect screen_in_season(5, keys).contains(winter_news) and stocks_after(5, keys) == []
+}
+
+test "Enter ends day 40 without a question, and the route keeps to the box's figures" {
+  keys = waits(39) + "cf+++++\r"
+  box = screen_in_season(5, keys + "c")
+  expect box_row(box, :fiddler_bar) == [0, 500, 500] and box.contains("$900 on fuel")
+  expect_texts(screen_in_season(5, keys + "\r"), ["Day 41/60", winter_news, "Cans +500."])
+  expect box_row(screen_in_season(5, keys + "\rc"), :fiddler_bar) == [0, 0, 500]
+  end = keys + "\r".repeat(6)
+  expect_texts(screen_in_season(5, end), ["Score -900", "Route none"])
+  expect cans_after(5, end) == [(:fiddler_bar, 500)]
+}
+
+test "winter's news lasts as long as the day's report, and isn't given for the pilot's own doing" {
+  morning = "cf+{escape}" + waits(40)
+  expect screen_in_season(5, morning + "c{escape}l{escape}?\r").contains(winter_news)
+  expect not screen_in_season(5, morning + each("n", "e", "+", "w")).contains(winter_news)
+  expect not screen_in_season(5, morning + "cf+-{escape}").contains(winter_news)
+}
+
+// The lines on day 41, after Enter lands a load at Cinder Town with the `others` still aboard.
+fn lines_after_delivery(stock: Str, others: [Load], columns: Size = 80) -> List<Text> {
+  load = Load { ..flour(10, :cinder_town, due: 40), cargo: :coffee, pay: 12_345 }
+  season = carrying(on_day(40, stormy_season(:last_lantern, 40, 20)), [load] + others)
+  var app = App { game: Game.from(1, season, []) }, session = ui.Session.new((columns, 24))
+  session.send_keys("cl{stock}f\r\r", uses_alt: false)
+  render(edit session, edit app).lines().map(line => "{line}")
+}
+
+test "after a long report, winter's news ends the route's line, unless the terminal is wider" {
+  var expected = lines_after_delivery("", [])
+  report = "Landed at Cinder Town. Coffee and sugar delivered on time, for $12,345."
+  expect expected[22] == report and expected[14].ends_with("Run to F.")
+  expected[20] = expected[20].pad_end(55) + winter_news
+  expect lines_after_delivery("+", []) == expected
+  expect lines_after_delivery("+", [], columns: 96)[22] == report
+  expect lines_after_delivery("+", [], columns: 97)[22] == "{report} {winter_news}"
+}
+
+test "if the route's line is full too, the chart makes room for winter's news" {
+  others = [flour(10, :icebox_pass, due: 41), flour(10, :last_lantern, due: 50)]
+  (quiet, told) = (lines_after_delivery("", others), lines_after_delivery("+", others))
+  expect quiet[20].ends_with("A load will be late. Leaves out L.")
+  expect told[2].starts_with(winter_news)
+  expect told[..2] == quiet[..2] and told[14..] == quiet[14..]
+  for row in 2..14 {
+    expect told[row].char_list()[36..] == quiet[row].char_list()[36..]
+  }
+
+  marks = told[3..14].flat_map(line => copy line.char_list()[..36])
+  expect Strip.all.all(strip => marks.has(Char(strip.initial()[0])))
+
+  // The route's line was just one column short.
+  expect lines_after_delivery("+", others, columns: 81)[20] == "{quiet[20]} {winter_news}"
+}
+
+test "there's room for winter's news on the day that the weather calls off a run" {
+  season = on_day(40, stormy_season(:dogleg, 42, 18))
+  expect notice_line(screen_after("cd+\rw", [], season))
+    == "A day goes by. The run to D is off. {winter_news}"
+  radioed = screen_after("cd+\rr\r", [], season)
+  expect notice_line(radioed) == "A passing Cub drops 150 lb of fuel in cans. The run to D is off."
+  expect route_line(radioed) == "Route none".pad_end(55) + winter_news
+}
+
+test "whichever key ends day 40, winter's news shows once, and the screen is true" (seed: Int) {
+  set_time_limit(120s)
+  game = busy_game(seed, day: 40)
+  expect game.season.day == 40
+  var results = after_each_key(App { game }) + after_each_key(App { game, dialog: :radio })
+  for edit app in results {
+    if app.dialog is some(:warning(_, _)) { app.go_ahead() }
+    var session = ui.Session.new((80, 24))
+    screen = render(edit session, edit app)
+    check_app(screen, app)
+    is_due = game.orders.has_stocks() and app.game.season.day > 40
+    expect screen.count(winter_news) == if is_due { 1 } else { 0 }
+  }
 }
