@@ -1,6 +1,7 @@
 // The boxes that open over the main screen. While one is open, only its own keys work.
 import extra/term_ui as ui
 import ./app { App, can_pounds, stock_step }
+import ./orders { clearing_day }
 import ./panels
 import ./routes
 import ./season { broken_penalty, drop_days, drop_pounds, drop_price, kept_bonus, recovery_fee }
@@ -105,7 +106,7 @@ fn cans(edit app: App, selected: Size) {
 const rules: List<Text> = [
   "You have a small plane and {last_day} days. A flight takes a day, and burns a pound of fuel a mile. Fuel and freight together must fit the limit of the strip that you take off from.",
   "Only two towns ($) sell fuel, and the best jobs are too far for one tank. So when you're light, fill up and leave cans in the bush. Fiddler Bar is a good place to start. Press c to have routes lay them for you.",
-  "Each strip's row ends in a {forecast_days}-day forecast. Be in a town when winter comes. You score your profit, +{kept_bonus} for each promise kept and -{broken_penalty} for each one broken.",
+  "Each strip's row ends in a {forecast_days}-day forecast. On day {clearing_day}, winter shows there and clears the stocks. Be in a town when winter comes. You score your profit, +{kept_bonus} for each promise kept and -{broken_penalty} for each one broken.",
 ]
 
 const keys: List<(Text, Text)> = [

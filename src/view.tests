@@ -219,6 +219,7 @@ test "the help fits the screen, and so do the keys below it" {
   expect screen_after("?").contains("radio for costly fuel") and not screen_after("?").contains("…")
   expect screen_after("?\r").contains("? help  q quit")
   expect screen_after("?").contains("Press c") and screen_after("?").contains("order a run")
+  expect_texts(screen_after("?"), ["day 41", "clears the stocks.", "one broken."])
   expect screen_after("?").contains("enter play")
   expect screen_after("").lines()[23]
     == "+/- fuel f fill e empty  1-4 fly w wait  l loads c cans r radio  ? help  q quit"
