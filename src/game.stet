@@ -72,6 +72,7 @@ pub fn Game.from(
   keeps_fuel: Bool = false,
 ) -> Game {
   claim identical(result.season, old season)
+  claim result.orders.stocks == old orders.stocks
   claim result.orders.run is none or result.orders.run == old orders.run
   claim every aim: Aim {
     if works(morning(old season), known_route, aim) { is_at_least(result.plan, aim) }
@@ -180,6 +181,29 @@ pub fn Game.act(edit self, action: Action) {
       and if old @plan is some(plan) {
         is_at_least(@plan, plan.aim) and does_as_well(@season, route_of(@plan), before, plan.route)
       }
+  }
+
+  // **Stocks are cleared just once,** as day 41 is reached, since time never runs back. Apart from
+  // that, only the pilot changes one.
+  claim @season.day >= before.day
+  claim every strip: Strip {
+    @orders.stock_at(strip) == match action {
+      :set_stock(chosen, stock) if chosen == strip => stock
+      else => if before.day < 41 <= @season.day { 0 } else { (old @orders).stock_at(strip) }
+    }
+  }
+
+  // **Clearing them moves no fuel and costs nothing.** That day ends as any other would.
+  claim if succeeds and not @season.is_over() {
+    match action {
+      :wait => is_just_step(@season, before, :wait)
+      :fly(to) => is_just_step(@season, before, :fly(to, before.fuel.aboard))
+      :follow_plan => is_just_step(@season, before, route_of(old @plan)[0])
+      :call_for_fuel => @season.fuel.aboard == before.fuel.aboard and every strip: Strip {
+        strip == before.at or @season.fuel.stored_at(strip) == before.fuel.stored_at(strip)
+      }
+      else => true
+    }
   }
 
   // An order that's taken stands, and landing there ends it.
@@ -315,6 +339,12 @@ spec fn does_as_well(now: Season, route: [Step], then: Season, earlier: [Step]) 
 spec fn ends_alike(now: Season, route: [Step], then: Season, earlier: [Step]) -> Bool {
   now.spent + fuel_bill(morning(now), route) == then.spent + fuel_bill(morning(then), earlier)
     and cans_left(morning(now), route) == cans_left(morning(then), earlier)
+}
+
+// The plane, its fuel, the cans and the costs have changed by the step, and by nothing else.
+spec fn is_just_step(now: Season, then: Season, step: Step) -> Bool {
+  identical(morning(now), next_morning(morning(then), step))
+    and now.spent == then.spent + reach.step_bill(morning(then), step)
 }
 
 spec fn left_out(loads: [Load], route: [Step]) -> Int {

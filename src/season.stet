@@ -228,6 +228,7 @@ pub fn Season.call_for_fuel(edit self) {
   }
 
   claim @at == old @at and @fuel.aboard == old @fuel.aboard and @promised == old @promised
+  claim @day >= old @day
   claim @is_over() or (@day == old @day + 2 and @loads == old @loads)
 
   if @is_over() { fail Refusal.season_over }
