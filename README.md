@@ -36,6 +36,12 @@ change its stock. Enter orders a run to it, and `x` calls off any run. A stock n
 fly, but any route that takes off from there tops it up with its spare lift. A run sends you there,
 unless that would cost a promise or a load. Each offer says what it would do to your cans and your run.
 
+Winter first shows in the forecast on day 41. That morning every stock goes to 0, or on day 42 if a
+radio call skips it. Your cans, your route's stops and any run stay as they are, and a stock that you
+set afterward stands until the season ends. The route stops laying the cleared stocks, with one
+exception. If you ended day 40 with Enter, it still spends and leaves what the box showed, until its
+stops change or you do anything but follow it and refuse offers. To drop that fuel, press `c` `-`.
+
 If you take a load that's out of reach, the route keeps as many promises as it can, and then delivers
 as many loads. Its line says what will be late and what it leaves out. A load that's left out stays
 aboard, and crowds out fuel, until a later route takes it up or you leave it behind.
@@ -58,6 +64,9 @@ aboard, and crowds out fuel, until a later route takes it up or you leave it beh
 - **Stocks and runs.** Setting a stock, ordering a run or calling one off takes no time, moves no fuel
   and never lowers the number of promises that your route keeps. A run only stands while the route
   lands there, and landing there ends it.
+- **Clearing the stocks.** They all go to 0 when day 41 is reached or skipped, which happens just once.
+  At any other time, only you change one. The fuel, the cans and the costs change only by the wait,
+  flight or radio call that ended the day.
 - **The route's figures.** What it will spend and the cans that it will leave are worked out exactly
   from its steps. Taking a step or refusing an offer changes neither the total spent by its end nor
   those cans, unless its stops change.
@@ -93,6 +102,8 @@ has the same stops and can still be flown.
   keeps at least as many promises as it would if there had been none.
 - That stocks get all the spare lift, from the north down and at the least cost, and never cost you cans
   that you had elsewhere in the bush. The amounts are compared with a slow model.
+- That clearing the stocks changes no stops and calls off no run, and how the route and that day's
+  offers are then fueled. It's compared with clearing them by hand, and with not clearing them.
 - That a route picks up the fuel that it left for itself, even if you step in on the way.
 - That a route for a load to every strip takes under a second, and that the search drops a way as
   soon as its fuel runs out.
