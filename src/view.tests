@@ -352,7 +352,8 @@ fn check_screen(screen: Str, game: Game) {
       or lines[20].contains(if late == 1 { " A load will" } else { " {late} loads will" })
     var initials = left_out.map(load => load.to.initial()).sorted()
     initials.dedup()
-    expect (lines[20].cut_text("Leaves out ").1 else "") == match initials.size {
+    about_route = lines[20].trim_suffix(" {winter_news}").trim_end()
+    expect (about_route.cut_text("Leaves out ").1 else "") == match initials.size {
       0 => ""
       1..=4 => "{initials.join(", ")}."
       else => "{initials.size} strips."
@@ -973,8 +974,7 @@ test "there's room for winter's news on the day that the weather calls off a run
   expect route_line(radioed) == "Route none".pad_end(55) + winter_news
 }
 
-test "whichever key ends day 40, winter's news shows once, and the screen is true" (seed: Int) {
-  set_time_limit(120s)
+fn check_keys_on_day_40(seed: Int) {
   game = busy_game(seed, day: 40)
   expect game.season.day == 40
   var results = after_each_key(App { game }) + after_each_key(App { game, dialog: :radio })
@@ -986,4 +986,13 @@ test "whichever key ends day 40, winter's news shows once, and the screen is tru
     is_due = game.orders.has_stocks() and app.game.season.day > 40
     expect screen.count(winter_news) == if is_due { 1 } else { 0 }
   }
+}
+
+test "whichever key ends day 40, winter's news shows once, and the screen is true" (seed: Int) {
+  set_time_limit(120s)
+  check_keys_on_day_40(seed)
+}
+
+test "winter's news can share its line with a strip that's left out" {
+  check_keys_on_day_40(17_179_869_188)
 }
