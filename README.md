@@ -51,25 +51,24 @@ aboard, and crowds out fuel, until a later route takes it up or you leave it beh
   A flight along a lane that keeps those rules and has the fuel is never refused.
 - **Fuel.** Every pound that's bought is aboard, in cans or burned. Only a flight burns any, and it
   burns exactly its lane's length. None is free, and away from a pump only the radio brings any.
-  Cans change only at the strip where the plane is, and are used before the pump. Loading by hand
-  stops at the strip's limit.
+  Cans change only at the strip where the plane is, and a town's cans are used before its pump.
+  Loading by hand stops at the strip's limit.
 - **Routes.** A reachable offer can be accepted, and you then have a route that keeps every promise
   that isn't already overdue. Its next step is never refused, and makes no load late. You still have
-  such a route after you take that step, move fuel or refuse an offer. None of those makes it longer
-  than the offer's route, and each step shortens it.
+  such a route after you press Enter, move fuel or refuse an offer. It gets no longer than the offer's
+  route, and each Enter shortens it.
 - **Routes that fall short.** Even if a route has late loads or leaves some out, its next step is never
-  refused. Taking that step, moving fuel or refusing an offer never lowers the number of promises
-  that you'll have kept when it ends, and it leaves out more loads only to keep more promises. That
-  no other route would keep more is only tested.
-- **Stocks and runs.** Setting a stock, ordering a run or calling one off takes no time, moves no fuel
-  and never lowers the number of promises that your route keeps. A run only stands while the route
-  lands there, and landing there ends it.
-- **Clearing the stocks.** They all go to 0 when day 41 is reached or skipped, which happens just once.
-  At any other time, only you change one. The fuel, the cans and the costs change only by the wait,
-  flight or radio call that ended the day.
-- **The route's figures.** What it will spend and the cans that it will leave are worked out exactly
-  from its steps. Taking a step or refusing an offer changes neither the total spent by its end nor
-  those cans, unless its stops change.
+  refused. If you only press Enter, move fuel and refuse offers, you keep at least as many promises as
+  it showed, though not always the same ones. It leaves out more loads only to keep more promises.
+  That no other route would keep more is only tested.
+- **Stocks and runs.** Setting a stock, ordering a run or calling one off takes no time and moves no
+  fuel. Your route then keeps at least as many promises as it showed just before. That you do as well
+  on later days as you would have without the stock or run isn't proved. A run only stands while the
+  route lands there, and landing there ends it.
+- **Clearing the stocks.** They all go to 0 just once, when day 41 is reached or skipped. That moves no
+  fuel and costs nothing. At any other time, only you change a stock.
+- **The route's figures.** What it will spend and the cans that it will leave are exact. If you only
+  press Enter and refuse offers, and its stops don't change, that's just what it spends and leaves.
 - **Promises and pay.** The promises that you've made add up to those kept, those broken and those
   still aboard, and the season's end breaks the last of these. Every load that lands is paid for, in
   full or by half if it's late, and nothing else earns money. The score adds up as it says above.
@@ -78,7 +77,9 @@ aboard, and crowds out fuel, until a later route takes it up or you leave it beh
   its own day on, and nothing that you do changes the weather.
 
 The proofs stop short of the screen and the keys, and take the map's limits, pumps and lanes as
-given. They don't rule out a crash, or a game that marks nothing reachable.
+given. They don't rule out a crash, or a game that marks nothing reachable. The route is planned again
+after every action, so even Enter may change its stops. Nothing is proved about keeping a route if you
+wait with `w` or fly by number, even when that's its next step.
 
 ## What's checked as it runs
 The search isn't trusted. On every call, before an offer is marked reachable, its route is flown on a
@@ -99,9 +100,11 @@ has the same stops and can still be flown.
   of reach". It's compared with slow models on routes of up to a week, including those that have
   late loads, leave some out or have a run to make.
 - That stocks change no stops, that stocks and a run put no offer out of reach, and that the route
-  keeps at least as many promises as it would if there had been none.
-- That stocks get all the spare lift, from the north down and at the least cost, and never cost you cans
-  that you had elsewhere in the bush. The amounts are compared with a slow model.
+  keeps at least as many promises as it would with none. Also that a stock never costs you cans that
+  you had elsewhere in the bush. These tests compare only the routes that are planned from one
+  position. Over several days each rule can fail, as REVIEWS.md shows.
+- That stocks get all the spare lift, from the north down and at the least cost. The amounts are
+  compared with a slow model.
 - That clearing the stocks changes no stops and calls off no run, and how the route and that day's
   offers are then fueled. It's compared with clearing them by hand, and with not clearing them.
 - That a route picks up the fuel that it left for itself, even if you step in on the way.
