@@ -46,3 +46,45 @@ Each input starts on day 1, with the rules closed, and was seen in the built gam
 - **Should an offer be judged by a route in hand that doubles back?** Seed 21, `c g Enter y c x`: the
   eggs for Cinder Town, the very next stop, are "Out of reach", and need "70 at G". `y Enter` leaves the
   stops as they were, and following them keeps both promises.
+
+## 2027-01-08, again, at aaef39c
+The last review was mostly about stocks, so I looked at plain hauling, leaving loads behind, and the
+terminal. Throwaway pilots played about 8,000 seasons and 30,000 short openings. Nearly half of the
+seasons, and all of the openings, compared each route that was shown with what Enter then flew, or with
+the same stops fueled afresh. The rest laid chains of cans and then hoarded loads, and no action took
+over 0.1 s. Nothing panicked. In the built game I tried resizing from 1 by 1 to 130 by 40, Ctrl-Z, bad
+and negative seeds, no terminal, and 30 runs of random keys typed both singly and in one burst. Those
+were all right. The code hasn't changed, so the bugs above still stand.
+
+Each input starts on day 1, with the rules closed, and was seen in the built game.
+
+### Bugs
+4. **Enter shuttles cans out unasked, which can cost far more than the route that I accepted.** NOTES.md
+   says that after a pump, a route "doesn't double back until it has delivered something". README.md
+   lets Enter change the stops, but not break that rule. It needs no stock, run or load that's out of
+   reach, and happened in 101 of 1,582 seasons for a pilot who only answers offers, follows and waits.
+   - Seed 817, `f 3 4 e Enter Enter n y`, then 10 Enters. Right: the offer's A›C›G·›F··›I›L›J›G›C, for
+     $730 and 330 lb of my cans. Seen: A›C›G›C›G›J›L›J›G·›C, for $1,830. It leaves 250 lb at G, and
+     goes back to C for more, having delivered nothing. It saves a day, and my cans go unused.
+   - Seed 200, `f 3 4 e Enter Enter y n y`, then 9 Enters. Right: A›C›G›F··›I›L›J›G›C, with "Cans -320."
+     Seen: A›C›G›F›G›J›L›J›G›C, which ferries my cans from F to G, and burns 460 lb of them.
+   - Seed 25, `y`, then 10 Enters, is the shortest. Shown: A›B›E›F›D›C›G›J›L›I›F›D›A, for $1,990. Seen:
+     A›B›D›A›D›F›I›L›J›G›C, for $1,180. Here the shuttle is cheaper, so the offer misleads the other way.
+5. **After I leave a load behind, a route that doubles back can waste money and cans.** NOTES.md says
+   that its flights use the fuel aboard, then cans in towns, the cheaper pump and the dearer, and "cans
+   in the bush only for the rest". README.md says that its fuel is the cheapest for its stops.
+   - Seed 364, `n y y l x`, then 7 Enters. Right: $1,310 for A›C›G›C›G›J›G›C, as it is if I first press
+     `c - Escape`, which changes no stock. Seen: $1,490 for the same stops. It leaves A with 180 lb of
+     lift to spare, and buys that at C for $2 a pound.
+   - Seed 522, `y y n n l x f`. Right: it flies with the 690 lb that I just bought, and spends $660
+     more, as after `c - Escape`. Seen: "leave 170 lb of fuel here", and it spends $1,000 more.
+   - Seed 375, `f 3 4 e Enter Enter c d Enter c g Enter y c e Enter y c x y n l x y n Enter n n n l x f`,
+     then 6 Enters. Right: 220 lb left at F, as when I fly the first two stops by `3 2`. Seen: it
+     unloads 120 lb at C, takes that from my cans at F instead, and leaves 100.
+
+### Known gaps, for the owner to decide
+- **Should Enter give up a run, unasked, for a late load that costs more than it pays?** Seed 30189,
+  `y Enter n n n n n w n n n n c j Enter Enter Enter`: one flight short of J, the run is off, and the
+  route turns back for eggs that it had left out. Following it takes ten days and $740 more, for $592.
+  Likewise on seed 30418, `y y y y Enter`, Enter goes on to spend $640 on late letters that pay $127.
+  Nothing shows the loss, unless I compare the box with the list of loads.
