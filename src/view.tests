@@ -996,3 +996,24 @@ test "whichever key ends day 40, winter's news shows once, and the screen is tru
 test "winter's news can share its line with a strip that's left out" {
   check_keys_on_day_40(17_179_869_188)
 }
+
+fn step_line(screen: Str) -> Text { screen.lines()[21] }
+
+test "after a load is left behind, a route that doubles back buys at the cheaper pump" {
+  screen = screen_in_season(364, "nyylx")
+  expect route_line(screen) == "Route A›C›G›C›G›J›G›C"
+  expect step_line(screen).starts_with("Enter load 730 lb ")
+  expect screen_in_season(364, "nyylxc").contains("$1,310 on fuel")
+}
+
+test "such a route flies with the fuel that the pilot has just bought" {
+  expect step_line(screen_in_season(522, "yynnlxf")) == "Enter fly to Cinder Town"
+  expect screen_in_season(522, "yynnlxfc").contains("$660 on fuel")
+}
+
+test "such a route doesn't unload in town, and then take cans from the bush" {
+  keys = "f34e\r\rcd\rcg\ryce\rycxynlxyn\rnnnlxf"
+  expect route_line(screen_in_season(375, keys)) == "Route C›G›F›G›J›G›C"
+  expect step_line(screen_in_season(375, keys)).ends_with("Cans -280.")
+  expect cans_after(375, keys + "\r".repeat(6)).has((:fiddler_bar, 220))
+}
