@@ -1,8 +1,9 @@
-// Holds a route's stocks to a slow model. It moves no fuel, but finds the tightest bottleneck by
-// trying every set of takeoffs.
+// Holds a route's fuel and stocks to a slow model. It moves no fuel, but finds the tightest
+// bottleneck by trying every set of takeoffs.
 import random
+import ./game { Game }
 import ./planner
-import ./samples { carrying, drawn_loads, drawn_season, drawn_stocks }
+import ./samples { carrying, drawn_loads, drawn_season, drawn_stocks, fickle_games }
 import ./season { with_cans }
 
 // `lift` is how much fuel it can take beyond what it burns.
@@ -65,6 +66,14 @@ fn most_used(takeoffs: [Takeoff], supply: Supply, wanted: [Int]) -> Int {
   least
 }
 
+// The least that the pumps could charge for the flights, and for leaving `laid`.
+fn least_bill(takeoffs: [Takeoff], supply: Supply, laid: [Int]) -> Int {
+  used = takeoffs.sum(takeoff => takeoff.miles) + laid.sum()
+  free = most_used(takeoffs, Supply { ..supply, pumps: [] }, laid)
+  cheap = most_used(takeoffs, Supply { ..supply, pumps: [:anvil_bay] }, laid)
+  (cheap - free) + 2 * (used - cheap)
+}
+
 fn check_stocks(seed: Int) {
   var rng = random.new(seed)
   empty = with_cans(drawn_season(edit rng), Strip.all.map(_ => 10 * max(rng.between(-30, 30), 0)))
@@ -100,9 +109,7 @@ fn check_stocks(seed: Int) {
     expect expected <= after.fuel.stored_at(strip) <= max(expected, without.fuel.stored_at(strip))
   }
 
-  free = most_used(takeoffs, Supply { ..supply, pumps: [] }, laid)
-  cheap = most_used(takeoffs, Supply { ..supply, pumps: [:anvil_bay] }, laid)
-  expect after.spent - season.spent == (cheap - free) + 2 * (used - cheap)
+  expect after.spent - season.spent == least_bill(takeoffs, supply, laid)
 }
 
 test "stocks get all the lift that's spare, from the north down, at the least cost" (seed: Int) {
@@ -112,4 +119,43 @@ test "stocks get all the lift that's spare, from the north down, at the least co
 
 test "a stock waits for a later visit, if another can only be laid from what's aboard" {
   check_stocks(549755813858)
+}
+
+fn check_thrift(game: Game) {
+  (season, orders) = (game.season, game.orders)
+  route = game.plan?.route else return
+  takeoffs = takeoffs_of(season, route)
+
+  // This is all the fuel there is, apart from the pilot's cans in the bush.
+  var supply = Supply {
+    aboard: season.fuel.aboard,
+    cans: Strip.all.map(strip => if strip.has_pump() {
+      season.fuel.stored_at(strip)
+    } else {
+      orders.stash_at(strip)
+    }),
+    pumps: [:anvil_bay, :cinder_town],
+  }
+
+  var laid = List.filled(strip_count, 0), taken = 0
+  needed = takeoffs.sum(takeoff => takeoff.miles) - most_used(takeoffs, supply, laid)
+  (drawn, after) = (routes.cans_drawn(season, route), game.ending())
+  for strip in bush {
+    index = Int(strip)
+    taken += max(drawn[index] - supply.cans[index], 0)
+    supply.cans[index] = max(supply.cans[index], drawn[index])
+
+    // Only a stock is worth buying for, though winter may have cleared it since.
+    untouched = season.fuel.stored_at(strip) - supply.cans[index]
+    stock = if orders.lays_cleared_stocks { 2000 } else { orders.stock_at(strip) }
+    laid[index] = max(min(after.fuel.stored_at(strip), stock) - untouched, 0)
+  }
+
+  expect taken == needed
+  expect after.spent - season.spent == least_bill(takeoffs, supply, laid)
+}
+
+test "after any action, no other fueling takes fewer cans, or as few for less" (seed: Int) {
+  set_time_limit(120s)
+  for game in fickle_games(seed) { check_thrift(game) }
 }

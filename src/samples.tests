@@ -1,8 +1,9 @@
 // Situations that the tests of several modules start from.
 import random
+import ./game { Action, Game }
 import ./loads { Load }
 import ./orders { Orders }
-import ./season { Season }
+import ./season { Season, with_cans }
 import ./strips { Pounds, Strip, bush }
 import ./weather { Weather }
 
@@ -121,4 +122,53 @@ pub fn drawn_stocks(edit rng: random.Rng) -> Orders {
   }
 
   orders
+}
+
+// The route goes a long way for one load, and only has the fuel because it first doubles back for
+// another, which is listed first. The search won't find that route again once the errand is over.
+fn game_with_errand(seed: Int, edit rng: random.Rng) -> Game {
+  loop {
+    cans = Strip.all.map(_ => 10 * max(rng.between(-40, 20), 0))
+    season = with_cans(on_day(rng.between(1, 45), Season(Weather.generate(edit rng))), cans)
+    due = season.day + 11
+    far = flour(10 * rng.between(10, 30), bush[rng.below(5)], due)
+    errand = flour(10 * rng.between(1, 15), bush[rng.between(5, 9)], due)
+    if Game.from(seed, carrying(season, [far]), []).plan?.aim == :keep_promises { continue }
+    game = Game.from(seed, carrying(season, [errand, far]), drawn_loads(season, 3, edit rng))
+    if game.plan?.aim == :keep_promises { return game }
+  }
+}
+
+fn fickle_action(game: Game, edit rng: random.Rng) -> Action {
+  season = game.season
+  room = max(season.at.limit - season.freight(), 0)
+  neighbors = season.at.neighbors()
+  strip = bush[rng.below(bush.size)]
+  match rng.below(24) {
+    0 | 1 => :accept
+    2 => :refuse
+    3 => :abandon(0)
+    4 => :order_run(strip)
+    5 => :call_off_run
+    6 | 7 => :set_fuel(if season.at.has_pump() { room } else { min(room, season.fuel_at_hand()) })
+    8 => :set_fuel(10 * rng.between(0, season.fuel.aboard / 10))
+    9 => if rng.below(3) == 0 { :call_for_fuel } else { :wait }
+    10 => :fly(neighbors[rng.below(neighbors.size)])
+    11 | 12 => :set_stock(strip, 100 * rng.below(4))
+    else => :follow_plan
+  }
+}
+
+// Each position that a fickle pilot gets into, who often starts by leaving the errand behind.
+pub fn fickle_games(seed: Int) -> List<Game> {
+  var rng = random.new(seed)
+  var game = game_with_errand(seed, edit rng)
+  if rng.below(2) == 0 { game.act(:abandon(0)) }
+  var games: List<Game> = [game]
+  for _ in 0..50 {
+    game.act(fickle_action(game, edit rng)) catch _ { continue }
+    games.push(game)
+  }
+
+  games
 }
