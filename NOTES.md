@@ -26,6 +26,8 @@
 12. Stocks are cleared just once in a season, and never before day 41.
 13. Clearing them moves no fuel and costs nothing. Every can stays where it is.
 14. Clearing them changes no route's stops, and calls off no run.
+15. No way of fueling a route's flights uses fewer of my cans in the bush, or uses as few and costs
+    less.
 
 ## Other rules
 - A day is one flight along a lane, or a wait. The forecast covers 12 days, including today, and is
@@ -46,7 +48,8 @@
 - A route is chosen for the most promises, then the most loads, late ones included, then making the
   run, and then the fewest days and miles. So is an offer's, so a run can bring an offer within reach.
 - Its flights use the fuel aboard, then cans in the towns on its way, then the cheaper pump and the
-  dearer, and cans in the bush only for the rest.
+  dearer, and cans in the bush only for the rest. That's worked out afresh whenever I accept a load,
+  leave one behind, move fuel, fly by number, wait or radio, whether or not the route doubles back.
 - Fuel that a route leaves for its own later use is picked up again, as far as there's lift, even if
   the route is changed. It counts as fuel aboard, and not as cans that I already had. It becomes
   ordinary cans once the route no longer takes off from there.

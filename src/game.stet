@@ -61,15 +61,14 @@ pub fn Game.new(seed: Int) -> Game {
   Game.from(seed, season, todays_offers(seed, season))
 }
 
-// `known_route` is a route that may still work, in case the search finds none as good. With
-// `keeps_fuel`, it's also kept if the search finds the same stops.
+// `known_route` is a route that may still work, in case the search finds none as good. It's also
+// kept, with its fuel, if the search finds the same stops.
 pub fn Game.from(
   seed: Int,
   take season: Season,
   take offers: List<Load>,
   known_route: [Step] = [],
   take orders: Orders = Orders {},
-  keeps_fuel: Bool = false,
 ) -> Game {
   claim identical(result.season, old season)
   claim result.orders.stocks == old orders.stocks
@@ -87,13 +86,12 @@ pub fn Game.from(
     does_as_well(old season, route_of(result.plan), old season, known_route)
   }
 
-  claim if keeps_fuel
-      and works(morning(old season), known_route, :salvage)
+  claim if works(morning(old season), known_route, :salvage)
       and reach.same_stops(route_of(result.plan), known_route) {
     route_of(result.plan) == known_route
   }
 
-  plan = make_plan(season, orders, known_route, keeps_fuel)
+  plan = make_plan(season, orders, known_route)
   orders.fit_to(season.at, plan?.route else [])
 
   var offer: Offer? = none
@@ -282,23 +280,11 @@ pub fn Game.act(edit self, action: Action) {
   if @season.day < clearing_day <= season.day { orders.clear_stocks() }
   if season.day != @season.day { offers = todays_offers(@seed, season) }
 
-  // Fueling the same stops afresh could draw on other cans than the pilot was shown.
-  keeps_fuel = action is :follow_plan | :refuse | :set_stock(_, _) | :order_run(_) | :call_off_run
+  spec stale = route
+  route = fueled_after(action, season, route, edit orders)
+  proof same_stops_serve_alike(season.loads, season.day, route, stale)
 
-  // The search may not find the route in hand again. It still has to lay what it now has lift for,
-  // and mustn't be lost just because its old fuel no longer fits.
-  is_stale = not keeps_fuel and (orders.has_stocks() or not achieves(season, route, :salvage))
-
-  // A route that's only followed has to spend and leave what it showed, even for cleared stocks.
-  drops_cleared_stocks = orders.lays_cleared_stocks and action is not :follow_plan | :refuse
-  if is_stale or drops_cleared_stocks or action is :set_stock(_, _) {
-    spec stale = route
-    route = planner.refuel(season, route, orders)
-    orders.lays_cleared_stocks = false
-    proof same_stops_serve_alike(season.loads, season.day, route, stale)
-  }
-
-  next = Game.from(@seed, season, offers, route, orders, keeps_fuel)
+  next = Game.from(@seed, season, offers, route, orders)
   if action is :order_run(strip) and next.orders.run is none { fail Missing.route_for_run(strip) }
   self = next
 }
@@ -367,7 +353,23 @@ fn todays_offers(seed: Int, season: Season) -> List<Load> {
   loads.offers(season.at, season.day, edit rng)
 }
 
-fn make_plan(season: Season, orders: Orders, known_route: [Step], keeps_fuel: Bool) -> Plan? {
+// The route in hand, with the fuel that it should have now that `action` has been taken.
+fn fueled_after(action: Action, season: Season, route: [Step], edit orders: Orders) -> List<Step> {
+  // A route that's only followed has to spend and leave what it showed, even for cleared stocks.
+  if action is :follow_plan | :refuse { return route }
+
+  had_cleared_stocks = replace(edit orders.lays_cleared_stocks, false)
+  match action {
+    :order_run(_) | :call_off_run if not had_cleared_stocks => route
+
+    // The flights keep to the same cans, so that a stock at one strip doesn't run down another.
+    :set_stock(_, _) | :order_run(_) | :call_off_run =>
+      planner.refuel(season, route, orders, routes.cans_drawn(season, route))
+    else => planner.refuel(season, route, orders)
+  }
+}
+
+fn make_plan(season: Season, orders: Orders, known_route: [Step]) -> Plan? {
   claim if result is some(plan) { works(morning(season), plan.route, plan.aim) }
   claim every aim: Aim {
     if works(morning(season), known_route, aim) { is_at_least(result, aim) }
@@ -382,8 +384,7 @@ fn make_plan(season: Season, orders: Orders, known_route: [Step], keeps_fuel: Bo
     does_as_well(season, route_of(result), season, known_route)
   }
 
-  claim if keeps_fuel
-      and works(morning(season), known_route, :salvage)
+  claim if works(morning(season), known_route, :salvage)
       and reach.same_stops(route_of(result), known_route) {
     route_of(result) == known_route
   }
@@ -396,9 +397,9 @@ fn make_plan(season: Season, orders: Orders, known_route: [Step], keeps_fuel: Bo
         same_stops_serve_alike(season.loads, season.day, route, known_route)
       }
 
-      // The fresh route wins a tie, since it allows for any fuel that the pilot has moved.
+      // The fresh route wins a tie, unless it would only change the fuel that the pilot was shown.
       is_setback = is_known_good and is_worse(season, orders, aim, route, known_route)
-      is_repeat = is_known_good and keeps_fuel and routes.have_same_stops(route, known_route)
+      is_repeat = is_known_good and routes.have_same_stops(route, known_route)
       if not is_setback and not is_repeat { return Plan { aim, route } }
     }
 

@@ -70,7 +70,8 @@ test "a reachable offer's route outlives its acceptance, even if the search can'
   var game = Game { seed: 1, season, offer, queue: [flour(10, :dogleg, due: 9)], plan: none }
   for action in [Action.accept, :refuse, :set_fuel(900), :set_fuel(0)] {
     game.act(action)
-    expect game.plan == Plan { aim: :keep_promises, route: ferry_route }
+    expect game.plan?.aim == :keep_promises
+    expect game.stops() == routes.stops(:anvil_bay, ferry_route)
   }
 
   for _ in ferry_route { game.act(:follow_plan) }

@@ -8,7 +8,7 @@ import ./orders { Orders }
 import ./reach { morning, works }
 import ./routes { Aim, Step, achieves }
 import ./season { Season }
-import ./strips { Strip }
+import ./strips { Pounds, Strip, strip_count }
 import ./weather { Weather, forecast_days }
 
 // Finds the route that keeps the most promises, then delivers the most loads, then makes the run,
@@ -24,16 +24,20 @@ pub fn find_route(season: Season, aim: Aim, orders: Orders = Orders {}) -> List<
   route
 }
 
-// Works out a route's fuel again, or returns it as it was if its stops can't be flown. Its flights
-// use the same cans as before, so that a stock at one strip doesn't run down another.
-pub fn refuel(season: Season, route: [Step], orders: Orders) -> List<Step> {
+// Works out a route's fuel again, or returns it as it was if its stops can't be flown. Of the cans
+// in the bush, its flights use those in `allotted` first.
+pub fn refuel(
+  season: Season,
+  route: [Step],
+  orders: Orders,
+  allotted: [Pounds; strip_count] = [0; strip_count],
+) -> List<Step> {
   claim reach.same_stops(result, route)
   claim if works(morning(season), route, :salvage) { works(morning(season), result, :salvage) }
 
   if not fueling.has_room(season, route) { return route }
   stops = routes.stops(season.at, route)
-  :enough(refueled) =
-    fueling.fuel(season, stops, orders, routes.cans_drawn(season, route)) else return route
+  :enough(refueled) = fueling.fuel(season, stops, orders, allotted) else return route
   is_spoiled = achieves(season, route, :salvage) and not achieves(season, refueled, :salvage)
   if is_spoiled or not routes.have_same_stops(refueled, route) { panic("only the fuel changes") }
   refueled
