@@ -1017,3 +1017,66 @@ test "such a route doesn't unload in town, and then take cans from the bush" {
   expect step_line(screen_in_season(375, keys)).ends_with("Cans -280.")
   expect cans_after(375, keys + "\r".repeat(6)).has((:fiddler_bar, 220))
 }
+
+// The strips that the plane is at, from now until it has taken this many steps of its route.
+fn way_flown(seed: Int, keys: Str, steps: Size) -> Text {
+  List
+    .filled_by(steps + 1, taken => {
+      title =
+        screen_in_season(seed, keys + "\r".repeat(taken)).cut_text("> ").1 else panic("no plane")
+      "{title.first_bytes(1)}"
+    })
+    .join("")
+}
+
+test "Enter doesn't turn back for more fuel, to save a day" {
+  accepted = "f34e\r\rny"
+  expect route_line(screen_in_season(817, accepted)) == "Route A›C›G·›F··›I›L›J›G›C"
+  expect screen_in_season(817, accepted + "c").contains("$730 on fuel")
+
+  at_grubstake = accepted + "\r\r"
+  for keys in ["", "n", "-", "+", "cb+{escape}", "n-+cb+{escape}"] {
+    expect route_line(screen_in_season(817, at_grubstake + keys)) == "Route G·›F··›I›L›J›G›C"
+  }
+
+  end = at_grubstake + "\r".repeat(9)
+  expect_texts(screen_in_season(817, end), ["> Cinder Town", "Day 16/60", "Kept 1 ", "Score 1,030"])
+  expect cans_after(817, end) == [(:fiddler_bar, 170)]
+}
+
+test "Enter doesn't ferry the pilot's cans to another strip" {
+  keys = "f34e\r\ryny"
+  expect_texts(screen_in_season(200, keys), ["Route A›C›G›F··›I›L›J›G›C\n", "Cans -320."])
+  expect way_flown(200, keys, 10) == "ACGFFFILJGC"
+  end = keys + "\r".repeat(10)
+  expect_texts(screen_in_season(200, end), ["Day 15/60", "Kept 2 ", "Score 865"])
+  expect cans_after(200, end) == [(:fiddler_bar, 180)]
+}
+
+test "a stock doesn't turn the route back, but one more promise does" {
+  keys = "f34e\r\rnyyy\rcb+++++{escape}\r\r"
+  expect route_line(screen_in_season(2165, keys)) == "Route E›F›D›A  Leaves out K."
+  landed = screen_in_season(2165, keys + "\r")
+  expect notice_line(landed).contains("delivered on time")
+  expect route_line(landed) == "Route F›D›A›D›F›I›K··›I›F›D›A"
+  end = keys + "\r".repeat(13)
+  expect_texts(screen_in_season(2165, end), ["Day 20/60", "Kept 3  Broken 0  Score -255"])
+  expect cans_after(2165, end) == [(:fiddler_bar, 370), (:brant_spit, 60)]
+}
+
+test "a stock doesn't send the route off to burn the cans at another strip" {
+  keys = "f34e\r\rnyy\rcd++{escape}\r"
+  expect route_line(screen_in_season(133, keys)) == "Route D›A  Leaves out J."
+  expect_texts(screen_in_season(133, keys + "\r"), ["Day 7/60", "Score -825"])
+  expect cans_after(133, keys + "\r") == [(:fiddler_bar, 500), (:dogleg, 120)]
+}
+
+test "Enter doesn't call off a run to deliver a late load" {
+  keys = "y\rnnnnnwnnnncj\r\r\r"
+  screen = screen_in_season(30189, keys)
+  expect_texts(screen, ["> Grubstake", "Run to J."])
+  expect route_line(screen) == "Route G›J›G›C  Leaves out K."
+  expect_texts(screen_in_season(30189, keys + "\r\r\r"), [
+    "> Cinder Town", "Day 7/60", "Score -720",
+  ])
+}
