@@ -164,6 +164,14 @@ pub fn Game.act(edit self, action: Action) {
     does_as_well(@season, route_of(@plan), before, plan.route)
   }
 
+  // **A route keeps its stops to its end,** unless other stops keep more promises.
+  claim if succeeds
+      and action is :follow_plan | :refuse | :set_fuel(_) | :set_stock(_, _)
+      and old @plan is some(plan) {
+    rest = if action is :follow_plan { plan.route[1..] } else { plan.route[..] }
+    goes_on(@season, route_of(@plan), rest)
+  }
+
   // **While its stops stand, a route spends and leaves just what it showed.** When it has no steps
   // left, that's what has been spent and left.
   claim if succeeds and action is :follow_plan | :refuse and old @plan is some(plan) {
@@ -320,6 +328,15 @@ spec fn does_as_well(now: Season, route: [Step], then: Season, earlier: [Step]) 
   kept = now.kept + routes.on_time(now.loads, now.day, route)
   shown = then.kept + routes.on_time(then.loads, then.day, earlier)
   kept > shown or (kept == shown and left_out(now.loads, route) <= left_out(then.loads, earlier))
+}
+
+// The route has the same stops as the `rest` of the one in hand, unless that has ended or this
+// keeps more promises.
+spec fn goes_on(season: Season, route: [Step], rest: [Step]) -> Bool {
+  rest.size == 0
+    or reach.same_stops(route, rest)
+    or routes.on_time(season.loads, season.day, route)
+      > routes.on_time(season.loads, season.day, rest)
 }
 
 spec fn ends_alike(now: Season, route: [Step], then: Season, earlier: [Step]) -> Bool {
