@@ -28,6 +28,8 @@
 14. Clearing them changes no route's stops, and calls off no run.
 15. No way of fueling a route's flights uses fewer of my cans in the bush, or uses as few and costs
     less.
+16. While I only follow a route, refuse offers, move fuel and set stocks, its stops change before its
+    end only to keep more promises.
 
 ## Other rules
 - A day is one flight along a lane, or a wait. The forecast covers 12 days, including today, and is
@@ -47,6 +49,10 @@
 - Fuel can't be sold back. What's unloaded in a town stays in cans, which are used before the pump.
 - A route is chosen for the most promises, then the most loads, late ones included, then making the
   run, and then the fewest days and miles. So is an offer's, so a run can bring an offer within reach.
+- A route keeps its stops to its end while I press Enter, refuse offers, move fuel or set stocks. If a
+  route from here keeps more promises, it takes over, and it may turn back. Saving days or miles, or
+  delivering another late load, is no reason to change. Once the route has ended, or after any other
+  action, it's chosen afresh.
 - Its flights use the fuel aboard, then cans in the towns on its way, then the cheaper pump and the
   dearer, and cans in the bush only for the rest. That's worked out afresh whenever I accept a load,
   leave one behind, move fuel, fly by number, wait or radio, whether or not the route doubles back.
@@ -74,7 +80,7 @@
 - "Cans +500." is how the route changes the total of cans in the bush. An offer's "cans +60" compares
   that total at its route's end with the present route's. Neither shows a 0. If an offer's route
   doesn't make the run, "Calls off the run." replaces its line about days and fuel.
-- A route doesn't shuttle cans out unasked: after a pump, it doesn't double back until it has
+- No route is chosen that shuttles cans out unasked: after a pump, it doesn't double back until it has
   delivered something. If the load or the run that it doubled back for is gone, a route that's
   already in hand is still kept while there's fuel for its stops, rather than one that does less.
 - A load that the route leaves out stays aboard, and weighs on every takeoff. Only the pilot can

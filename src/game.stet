@@ -62,13 +62,15 @@ pub fn Game.new(seed: Int) -> Game {
 }
 
 // `known_route` is a route that may still work, in case the search finds none as good. It's also
-// kept, with its fuel, if the search finds the same stops.
+// kept, with its fuel, if the search finds the same stops. With `keeps_stops`, it lasts to its end,
+// unless another keeps more promises.
 pub fn Game.from(
   seed: Int,
   take season: Season,
   take offers: List<Load>,
   known_route: [Step] = [],
   take orders: Orders = Orders {},
+  keeps_stops: Bool = false,
 ) -> Game {
   claim identical(result.season, old season)
   claim result.orders.stocks == old orders.stocks
@@ -91,7 +93,11 @@ pub fn Game.from(
     route_of(result.plan) == known_route
   }
 
-  plan = make_plan(season, orders, known_route)
+  claim if keeps_stops and works(morning(old season), known_route, :salvage) {
+    goes_on(old season, route_of(result.plan), known_route)
+  }
+
+  plan = make_plan(season, orders, known_route, keeps_stops)
   orders.fit_to(season.at, plan?.route else [])
 
   var offer: Offer? = none
@@ -221,7 +227,7 @@ pub fn Game.act(edit self, action: Action) {
     promises_lost(@season) == promises_lost(old @season)
   }
 
-  // Though it's planned again after each action, it never grows, and each step shortens it.
+  // Such a route never grows, and each step shortens it.
   claim if succeeds and is_at_least(old @plan, :keep_promises) {
     match action {
       :follow_plan => days_left(@plan) < days_left(old @plan)
@@ -292,7 +298,8 @@ pub fn Game.act(edit self, action: Action) {
   route = fueled_after(action, season, route, edit orders)
   proof same_stops_serve_alike(season.loads, season.day, route, stale)
 
-  next = Game.from(@seed, season, offers, route, orders)
+  keeps_stops = action is :follow_plan | :refuse | :set_fuel(_) | :set_stock(_, _)
+  next = Game.from(@seed, season, offers, route, orders, keeps_stops)
   if action is :order_run(strip) and next.orders.run is none { fail Missing.route_for_run(strip) }
   self = next
 }
@@ -386,7 +393,7 @@ fn fueled_after(action: Action, season: Season, route: [Step], edit orders: Orde
   }
 }
 
-fn make_plan(season: Season, orders: Orders, known_route: [Step]) -> Plan? {
+fn make_plan(season: Season, orders: Orders, known_route: [Step], keeps_stops: Bool) -> Plan? {
   claim if result is some(plan) { works(morning(season), plan.route, plan.aim) }
   claim every aim: Aim {
     if works(morning(season), known_route, aim) { is_at_least(result, aim) }
@@ -406,6 +413,11 @@ fn make_plan(season: Season, orders: Orders, known_route: [Step]) -> Plan? {
     route_of(result) == known_route
   }
 
+  claim if keeps_stops and works(morning(season), known_route, :salvage) {
+    goes_on(season, route_of(result), known_route)
+  }
+
+  stands = keeps_stops and not known_route.is_empty() and achieves(season, known_route, :salvage)
   for aim in Aim.all {
     is_known_good = achieves(season, known_route, aim)
     if planner.find_route(season, aim, orders) is some(route) {
@@ -417,7 +429,9 @@ fn make_plan(season: Season, orders: Orders, known_route: [Step]) -> Plan? {
       // The fresh route wins a tie, unless it would only change the fuel that the pilot was shown.
       is_setback = is_known_good and is_worse(season, orders, aim, route, known_route)
       is_repeat = is_known_good and routes.have_same_stops(route, known_route)
-      if not is_setback and not is_repeat { return Plan { aim, route } }
+      is_needless =
+        stands and routes.promises_kept(season, route) <= routes.promises_kept(season, known_route)
+      if not is_setback and not is_repeat and not is_needless { return Plan { aim, route } }
     }
 
     if is_known_good { return Plan { aim, route: known_route } }

@@ -216,3 +216,12 @@ test "a route that the search can't find again keeps its stops, and buys nothing
   expect game.stops() == routes.stops(:anvil_bay, ferry_route)
   expect game.ending().fuel.bought == game.ending().fuel.burned
 }
+
+test "a load that a route left out waits for that route to end, if it would only be late" {
+  loads = [flour(10, :dogleg, due: 9), flour(10, :cinder_town, due: 1)]
+  var game = Game.from(1, carrying(stormy_season(:cinder_town, 1, 12), loads), [])
+  game.act(:follow_plan)
+  expect game.stops() == [:anvil_bay]
+  game.act(:follow_plan)
+  expect game.stops().last() == :cinder_town
+}

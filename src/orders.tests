@@ -284,7 +284,7 @@ test "after Enter, clearing changes the offer's fuel, but not the route or the r
   season = routes.ending(game.season, route[..1])
   var orders = Orders { ..game.orders, stashes: cleared.orders.stashes }
   if orders.run == season.at { orders.run = none }
-  uncleared = Game.from(1, season, [], route[1..], orders)
+  uncleared = Game.from(1, season, [], route[1..], orders, keeps_stops: true)
   expect cleared.season == season and not cleared.orders.has_stocks()
   expect stops_of(cleared) == stops_of(uncleared) and cleared.orders.run == uncleared.orders.run
   if cleared.offer is some(offer) {

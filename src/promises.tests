@@ -4,7 +4,7 @@ import ./fueling
 import ./game { Game }
 import ./orders { Orders }
 import ./routes { Step }
-import ./samples { carrying, drawn_loads, drawn_season, drawn_stocks }
+import ./samples { carrying, drawn_loads, drawn_season, drawn_stocks, fickle_games }
 import ./season { Season }
 import ./strips { Strip, bush }
 
@@ -152,4 +152,14 @@ test "following the route keeps as many promises as it showed on any day" (seed:
   }
 
   expect game.season.kept >= shown
+}
+
+test "a route in hand gives way as soon as another would keep more promises" (seed: Int) {
+  set_time_limit(120s)
+  for game in fickle_games(seed) {
+    season = game.season
+    fresh = Game.from(seed, season, [])
+    expect rank(season, stops_of(season, game.plan?.route else [])).0
+      <= rank(season, stops_of(season, fresh.plan?.route else [])).0
+  }
 }
