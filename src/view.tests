@@ -1080,3 +1080,15 @@ test "Enter doesn't call off a run to deliver a late load" {
     "> Cinder Town", "Day 7/60", "Score -720",
   ])
 }
+
+test "waiting by hand, as the route would, asks nothing and keeps a route that doubles back" {
+  screen = screen_in_season(1, waits(5) + "cg\rycxw")
+  expect not screen.contains("Are you sure?")
+  expect route_line(screen) == "Route A›C›G›C›G›J›G·›C"
+}
+
+test "so does flying the route's next step by number" {
+  screen = screen_in_season(21, "cg\rycxf2")
+  expect not screen.contains("Are you sure?")
+  expect route_line(screen) == "Route C›G›C›G›J·›G›C"
+}
