@@ -1,5 +1,7 @@
+import ./risks
 import ./samples {
-  carrying, fair_season, flour, offer_with_shortcut, on_day, stocked_season, stormy_season,
+  carrying, fair_season, fickle_games, flour, offer_with_shortcut, on_day, stocked_season,
+  stormy_season,
 }
 
 test "offers come one at a time, and each is judged with the last one aboard" {
@@ -224,4 +226,26 @@ test "a load that a route left out waits for that route to end, if it would only
   expect game.stops() == [:anvil_bay]
   game.act(:follow_plan)
   expect game.stops().last() == :cinder_town
+}
+
+// Takes the route's next step by `w`, or by number with the fuel that Enter would take.
+fn check_step_by_hand(take game: Game) {
+  step = game.plan?.route.first() else return
+  var entered = copy game
+  entered.act(:follow_plan)
+
+  var action = Action.wait
+  if step is :fly(to, fuel) {
+    game.act(:set_fuel(fuel))
+    action = :fly(to)
+  }
+
+  expect risks.risk_of(game, action) is none
+  game.act(action)
+  expect game.stops() == entered.stops() and game.orders.run == entered.orders.run
+}
+
+test "the route's own step by hand asks nothing, and leaves the same stops as Enter" (seed: Int) {
+  set_time_limit(120s)
+  for game in fickle_games(seed) { check_step_by_hand(game) }
 }
