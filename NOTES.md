@@ -30,6 +30,8 @@
     less.
 16. While I only follow a route, refuse offers, move fuel and set stocks, its stops change before its
     end only to keep more promises.
+17. Taking the route's own step by hand, with the fuel that Enter would take, leaves me with the same
+    stops as Enter does.
 
 ## Other rules
 - A day is one flight along a lane, or a wait. The forecast covers 12 days, including today, and is
@@ -49,10 +51,11 @@
 - Fuel can't be sold back. What's unloaded in a town stays in cans, which are used before the pump.
 - A route is chosen for the most promises, then the most loads, late ones included, then making the
   run, and then the fewest days and miles. So is an offer's, so a run can bring an offer within reach.
-- A route keeps its stops to its end while I press Enter, refuse offers, move fuel or set stocks. If a
-  route from here keeps more promises, it takes over, and it may turn back. Saving days or miles, or
-  delivering another late load, is no reason to change. Once the route has ended, or after any other
-  action, it's chosen afresh.
+- A route keeps its stops to its end while I press Enter, refuse offers, move fuel or set stocks, and
+  when I take its next step by `w` or by number, if there's still fuel for them. If a route from here
+  keeps more promises, it takes over, and it may turn back. Saving days or miles, or delivering
+  another late load, is no reason to change. Once the route has ended, or after any other action,
+  it's chosen afresh.
 - Its flights use the fuel aboard, then cans in the towns on its way, then the cheaper pump and the
   dearer, and cans in the bush only for the rest. That's worked out afresh whenever I accept a load,
   leave one behind, move fuel, fly by number, wait or radio, whether or not the route doubles back.
@@ -92,7 +95,8 @@
 - A key asks first if it would cost a promise, strand the plane or let winter take it. That
   includes trading a promise that the route would keep for another, even by ordering a run or calling
   one off. Leaving a load behind doesn't ask, and nor does following the route, since its line has
-  said what's late or left out.
+  said what's late or left out. Its own step by hand counts as following it, if there's still fuel
+  for its stops.
 - The table of strips shows cans of 10,000 lb or more in whole thousands. The box shows them exactly.
 - A radio call brings 150 lb for $750, in any weather, and takes two days.
 - The first three days are fair. Winter closes the five northern strips for good, from day 52 to 57.

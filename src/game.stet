@@ -178,6 +178,15 @@ pub fn Game.act(edit self, action: Action) {
     goes_on(@season, route_of(@plan), rest)
   }
 
+  // **So does its own step by hand,** with the fuel that Enter would take.
+  claim if old @plan is some(plan)
+      and plan.route.size > 0
+      and is_by_hand(action, plan.route[0], before) {
+    succeeds
+      and goes_on(@season, route_of(@plan), plan.route[1..])
+      and does_as_well(@season, route_of(@plan), before, plan.route)
+  }
+
   // **While its stops stand, a route spends and leaves just what it showed.** When it has no steps
   // left, that's what has been spent and left.
   claim if succeeds and action is :follow_plan | :refuse and old @plan is some(plan) {
@@ -290,6 +299,15 @@ pub fn Game.act(edit self, action: Action) {
     }
   }
 
+  is_own_step = @is_own_step(action)
+  if is_own_step {
+    proof if @plan is some(plan) { rest_works(morning(@season), route, plan.aim) }
+    proof routes.on_time_today_or_later(@season.loads, @season.day, route)
+    proof same_are_left_out(@season.loads, route)
+    prove season.kept == @season.kept + routes.on_time(@season.loads, @season.day, [route[0]])
+    route.remove(0)
+  }
+
   if orders.run == season.at { orders.run = none }
   if @season.day < clearing_day <= season.day { orders.clear_stocks() }
   if season.day != @season.day { offers = todays_offers(@seed, season) }
@@ -298,10 +316,19 @@ pub fn Game.act(edit self, action: Action) {
   route = fueled_after(action, season, route, edit orders)
   proof same_stops_serve_alike(season.loads, season.day, route, stale)
 
-  keeps_stops = action is :follow_plan | :refuse | :set_fuel(_) | :set_stock(_, _)
+  keeps_stops = is_own_step or action is :follow_plan | :refuse | :set_fuel(_) | :set_stock(_, _)
   next = Game.from(@seed, season, offers, route, orders, keeps_stops)
   if action is :order_run(strip) and next.orders.run is none { fail Missing.route_for_run(strip) }
   self = next
+}
+
+// Whether the action takes the route's next step by hand, with whatever fuel is aboard.
+pub fn Game.is_own_step(self, action: Action) -> Bool {
+  match @plan?.route.first() {
+    some(:wait) => action is :wait
+    some(:fly(to, _)) => action == :fly(to)
+    none => false
+  }
 }
 
 // The season as it will be when the route ends.
@@ -344,6 +371,13 @@ spec fn goes_on(season: Season, route: [Step], rest: [Step]) -> Bool {
     or reach.same_stops(route, rest)
     or routes.on_time(season.loads, season.day, route)
       > routes.on_time(season.loads, season.day, rest)
+}
+
+spec fn is_by_hand(action: Action, step: Step, season: Season) -> Bool {
+  match step {
+    :wait => action is :wait
+    :fly(to, fuel) => action is :fly(chosen) and chosen == to and fuel == season.fuel.aboard
+  }
 }
 
 spec fn ends_alike(now: Season, route: [Step], then: Season, earlier: [Step]) -> Bool {

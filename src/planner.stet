@@ -43,4 +43,7 @@ pub fn refuel(
   refueled
 }
 
-fn has_fuel(season: Season, stops: [Strip]) -> Bool { fueling.fuel(season, stops) is :enough(_) }
+// This is only for stops that follow the lanes, with room for the fuel that each flight burns.
+pub fn has_fuel(season: Season, stops: [Strip]) -> Bool {
+  fueling.fuel(season, stops) is :enough(_)
+}

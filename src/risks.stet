@@ -1,6 +1,7 @@
 // Spots an action that the player might regret, by trying it on a copy of the game.
 import ./game { Action, Game }
 import ./loads { Load }
+import ./planner
 import ./routes
 
 pub table Risk   | warning: Str {
@@ -18,6 +19,12 @@ pub fn risk_of(game: Game, action: Action) -> Risk? {
 
   // An action that's refused does no harm.
   after.act(action) catch _ { return none }
+
+  // Nor does the route's own step by hand, as long as there's still fuel for its stops.
+  if game.is_own_step(action) and game.plan is some(plan) {
+    rest = routes.stops(after.season.at, plan.route[1..])
+    if planner.has_fuel(after.season, rest) { return none }
+  }
 
   if action is :accept and game.offer?.verdict is not some(:reachable(_)) { return :out_of_reach }
   if after.plan is none and (game.plan is not none or after.season.is_over()) { return :stranding }

@@ -1,5 +1,6 @@
 // A Session runs the view with no terminal.
 import random
+import ./fueling
 import ./game { Game }
 import ./loads { Load }
 import ./routes { Step, follow }
@@ -448,9 +449,12 @@ fn is_on_time(game: Game, load: Load) -> Bool {
   mornings.find_bytes(load.to.initial()) is some(days) and game.season.day + days - 1 <= load.due
 }
 
-fn is_next_step(take before: Game, after: Game) -> Bool {
-  before.act(:follow_plan) catch _ { return false }
-  before == after
+// Whether the plane has taken the route's next step, by Enter or by hand, with fuel for the rest.
+fn is_next_step(before: Game, after: Game) -> Bool {
+  stops = routes.stops(before.season.at, before.plan?.route else [])
+  stops.first() == after.season.at
+    and after.season.day == before.season.day + 1
+    and fueling.fuel(after.season, stops[1..]) is :enough(_)
 }
 
 fn check_no_harm(before: Game, after: Game) {
@@ -1091,4 +1095,17 @@ test "so does flying the route's next step by number" {
   screen = screen_in_season(21, "cg\rycxf2")
   expect not screen.contains("Are you sure?")
   expect route_line(screen) == "Route C›G›C›G›J·›G›C"
+}
+
+test "the route's own step by number needs only fuel enough for its stops, and asks if it has less" {
+  season = carrying(fair_season(), [flour(10, :dogleg, due: 1), flour(10, :fiddler_bar, due: 9)])
+  enough = screen_after("{"+".repeat(14)}3", [], season)
+  expect not enough.contains("Are you sure?") and route_line(enough) == "Route D›F›D›A"
+  expect screen_after("{"+".repeat(4)}3", [], season).contains("Are you sure?")
+}
+
+test "the route's own step by hand doesn't ask as the deadline of a load that's left out goes by" {
+  loads = [flour(10, :dogleg, due: 9), flour(440, :last_lantern, due: 1)]
+  expect screen_after("f3", [], carrying(fair_season(), loads)).contains("Landed at Dogleg.")
+  expect screen_after("f1", [], carrying(fair_season(), loads)).contains("Are you sure?")
 }
