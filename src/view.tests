@@ -1109,3 +1109,23 @@ test "the route's own step by hand doesn't ask as the deadline of a load that's 
   expect screen_after("f3", [], carrying(fair_season(), loads)).contains("Landed at Dogleg.")
   expect screen_after("f1", [], carrying(fair_season(), loads)).contains("Are you sure?")
 }
+
+test "a stock's fuel stays aboard on the way out, where it brings an offer within reach" {
+  keys = "nnyycd+{escape}\r"
+  expect step_line(screen_in_season(5131, keys)).starts_with("Enter fly to Fiddler Bar ")
+  offered = screen_in_season(5131, keys + "\r")
+  expect_texts(offered, ["To Grubstake", "Reachable", "\nF›G›C›G›J›G›C cans -100\n"])
+  expect step_line(screen_in_season(5131, keys + "\r\r"))
+    .starts_with("Enter leave 100 lb of fuel here, and fly to Cinder Town ")
+}
+
+test "a stock that's carried on is left on the way back" {
+  keys = "fycd++++{escape}\r\r"
+  expect_texts(screen_in_season(1135, keys), [
+    "fuel 580 ",
+    "To Icebox Pass",
+    "Reachable",
+    "\nF›I›F›D›A cans -240\n",
+  ])
+  expect cans_after(1135, keys + "\r\r") == [(:dogleg, 380)]
+}
