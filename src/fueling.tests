@@ -74,11 +74,15 @@ fn least_bill(takeoffs: [Takeoff], supply: Supply, laid: [Int]) -> Int {
   (cheap - free) + 2 * (used - cheap)
 }
 
-fn check_stocks(seed: Int) {
+fn drawn_job(seed: Int) -> (Season, Orders) {
   var rng = random.new(seed)
   empty = with_cans(drawn_season(edit rng), Strip.all.map(_ => 10 * max(rng.between(-30, 30), 0)))
   season = carrying(empty, drawn_loads(empty, rng.between(1, 4), edit rng))
-  orders = drawn_stocks(edit rng)
+  (season, drawn_stocks(edit rng))
+}
+
+fn check_stocks(seed: Int) {
+  (season, orders) = drawn_job(seed)
   plain = planner.find_route(season, :salvage) else return
   stocked = planner.find_route(season, :salvage, orders) else panic("stocks cost the route")
   expect routes.stops(season.at, stocked) == routes.stops(season.at, plain)
@@ -158,4 +162,78 @@ fn check_thrift(game: Game) {
 test "after any action, no other fueling takes fewer cans, or as few for less" (seed: Int) {
   set_time_limit(120s)
   for game in fickle_games(seed) { check_thrift(game) }
+}
+
+// Whether some fueling of these flights spends no more than `goal` has, and leaves just its
+// cans in the bush. It may not take any strip's cans below `lowest`.
+fn can_end_like(goal: Season, season: Season, takeoffs: [Takeoff], lowest: [Int]) -> Bool {
+  var cans = List.filled(strip_count, 0), laid = List.filled(strip_count, 0)
+  for strip in takeoffs.map(takeoff => takeoff.from) {
+    floor = if strip.has_pump() { 0 } else { lowest[Int(strip)] }
+    cans[Int(strip)] = season.fuel.stored_at(strip) - floor
+    if not strip.has_pump() { laid[Int(strip)] = goal.fuel.stored_at(strip) - floor }
+  }
+
+  supply = Supply { aboard: season.fuel.aboard, cans, pumps: [:anvil_bay, :cinder_town] }
+  has_enough =
+    most_used(takeoffs, supply, laid) == takeoffs.sum(takeoff => takeoff.miles) + laid.sum()
+
+  // Whatever is aboard or in the bush, and isn't burned or laid, has to get to a town.
+  var kept = copy laid
+  for town in supply.pumps { (cans[Int(town)], kept[Int(town)]) = (0, 100_000) }
+  way_home = takeoffs + [Takeoff { from: goal.at, miles: 0, lift: 0 }]
+  spills_none =
+    most_used(way_home, Supply { ..supply, cans, pumps: [] }, kept) == supply.aboard + cans.sum()
+
+  has_enough and spills_none and season.spent + least_bill(takeoffs, supply, laid) <= goal.spent
+}
+
+// Whether a route that adds to a stock leaves fuel in the bush before its last takeoff from there,
+// though a pound more could be carried on.
+fn leaves_fuel_early(take season: Season, orders: Orders, route: [Step]) -> Bool {
+  goal = routes.ending(season, route)
+  adds_to_stock = bush.any(strip => {
+    season.fuel.stored_at(strip) < min(orders.stock_at(strip), goal.fuel.stored_at(strip))
+  })
+
+  if not adds_to_stock { return false }
+
+  drawn = routes.cans_drawn(season, route)
+  lowest: List<Int> = Strip.all.map(strip => season.fuel.stored_at(strip) - drawn[Int(strip)])
+  var later = takeoffs_of(season, route)
+  for step in route {
+    if step is :fly(to, fuel) {
+      takeoff = later.remove(0)
+      comes_back = not season.at.has_pump() and later.any(other => other.from == season.at)
+      if comes_back and fuel < min(season.fuel.aboard, takeoff.miles + takeoff.lift) {
+        fuller = flown(season, :fly(to, fuel + 1))
+        if can_end_like(goal, fuller, later, lowest) { return true }
+      }
+    }
+
+    routes.follow(edit season, step)
+  }
+
+  false
+}
+
+fn flown(take season: Season, step: Step) -> Season {
+  routes.follow(edit season, step)
+  season
+}
+
+test "a stock is left before the last takeoff only if the figures depend on it" (seed: Int) {
+  set_time_limit(120s)
+  (season, orders) = drawn_job(seed)
+  route = planner.find_route(season, :salvage, orders) else return
+  expect not leaves_fuel_early(season, orders, route)
+}
+
+test "the same goes for a route in hand, whatever the pilot has done" (seed: Int) {
+  set_time_limit(120s)
+  for game in fickle_games(seed) {
+    if game.plan is some(plan) {
+      expect not leaves_fuel_early(game.season, game.orders, plan.route)
+    }
+  }
 }
