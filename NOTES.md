@@ -72,8 +72,11 @@
   line, and if that's full too, the chart is drawn a row shorter and it goes above that.
 - Once its flights are fueled, a route uses spare lift to bring each bush strip that it takes off from
   as near its stock as it can, from Last Lantern down, and buys no extra. That fuel comes from the same
-  places in the same order, but never from cans in the bush. It's left on the way out if that
-  costs nothing. Cans above a stock stay where they are, and flying by number lays nothing.
+  places in the same order, but never from cans in the bush. Cans above a stock stay where they are,
+  and flying by number lays nothing.
+- A stock's fuel stays aboard until the route's last takeoff from that strip. Only what can't be
+  carried on without changing the box's figures is left sooner. If a later strip can't lift it, it may
+  wait in cans there for the way back, like any fuel that a route leaves for its own use.
 - A run sends the route to a bush strip. It has no weight, pay or deadline, and is no promise. Landing
   there ends it, even by hand, and counts as a delivery. A new run replaces the old one.
 - An order for a run changes nothing if the plane is already there, or the route wouldn't make it. A

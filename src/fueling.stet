@@ -3,7 +3,9 @@
 // Fuel gets from one takeoff to a later one either aboard the plane, as far as the limits allow, or
 // in cans that wait for the plane to come back. That makes it a maximum flow problem. Each source
 // gives all that it can before a dearer one is opened, so the route costs as little as it could.
-// Stocks are then added to the same flow, one at a time, as if each were more fuel to burn.
+// Stocks are then added to the same flow, one at a time, as if each were more fuel to burn. That
+// settles what the route spends and leaves. Last, fuel that would wait in cans is kept aboard
+// instead.
 import ./orders { Orders }
 import ./routes { Step }
 import ./season { Season }
@@ -28,41 +30,57 @@ pub fn fuel(
   for edit source in sources { flow.draw_on(edit source) }
   if flow.lacking.any(pounds => pounds > 0) { return :short(shortages(flights, flow)) }
 
+  var laid = 0
   for strip in bush {
     left = pounds_left(sources, :allotted_cans, strip) + pounds_left(sources, :bush_cans, strip)
     wanted = orders.stock_at(strip) - left
-    if wanted > 0 { lay(strip, wanted, flights, edit flow, edit sources) }
+    if wanted > 0 { laid += lay(strip, wanted, flights, edit flow, edit sources) }
   }
 
-  var route = List.filled(stops.size, Step.wait)
+  // Fuel that the route doesn't need stays aboard, until a strip is too short to lift it. So does
+  // what's left of a stash, from the last chance to pick it up.
   var unneeded = pounds_left(sources, :aboard, season.at)
   for index, flight in flights {
-    needed = flight.miles + flow.carried_beyond(index)
-
-    // Fuel that the route doesn't need stays aboard, until a strip is too short to lift it. So does
-    // what's left of a stash, from the last chance to pick it up.
     if flights[index + 1..].all(later => later.from != flight.from) {
       unneeded += pounds_left(sources, :stash, flight.from)
     }
 
-    unneeded = min(unneeded, flight.room - needed)
-    route[flight.days_ahead] = :fly(stops[flight.days_ahead], needed + unneeded)
+    unneeded = min(unneeded, flow.spare_lift(index))
+    flow.pass(index, index + 1, unneeded)
+  }
+
+  var route = List.filled(stops.size, Step.wait), aboard: Int = season.fuel.aboard
+  for index, flight in flights {
+    var carried = flow.carried_beyond(index)
+    left = aboard - flight.miles - carried
+    if laid > 0 { carried += flow.carry_on(index, max(left, 0)) }
+    route[flight.days_ahead] = :fly(stops[flight.days_ahead], flight.miles + carried)
+    aboard = carried
   }
 
   :enough(route)
 }
 
-// Gets as much of `pounds` to `strip` as there's still lift for. It tries the first visit first, so
-// that this fuel doesn't take the place of any that's only along for the ride.
-fn lay(strip: Strip, pounds: Int, flights: [Flight], edit flow: Flow, edit sources: List<Source>) {
-  last = flights.find_last_where(flight => flight.from == strip) else return
-  var wanted = pounds
+// Gets as much of `pounds` to `strip` as there's still lift for, and returns how much. It tries the
+// first visit first, so that this fuel doesn't take the place of any that's only along for the
+// ride.
+fn lay(
+  strip: Strip,
+  pounds: Int,
+  flights: [Flight],
+  edit flow: Flow,
+  edit sources: List<Source>,
+) -> Int {
+  last = flights.find_last_where(flight => flight.from == strip) else return 0
+  var laid = 0
   for edit source in sources {
     if source.origin is :allotted_cans | :bush_cans { continue }
     for index, flight in flights {
-      if flight.from == strip { wanted -= flow.leave(index, last, wanted, edit source) }
+      if flight.from == strip { laid += flow.leave(index, last, pounds - laid, edit source) }
     }
   }
+
+  laid
 }
 
 fn shortages(flights: [Flight], flow: Flow) -> List<Shortage> {
@@ -160,6 +178,7 @@ fn pounds_left(sources: [Source], origin: Origin, strip: Strip) -> Int {
 // A pump never runs dry, and a strip holds any number of cans. No route could use this much.
 const plenty = 1_000_000
 
+// Both lists have a place for each takeoff, and then one for the route's end.
 type Flow {
   // How much of what each flight burns, or leaves behind as stock, has no source yet.
   lacking: List<Int>,
@@ -169,35 +188,57 @@ type Flow {
 }
 
 fn Flow.new(flights: [Flight]) -> Flow {
-  var movable = List.filled(flights.size, List.filled(flights.size, 0))
+  var movable = List.filled(flights.size + 1, List.filled(flights.size + 1, 0))
   for index, flight in flights {
+    movable[index][index + 1] = flight.room - flight.miles
     for later in index + 1..flights.size {
-      if later == index + 1 { movable[index][later] = flight.room - flight.miles }
       if flights[later].from == flight.from { movable[index][later] = plenty }
     }
   }
 
-  Flow { lacking: flights.map(flight => flight.miles), movable }
+  Flow { lacking: flights.map(flight => flight.miles) + [0], movable }
 }
 
-// The fuel that a flight carries for later ones.
-fn Flow.carried_beyond(self, flight: Size) -> Int {
-  if flight + 1 < @movable.size { @movable[flight + 1][flight] } else { 0 }
+// The fuel that a flight lands with.
+fn Flow.carried_beyond(self, flight: Size) -> Int { @movable[flight + 1][flight] }
+
+fn Flow.spare_lift(self, flight: Size) -> Int { @movable[flight][flight + 1] }
+
+fn Flow.pass(edit self, from: Size, to: Size, pounds: Int) {
+  @movable[from][to] -= pounds
+  @movable[to][from] += pounds
 }
 
 // Takes as much from a source as the route can use.
 fn Flow.draw_on(edit self, edit source: Source) {
+  source.pounds -= @supply(source.flight, source.pounds)
+}
+
+// Offers `pounds` at one takeoff, and returns how much is used.
+fn Flow.supply(edit self, flight: Size, pounds: Int) -> Int {
+  var used = 0
   loop {
     var visited = Set<Int>()
-    sent = @send(source.flight, source.pounds, edit visited)
-    if sent == 0 { return }
-    source.pounds -= sent
+    sent = @send(flight, pounds - used, edit visited)
+    if sent == 0 { return used }
+    used += sent
   }
 }
 
+// Has a flight carry on up to `pounds` that it would have left, and returns how much. It only takes
+// what later flights can bring back, so each strip ends with the same cans. The flight is then
+// taken out of the flow, so that a later one can't undo this.
+fn Flow.carry_on(edit self, flight: Size, pounds: Int) -> Int {
+  @lacking[flight] = min(pounds, @spare_lift(flight))
+  @movable[flight][flight + 1] = 0
+  @movable[flight + 1][flight] = 0
+  carried = @supply(flight + 1, @lacking[flight])
+  @lacking[flight] = 0
+  carried
+}
+
 // Leaves up to `pounds` for good before a flight, and returns how much. It counts as waiting in
-// cans until the `last` takeoff from that strip, so it can still be put off to make way for another
-// stock.
+// cans until the `last` takeoff from that strip, so it can still be put off.
 fn Flow.leave(edit self, flight: Size, last: Size, pounds: Int, edit source: Source) -> Int {
   @lacking[flight] = pounds
   @draw_on(edit source)
@@ -219,8 +260,7 @@ fn Flow.send(edit self, from: Size, most: Int, edit visited: Set<Int>) -> Int {
     if offered == 0 or visited.has(to) { continue }
 
     taken = @send(to, offered, edit visited)
-    @movable[from][to] -= taken
-    @movable[to][from] += taken
+    @pass(from, to, taken)
     sent += taken
   }
 

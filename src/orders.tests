@@ -107,6 +107,16 @@ test "fuel that a short strip can't lift counts toward its stock" {
   expect cans_of(ending_with(season, [(:brant_spit, 100)])) == [(:brant_spit, 100)]
 }
 
+test "only as much of a stock as can't be carried on is left on the way out" {
+  // The route goes A›B›E›B›A. It gets to Brant Spit with 310 lb and the stock, and can lift 750.
+  season = carrying(fair_season(), [flour(0, :eider_lake, due: 9)])
+  (stock, early) = each((400, 0), (500, 60))
+  game =
+    played(Game.from(1, season, []), [:set_stock(:brant_spit, stock), :follow_plan, :follow_plan])
+  expect game.season.fuel.cans.sum() == early
+  expect cans_of(at_route_end(game).season) == [(:brant_spit, stock)]
+}
+
 test "changing a stock on the way doesn't shift the flights onto other cans" {
   cans = Strip.all.map(strip => if strip is :dogleg | :fiddler_bar { 300 } else { 0 })
   season = carrying(with_cans(fair_season(), cans), [flour(200, :kettle_ridge, due: 9)])
