@@ -1,11 +1,7 @@
 # Notes
 
 ## Open questions about the spec
-- Should a route that Enter carries into day 41 stop laying its stocks at once? The ticket says that
-  the route stops buying and carrying fuel for them, but rule 11 says that it spends and leaves what
-  the box showed. Rule 11 is kept. The stocks go to 0, but that route keeps its fuel for as long as I
-  only follow it and refuse offers, and its stops stand. So the box can show 0 wanted and 500 at the
-  end. Any other action drops that fuel. To drop it at once, rule 11 would need an exception.
+None.
 
 ## Rules that must always hold
 1. I never take off with more fuel and freight than that strip's weight limit.
@@ -32,6 +28,10 @@
     end only to keep more promises.
 17. Taking the route's own step by hand, with the fuel that Enter would take, leaves me with the same
     stops as Enter does.
+18. A route that Enter carries into day 41 still spends and leaves what the box showed, as in rule 11,
+    though its stocks have been cleared.
+
+Rules 9 and 10 compare routes that are planned from one position. README.md gives that limit.
 
 ## Other rules
 - A day is one flight along a lane, or a wait. The forecast covers 12 days, including today, and is
@@ -67,6 +67,8 @@
 - Every stock goes to 0, without a question, on the morning of day 41, or of day 42 if a radio call
   skips that. The day's offers are judged afterward, and earlier routes don't plan for it. A stock
   that's set later stands until the season ends.
+- Under rule 18 the box can show 0 wanted and 500 at the end. That lasts while I only press Enter and
+  refuse offers, and the stops stand. Any other action drops the fuel for the cleared stocks.
 - If any stock was above 0, "Winter clears the stocks." shows for as long as the day's report does. It
   ends the report's line, after any word that the run is off. If there's no room, it ends the route's
   line, and if that's full too, the chart is drawn a row shorter and it goes above that.
