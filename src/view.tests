@@ -1129,3 +1129,111 @@ test "a stock that's carried on is left on the way back" {
   ])
   expect cans_after(1135, keys + "\r\r") == [(:dogleg, 380)]
 }
+
+test "winter doesn't clear the fuel that a route has left for its own use" {
+  keys = waits(37) + "yynnyn\r\r\r"
+  expect_texts(screen_in_season(43, keys), ["Day 41/60", "> Eider Lake"])
+  expect cans_after(43, keys) == [(:brant_spit, 60)]
+  expect step_line(screen_in_season(43, keys + "1"))
+    .starts_with("Enter load 60 lb from the cans here, and fly to Anvil Bay")
+  expect screen_in_season(43, keys + "1c").contains("$330 on fuel")
+  end = screen_in_season(43, keys + "1" + "\r".repeat(4))
+  expect_texts(end, ["Day 46/60", "Score 260\n"])
+  expect end.count("▮") == 1
+}
+
+test "accepting a load on day 41 drops the fuel for a cleared stock" {
+  keys = waits(39) + "cf+\r\rn"
+  before = screen_in_season(5, keys)
+  expect_texts(before, ["Day 41/60", "Enter load 500 lb ", "Cans +100.", "Winter stores"])
+  after = screen_in_season(5, keys + "y\r")
+  expect route_line(after) == "Route A›D›F›D›A  Leaves out K."
+  expect step_line(after) == "Enter load 400 lb of fuel for $400, and fly to Dogleg"
+}
+
+test "leaving a load behind on day 41 drops the fuel for a cleared stock" {
+  keys = waits(39) + "ny\rcf+\r\r"
+  expect_texts(screen_in_season(5, keys), ["Day 41/60", "Enter load 500 lb ", "Cans +100."])
+  after = screen_in_season(5, keys + "lx")
+  expect route_line(after) == "Route A›D›F›D›A"
+  expect step_line(after) == "Enter load 400 lb of fuel for $400, and fly to Dogleg"
+  end = screen_in_season(5, keys + "lx" + "\r".repeat(4))
+  expect_texts(end, ["Day 45/60", "Score -700\n"])
+  expect end.count("▮") == 1
+}
+
+test "after a radio call, a route that doubles back has the same stops, and uses the new cans" {
+  keys = "cg\rycx"
+  expect route_line(screen_in_season(21, keys)) == "Route A›C›G›C›G›J·›G›C"
+  expect screen_in_season(21, keys + "c").contains("$1,360 on fuel")
+  expect screen_in_season(21, keys + "r\r").contains("Are you sure?")
+  after = screen_in_season(21, keys + "r\r\r")
+  expect after.contains("Day 3/60")
+  expect route_line(after) == "Route A›C›G›C›G›J·›G›C  A load will be late."
+  expect step_line(after).starts_with("Enter load 680 lb of fuel for $530,")
+  expect screen_in_season(21, keys + "r\r\rc").contains("$1,210 on fuel")
+}
+
+test "fuel for a stock waits at a strip on the way, and none stays there" {
+  keys = "cf+++++{escape}ynyny"
+  expect_texts(screen_in_season(112, keys), ["Route A›D›A›D›F›D›A\n", "Cans +310."])
+  expect screen_in_season(112, keys + "c").contains("$910 on fuel")
+  expect step_line(screen_in_season(112, keys + "\r"))
+    .starts_with("Enter leave 150 lb of fuel here, and fly to Anvil Bay")
+  end = keys + "\r".repeat(6)
+  expect_texts(screen_in_season(112, end), ["Day 7/60", "Score 175\n"])
+  expect cans_after(112, end) == [(:fiddler_bar, 310)]
+}
+
+test "an offer is out of reach, though a route in hand that doubles back would deliver it" {
+  keys = "cg\rycx"
+  expect_texts(screen_in_season(21, keys), [
+    "Fresh eggs",
+    "To Cinder Town",
+    "Out of reach",
+    "It needs more fuel: 70 at G.",
+  ])
+  accepted = keys + "y\r"
+  expect route_line(screen_in_season(21, accepted)) == "Route A›C›G›C›G›J·›G›C"
+  expect screen_in_season(21, accepted + "c").contains("$1,430 on fuel")
+  expect_texts(screen_in_season(21, accepted + "\r".repeat(8)), [
+    "Day 9/60",
+    "Kept 2  Broken 0  Score -390\n",
+  ])
+}
+
+test "a new route delivers a late load, even if that costs more than it pays" {
+  keys = "yyyy\r"
+  expect route_line(screen_in_season(30418, keys)) == "Route A›C›G›C  Leaves out H."
+  in_town = keys + "\r".repeat(3)
+  expect route_line(screen_in_season(30418, in_town))
+    == "Route C›A···›B›E›H›E›B›A  A load will be late."
+  expect screen_in_season(30418, in_town + "c").contains("$880 on fuel")
+  expect notice_line(screen_in_season(30418, in_town + "\r".repeat(7)))
+    == "Landed at Hardtack. Love letters delivered late, for $127."
+  expect_texts(screen_in_season(30418, in_town + "\r".repeat(10)), [
+    "Day 14/60",
+    "Kept 3  Broken 1  Score -408\n",
+  ])
+}
+
+test "the season's score decides what they call the pilot" {
+  (score, name) = each(
+    (3_999, "a cheechako"),
+    (4_000, "a steady hand"),
+    (7_999, "a steady hand"),
+    (8_000, "a real bush pilot"),
+    (11_999, "a real bush pilot"),
+    (12_000, "a sourdough"),
+    (19_999, "a sourdough"),
+    (20_000, "a legend of the north"),
+  )
+
+  // The fuel costs $120, and the promise counts for 100.
+  var season =
+    carrying(fair_season(), [Load { ..flour(10, :cinder_town, due: 1), pay: score + 20 }])
+  season.set_fuel(120)
+  season.fly(:cinder_town)
+  expect season.score() == score
+  expect screen_after("", [], on_day(61, season)).contains("They call you {name}.")
+}
