@@ -60,7 +60,7 @@ fn audit_route(season: Season, offer: Load, route: [Step]) {
 fn accept_and_follow(take game: Game) {
   game.act(:accept)
   start = game.season
-  while game.plan?.route is some([_, ..]) { game.act(:follow_plan) }
+  while not game.route().is_empty() { game.act(:follow_plan) }
   expect game.season.at.has_pump() and game.season.loads.is_empty()
   expect game.season.broken == start.broken + start.loads.count(load => load.due < start.day)
 }

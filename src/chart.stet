@@ -38,8 +38,8 @@ pub fn draw(edit frame: Frame, game: Game) {
   draw_lanes(edit frame, lanes, styles.muted)
   if game.offer?.verdict is some(:reachable(route)) {
     draw_lanes(edit frame, lanes_flown(season.at, route), styles.good)
-  } else if game.plan is some(plan) {
-    draw_lanes(edit frame, lanes_flown(season.at, plan.route), styles.key)
+  } else {
+    draw_lanes(edit frame, lanes_flown(season.at, game.route()), styles.key)
   }
 
   for strip in Strip.all {

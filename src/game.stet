@@ -247,7 +247,7 @@ pub fn Game.act(edit self, action: Action) {
 
   var season = @season, orders = @orders
   var offers = @offers()
-  var route: List<Step> = copy @plan?.route else []
+  var route: List<Step> = copy @route()
   match action {
     :accept => {
       offer = @offer else fail Missing.offer
@@ -324,11 +324,16 @@ pub fn Game.act(edit self, action: Action) {
 
 // Whether the action takes the route's next step by hand, with whatever fuel is aboard.
 pub fn Game.is_own_step(self, action: Action) -> Bool {
-  match @plan?.route.first() {
+  match @route().first() {
     some(:wait) => action is :wait
     some(:fly(to, _)) => action == :fly(to)
     none => false
   }
+}
+
+// The steps that are left of the route. There are none if it has ended, or if no route was found.
+pub fn Game.route(self) -> [Step] {
+  if @plan is some(plan) { plan.route } else { [] }
 }
 
 // The season as it will be when the route ends.
@@ -338,7 +343,7 @@ pub fn Game.ending(self) -> Season {
       and result.fuel.cans == cans_left(morning(@season), plan.route)
   }
 
-  routes.ending(@season, @plan?.route else [])
+  routes.ending(@season, @route())
 }
 
 // The aims are declared from best to worst.

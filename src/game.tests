@@ -139,7 +139,7 @@ test "nothing is offered once winter has reached the plane" {
   expect game.offer is none
 }
 
-fn Game.stops(self) -> List<Strip> { routes.stops(@season.at, @plan?.route else []) }
+fn Game.stops(self) -> List<Strip> { routes.stops(@season.at, @route()) }
 
 test "a route that the search can't find again still lays stocks" {
   season = carrying(fair_season(), [flour(190, :jawbone, due: 5)])
@@ -230,7 +230,7 @@ test "a load that a route left out waits for that route to end, if it would only
 
 // Takes the route's next step by `w`, or by number with the fuel that Enter would take.
 fn check_step_by_hand(take game: Game) {
-  step = game.plan?.route.first() else return
+  step = game.route().first() else return
   var entered = copy game
   entered.act(:follow_plan)
 

@@ -14,7 +14,7 @@ fn played(take game: Game, actions: [Action]) -> Game {
 }
 
 fn at_route_end(take game: Game) -> Game {
-  while game.plan?.route is some([_, ..]) { game.act(:follow_plan) }
+  while not game.route().is_empty() { game.act(:follow_plan) }
   game
 }
 
@@ -144,7 +144,7 @@ fn stops_of(game: Game) -> List<Strip>? {
 
 // How things would stand after the route, as it is now.
 fn promised_end(game: Game) -> Season {
-  routes.rehearse(game.season, game.plan?.route else []) else panic("refused")
+  routes.rehearse(game.season, game.route()) else panic("refused")
 }
 
 test "a stock changes no stops, and costs no cans that the pilot already had" (seed: Int) {

@@ -146,7 +146,7 @@ fn verdict_details(game: Game, verdict: Verdict) {
     :no_room => ui.text("That's more freight than this strip can lift, even with empty tanks.")
     :out_of_reach(obstacle) => ui.text(wording.obstacle(obstacle))
     :reachable(route) => {
-      planned = game.plan?.route else []
+      planned = game.route()
       days = route.size - planned.size
       fuel = routes.miles(at, route) - routes.miles(at, planned)
       cans = routes.ending(game.season, route).fuel.stored_in_bush()

@@ -136,8 +136,8 @@ test "stocks and a run cost no promise, and put no offer out of reach" (seed: In
   orders = drawn_orders(season, edit rng)
   (plain, busy) = (Game.from(seed, season, offers), Game.from(seed, season, offers, orders: orders))
   expect (plain.plan is none) == (busy.plan is none)
-  expect rank(season, stops_of(season, busy.plan?.route else [])).0
-    <= rank(season, stops_of(season, plain.plan?.route else [])).0
+  expect rank(season, stops_of(season, busy.route())).0
+    <= rank(season, stops_of(season, plain.route())).0
 
   // An offer that's still out of reach is so for the same reason.
   if busy.offer?.verdict is not some(:reachable(_)) { expect busy.offer == plain.offer }
@@ -159,7 +159,7 @@ test "a route in hand gives way as soon as another would keep more promises" (se
   for game in fickle_games(seed) {
     season = game.season
     fresh = Game.from(seed, season, [])
-    expect rank(season, stops_of(season, game.plan?.route else [])).0
-      <= rank(season, stops_of(season, fresh.plan?.route else [])).0
+    expect rank(season, stops_of(season, game.route())).0
+      <= rank(season, stops_of(season, fresh.route())).0
   }
 }

@@ -39,8 +39,7 @@ pub fn risk_of(game: Game, action: Action) -> Risk? {
 }
 
 fn is_kept_by_plan(game: Game, load: Load) -> Bool {
-  game.plan is some(plan)
-    and routes.days_until_landing(plan.route, load.to) is some(days)
+  routes.days_until_landing(game.route(), load.to) is some(days)
     and game.season.day + days <= load.due
 }
 

@@ -329,7 +329,7 @@ fn check_screen(screen: Str, game: Game) {
   expect screen.contains("Run to") == (run is not none)
   if run is some(strip) { expect lines[14].ends_with(" Run to {strip.initial()}.") }
 
-  cans_at_end = cans_in_bush(flown(season, game.plan?.route else []))
+  cans_at_end = cans_in_bush(flown(season, game.route()))
   expect change_shown(lines[21], "Cans ") == cans_at_end - cans_in_bush(season)
   if game.offer is some(offer) and offer.verdict is :reachable(route) {
     expect stops_shown(lines[18]) == stops_flown(season, route)
@@ -438,20 +438,20 @@ fn flown(take season: Season, route: [Step]) -> Season {
 }
 
 // How many promises a pilot has kept by the end of the route.
-fn kept_in_the_end(game: Game) -> Int { flown(game.season, game.plan?.route else []).kept }
+fn kept_in_the_end(game: Game) -> Int { flown(game.season, game.route()).kept }
 
 fn broken_or_overdue(season: Season) -> Int {
   season.broken + season.loads.count(load => load.due < season.day)
 }
 
 fn is_on_time(game: Game, load: Load) -> Bool {
-  mornings = stops_flown(game.season, game.plan?.route else [])
+  mornings = stops_flown(game.season, game.route())
   mornings.find_bytes(load.to.initial()) is some(days) and game.season.day + days - 1 <= load.due
 }
 
 // Whether the plane has taken the route's next step, by Enter or by hand, with fuel for the rest.
 fn is_next_step(before: Game, after: Game) -> Bool {
-  stops = routes.stops(before.season.at, before.plan?.route else [])
+  stops = routes.stops(before.season.at, before.route())
   stops.first() == after.season.at
     and after.season.day == before.season.day + 1
     and fueling.fuel(after.season, stops[1..]) is :enough(_)
@@ -512,7 +512,7 @@ test "no key costs a promise or the plane without a warning" (seed: Int) {
 test "Enter never asks" (seed: Int) {
   set_time_limit(120s)
   var app = App { game: drawn_game(seed) }
-  while app.game.plan?.route is some([_, ..]) {
+  while not app.game.route().is_empty() {
     app.attempt(:follow_plan)
     expect app.dialog is none
   }
@@ -646,7 +646,7 @@ fn box_row(screen: Str, strip: Strip) -> List<Int> {
 }
 
 fn check_box(screen: Str, game: Game) {
-  (now, after) = (game.season, flown(game.season, game.plan?.route else []))
+  (now, after) = (game.season, flown(game.season, game.route()))
   for strip in bush {
     index = Int(strip)
     expect box_row(screen, strip)
