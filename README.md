@@ -144,6 +144,7 @@ a chain of cans beats plain hauling.
 | orders | The stocks, the run, and the fuel that a route has left for itself |
 | reach, proofs/ | What it means for a route to work, and lemmas about that. Only claims use these |
 | game, risks | The player's actions, and which of them deserve a warning |
+| outlook | What a route will come to, for the screen to show |
 | app, view, panels, chart, dialogs, wording, styles, main | The interface |
 | promises.tests | The slow model of routes that fall short, or have a run |
 | fueling.tests | The slow model of a route's fuel and stocks |

@@ -2,8 +2,8 @@
 import extra/term_ui as ui
 import ./app { App, can_pounds, stock_step }
 import ./orders { clearing_day }
+import ./outlook
 import ./panels
-import ./routes
 import ./season { broken_penalty, drop_days, drop_pounds, drop_price, kept_bonus, recovery_fee }
 import ./strips { bush }
 import ./styles { styled }
@@ -49,8 +49,7 @@ fn manifest(edit app: App, selected: Size) {
     } else {
       chosen = ui.list("loads", loads.size, selected, height: :at_most(12), index => {
         load = loads[index]
-        is_left_out = app.game.plan is some(plan) and not routes.delivers(plan.route, load)
-        panels.manifest_line(load, season.day, is_left_out)
+        panels.manifest_line(load, season.day, outlook.is_left_out(app.game, load))
       })
 
       app.dialog = :manifest(chosen)

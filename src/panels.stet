@@ -1,9 +1,9 @@
-// The parts of the main screen. They only draw.
+// The parts of the main screen. They only draw, and get their figures about routes from `outlook`.
 import extra/term_ui as ui
 import extra/tui { Run, Style }
 import ./game { Game }
 import ./loads { Load }
-import ./routes
+import ./outlook
 import ./season { Season, payment }
 import ./strips { Strip, strip_count }
 import ./styles { styled }
@@ -141,24 +141,17 @@ pub fn offer(game: Game) {
 }
 
 fn verdict_details(game: Game, verdict: Verdict) {
-  at = game.season.at
   match verdict {
     :no_room => ui.text("That's more freight than this strip can lift, even with empty tanks.")
     :out_of_reach(obstacle) => ui.text(wording.obstacle(obstacle))
     :reachable(route) => {
-      planned = game.route()
-      days = route.size - planned.size
-      fuel = routes.miles(at, route) - routes.miles(at, planned)
-      cans = routes.ending(game.season, route).fuel.stored_in_bush()
-        - game.ending().fuel.stored_in_bush()
-      line([
-        styled(wording.route(at, route), styles.good),
-        styled(if cans == 0 { "" } else { " cans {wording.signed(cans)}" }, styles.fuel),
-      ])
-      if game.orders.is_run_missed_by(route) {
+      detour = outlook.detour(game, route)
+      cans = if detour.cans == 0 { "" } else { " cans {wording.signed(detour.cans)}" }
+      line([styled(wording.route(game.season.at, route), styles.good), styled(cans, styles.fuel)])
+      if detour.calls_off_run {
         ui.label("Calls off the run.", style: styles.bad)
       } else {
-        ui.label(wording.detour(days, fuel))
+        ui.label(wording.detour(detour.days, detour.fuel))
       }
     }
   }
@@ -226,7 +219,7 @@ pub fn plan(game: Game, note: Str) {
   step = route.first() else return
 
   // The first line may be full, so the cans go on the second.
-  cans = game.ending().fuel.stored_in_bush() - game.season.fuel.stored_in_bush()
+  cans = outlook.change_in_cans(game)
   ui.row(() => {
     line([styled("Enter ", styles.key), styled(wording.next_step(game.season, step))])
     ui.spacer()
@@ -240,19 +233,6 @@ pub fn route_columns(game: Game) -> Int { route_summary(game).sum(run => run.tex
 fn route_summary(game: Game) -> List<Run> {
   route = game.plan?.route else return [styled("No route to a pump was found.", styles.bad)]
   stops = if route.is_empty() { "none" } else { wording.route(game.season.at, route) }
-  warning = shortfall(game.season, route)
+  warning = wording.shortfall(outlook.late_count(game), outlook.strips_left_out(game))
   [styled("Route ", styles.strong), styled("{stops}  "), styled(warning, styles.bad)]
-}
-
-// Loads that are already overdue aren't counted as late, since they're marked in the plane's panel.
-fn shortfall(season: Season, route: [routes.Step]) -> Text {
-  late = season.loads.count(load => season.day <= load.due and routes.delivers(route, load))
-    - routes.promises_kept(season, route)
-
-  // The strips are declared in alphabetical order.
-  left_out = Strip.all.filter(strip => {
-    season.loads.any(load => load.to == strip and not routes.delivers(route, load))
-  })
-
-  wording.shortfall(late, left_out)
 }
