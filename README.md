@@ -141,7 +141,8 @@ a chain of cans beats plain hauling.
 | strips, weather, loads | The country, its weather and its offers |
 | fuel, season | The fuel ledger, and the rules of flying and scoring |
 | routes, planner, search, fueling, obstacles, verdicts | Checking a route, finding one, working out its fuel, explaining why there's none, and judging an offer |
-| orders | The stocks, the run, and the fuel that a route has left for itself |
+| orders, stashes | The stocks and the run, and the fuel that a route has left for itself |
+| plans | The route in hand, and when it gives way to a fresh one |
 | reach, proofs/ | What it means for a route to work, and lemmas about that. Only claims use these |
 | game, risks | The player's actions, and which of them deserve a warning |
 | outlook | What a route will come to, for the screen to show |

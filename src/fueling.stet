@@ -9,6 +9,7 @@
 import ./orders { Orders }
 import ./routes { Step }
 import ./season { Season }
+import ./stashes { Stashes }
 import ./strips { Pounds, Strip, bush, strip_count }
 
 pub data Shortage { strip: Strip, pounds: Int }
@@ -23,10 +24,11 @@ pub fn fuel(
   season: Season,
   stops: [Strip],
   orders: Orders = Orders {},
+  stashes: Stashes = Stashes {},
   allotted: [Pounds; strip_count] = [0; strip_count],
 ) -> Fueling {
   flights = flights_along(season, stops)
-  var flow = Flow(flights), sources = sources_along(season, flights, orders, allotted)
+  var flow = Flow(flights), sources = sources_along(season, flights, stashes, allotted)
   for edit source in sources { flow.draw_on(edit source) }
   if flow.lacking.any(pounds => pounds > 0) { return :short(shortages(flights, flow)) }
 
@@ -134,7 +136,7 @@ data Source { origin: Origin, strip: Strip, flight: Size, pounds: Int }
 fn sources_along(
   season: Season,
   flights: [Flight],
-  orders: Orders,
+  stashes: Stashes,
   allotted: [Pounds; strip_count],
 ) -> List<Source> {
   var sources = List<Source>()
@@ -148,7 +150,7 @@ fn sources_along(
 
     if flights[..index].any(earlier => earlier.from == strip) { continue }
 
-    stash = orders.stash_at(strip)
+    stash = stashes.at(strip)
     cans = season.fuel.stored_at(strip) - stash
     sources.push(Source { ..here, origin: :stash, pounds: stash })
     if strip.has_pump() {

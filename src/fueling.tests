@@ -127,7 +127,7 @@ test "a stock waits for a later visit, if another can only be laid from what's a
 
 fn check_thrift(game: Game) {
   (season, orders) = (game.season, game.orders)
-  route = game.plan?.route else return
+  route = game.plan?.in_hand.route else return
   takeoffs = takeoffs_of(season, route)
 
   // This is all the fuel there is, apart from the pilot's cans in the bush.
@@ -136,7 +136,7 @@ fn check_thrift(game: Game) {
     cans: Strip.all.map(strip => if strip.has_pump() {
       season.fuel.stored_at(strip)
     } else {
-      orders.stash_at(strip)
+      game.in_hand().stashes.at(strip)
     }),
     pumps: [:anvil_bay, :cinder_town],
   }
@@ -151,7 +151,7 @@ fn check_thrift(game: Game) {
 
     // Only a stock is worth buying for, though winter may have cleared it since.
     untouched = season.fuel.stored_at(strip) - supply.cans[index]
-    stock = if orders.lays_cleared_stocks { 2000 } else { orders.stock_at(strip) }
+    stock = if game.in_hand().lays_cleared_stocks { 2000 } else { orders.stock_at(strip) }
     laid[index] = max(min(after.fuel.stored_at(strip), stock) - untouched, 0)
   }
 
@@ -232,8 +232,6 @@ test "a stock is left before the last takeoff only if the figures depend on it" 
 test "the same goes for a route in hand, whatever the pilot has done" (seed: Int) {
   set_time_limit(120s)
   for game in fickle_games(seed) {
-    if game.plan is some(plan) {
-      expect not leaves_fuel_early(game.season, game.orders, plan.route)
-    }
+    expect not leaves_fuel_early(game.season, game.orders, game.route())
   }
 }

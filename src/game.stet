@@ -5,6 +5,7 @@ import random
 import ./loads { Load }
 import ./orders { Orders, Stock, clearing_day }
 import ./planner
+import ./plans { InHand, Plan }
 import ./reach {
   Morning, can_deliver, cans_left, fuel_bill, gets_to_pump, morning, next_morning, works,
 }
@@ -31,7 +32,6 @@ pub type Action =
 pub type Missing = offer | route | load | run | route_for_run(Strip)
 
 pub data Offer { load: Load, verdict: Verdict }
-pub data Plan { aim: Aim, route: List<Step> }
 
 pub type Game {
   pub readonly seed: Int,
@@ -48,7 +48,7 @@ pub type Game {
     can_deliver(@season, offer.load, route)
   }
 
-  claim if @plan is some(plan) { works(morning(@season), plan.route, plan.aim) }
+  claim if @plan is some(plan) { works(morning(@season), plan.in_hand.route, plan.aim) }
 
   // **A run only stands while the route makes it.**
   claim makes_run(route_of(@plan), @orders.run)
@@ -61,49 +61,47 @@ pub fn Game.new(seed: Int) -> Game {
   Game.from(seed, season, todays_offers(seed, season))
 }
 
-// `known_route` is a route that may still work, in case the search finds none as good. It's also
-// kept, with its fuel, if the search finds the same stops. With `keeps_stops`, it lasts to its end,
-// unless another keeps more promises.
+// Plans a route and judges the first offer. `make_plan` says what becomes of the route `in_hand`.
 pub fn Game.from(
   seed: Int,
   take season: Season,
   take offers: List<Load>,
-  known_route: [Step] = [],
+  in_hand: InHand = InHand {},
   take orders: Orders = Orders {},
-  keeps_stops: Bool = false,
 ) -> Game {
   claim identical(result.season, old season)
   claim result.orders.stocks == old orders.stocks
   claim result.orders.run is none or result.orders.run == old orders.run
   claim every aim: Aim {
-    if works(morning(old season), known_route, aim) { is_at_least(result.plan, aim) }
+    if works(morning(old season), in_hand.route, aim) { is_at_least(result.plan, aim) }
   }
 
-  claim if works(morning(old season), known_route, :keep_promises)
-      and makes_run(known_route, old orders.run) {
-    days_left(result.plan) <= known_route.size
+  claim if works(morning(old season), in_hand.route, :keep_promises)
+      and makes_run(in_hand.route, old orders.run) {
+    days_left(result.plan) <= in_hand.route.size
   }
 
-  claim if works(morning(old season), known_route, :salvage) {
-    does_as_well(old season, route_of(result.plan), old season, known_route)
+  claim if works(morning(old season), in_hand.route, :salvage) {
+    does_as_well(old season, route_of(result.plan), old season, in_hand.route)
   }
 
-  claim if works(morning(old season), known_route, :salvage)
-      and reach.same_stops(route_of(result.plan), known_route) {
-    route_of(result.plan) == known_route
+  claim if works(morning(old season), in_hand.route, :salvage)
+      and reach.same_stops(route_of(result.plan), in_hand.route) {
+    route_of(result.plan) == in_hand.route
   }
 
-  claim if keeps_stops and works(morning(old season), known_route, :salvage) {
-    goes_on(old season, route_of(result.plan), known_route)
+  claim if in_hand.keeps_stops and works(morning(old season), in_hand.route, :salvage) {
+    goes_on(old season, route_of(result.plan), in_hand.route)
   }
 
-  plan = make_plan(season, orders, known_route, keeps_stops)
-  orders.fit_to(season.at, plan?.route else [])
+  plan = make_plan(season, orders, in_hand)
+  chosen = in_hand_of(plan)
+  orders.fit_to(chosen.route)
 
   var offer: Offer? = none
   if not offers.is_empty() {
     load = offers.remove(0)
-    offer = Offer { load, verdict: judge(season, load, orders) }
+    offer = Offer { load, verdict: judge(season, load, orders, chosen.stashes) }
   }
 
   Game { seed, season, offer, queue: offers, plan, orders }
@@ -159,7 +157,10 @@ pub fn Game.act(edit self, action: Action) {
 
   // **The route lasts to its end.** Its next step is never refused, and neither taking that step,
   // moving fuel nor refusing an offer leaves the pilot with a worse one.
-  claim if action is :follow_plan and old @plan is some(plan) { succeeds == (plan.route.size > 0) }
+  claim if action is :follow_plan and old @plan is some(plan) {
+    succeeds == (plan.in_hand.route.size > 0)
+  }
+
   claim if action is :follow_plan | :set_fuel(_) | :refuse and old @plan is some(plan) {
     is_at_least(@plan, plan.aim)
   }
@@ -167,32 +168,32 @@ pub fn Game.act(edit self, action: Action) {
   // **A route keeps at least the promises that it showed,** even if it has late loads or leaves
   // some out. When it has no steps left, they've all been kept.
   claim if action is :follow_plan | :set_fuel(_) | :refuse and old @plan is some(plan) {
-    does_as_well(@season, route_of(@plan), before, plan.route)
+    does_as_well(@season, route_of(@plan), before, plan.in_hand.route)
   }
 
   // **A route keeps its stops to its end,** unless other stops keep more promises.
   claim if succeeds
       and action is :follow_plan | :refuse | :set_fuel(_) | :set_stock(_, _)
       and old @plan is some(plan) {
-    rest = if action is :follow_plan { plan.route[1..] } else { plan.route[..] }
+    rest = if action is :follow_plan { plan.in_hand.route[1..] } else { plan.in_hand.route[..] }
     goes_on(@season, route_of(@plan), rest)
   }
 
   // **So does its own step by hand,** with the fuel that Enter would take.
   claim if old @plan is some(plan)
-      and plan.route.size > 0
-      and is_by_hand(action, plan.route[0], before) {
+      and plan.in_hand.route.size > 0
+      and is_by_hand(action, plan.in_hand.route[0], before) {
     succeeds
-      and goes_on(@season, route_of(@plan), plan.route[1..])
-      and does_as_well(@season, route_of(@plan), before, plan.route)
+      and goes_on(@season, route_of(@plan), plan.in_hand.route[1..])
+      and does_as_well(@season, route_of(@plan), before, plan.in_hand.route)
   }
 
   // **While its stops stand, a route spends and leaves just what it showed.** When it has no steps
   // left, that's what has been spent and left.
   claim if succeeds and action is :follow_plan | :refuse and old @plan is some(plan) {
-    rest = if action is :follow_plan { plan.route[1..] } else { plan.route[..] }
+    rest = if action is :follow_plan { plan.in_hand.route[1..] } else { plan.in_hand.route[..] }
     if reach.same_stops(route_of(@plan), rest) {
-      ends_alike(@season, route_of(@plan), before, plan.route)
+      ends_alike(@season, route_of(@plan), before, plan.in_hand.route)
     }
   }
 
@@ -200,7 +201,8 @@ pub fn Game.act(edit self, action: Action) {
   claim if action is :set_stock(_, _) | :order_run(_) | :call_off_run {
     identical(@season, before)
       and if old @plan is some(plan) {
-        is_at_least(@plan, plan.aim) and does_as_well(@season, route_of(@plan), before, plan.route)
+        is_at_least(@plan, plan.aim)
+          and does_as_well(@season, route_of(@plan), before, plan.in_hand.route)
       }
   }
 
@@ -247,15 +249,15 @@ pub fn Game.act(edit self, action: Action) {
 
   var season = @season, orders = @orders
   var offers = @offers()
-  var route: List<Step> = copy @route()
+  var in_hand = @in_hand()
   match action {
     :accept => {
       offer = @offer else fail Missing.offer
       proof if offer.verdict is :reachable(found) { can_be_accepted(season, offer.load, found) }
       season.accept(offers.remove(0))
       if offer.verdict is :reachable(found) {
-        route = copy found
-        if orders.is_run_missed_by(route) { orders.run = none }
+        in_hand.route = copy found
+        orders.fit_to(found)
       }
     }
     :refuse => {
@@ -264,22 +266,19 @@ pub fn Game.act(edit self, action: Action) {
     }
     :set_fuel(amount) => {
       season.set_fuel(amount)
-      proof moving_fuel_keeps_route(morning(@season), morning(season), route)
-
-      // Cans that are left by hand are the pilot's.
-      change = season.fuel.stored_at(season.at) - @season.fuel.stored_at(season.at)
-      orders.change_stash(season.at, min(change, 0))
+      proof moving_fuel_keeps_route(morning(@season), morning(season), in_hand.route)
+      in_hand.stashes.note_fuel_moved(@season, season)
     }
     :follow_plan => {
-      if route.is_empty() { fail Missing.route }
-      proof if @plan is some(plan) { rest_works(morning(season), route, plan.aim) }
-      proof routes.on_time_today_or_later(season.loads, season.day, route)
-      proof same_are_left_out(season.loads, route)
-      routes.follow(edit season, route.remove(0))
-      orders.note_step(@season, season, route)
+      if in_hand.route.is_empty() { fail Missing.route }
+      proof if @plan is some(plan) { rest_works(morning(season), in_hand.route, plan.aim) }
+      proof routes.on_time_today_or_later(season.loads, season.day, in_hand.route)
+      proof same_are_left_out(season.loads, in_hand.route)
+      routes.follow(edit season, in_hand.route.remove(0))
+      in_hand.stashes.note_step(@season, season, in_hand.route)
       proof if @plan is some(plan) and plan.aim is :keep_promises {
-        none_is_missed(@season.loads, @season.day, plan.route)
-        prove season.loads == next_morning(morning(@season), plan.route[0]).loads
+        none_is_missed(@season.loads, @season.day, plan.in_hand.route)
+        prove season.loads == next_morning(morning(@season), plan.in_hand.route[0]).loads
         prove season.promised == @season.promised
         prove promises_lost(season) == promises_lost(@season)
       }
@@ -301,23 +300,29 @@ pub fn Game.act(edit self, action: Action) {
 
   is_own_step = @is_own_step(action)
   if is_own_step {
-    proof if @plan is some(plan) { rest_works(morning(@season), route, plan.aim) }
-    proof routes.on_time_today_or_later(@season.loads, @season.day, route)
-    proof same_are_left_out(@season.loads, route)
-    prove season.kept == @season.kept + routes.on_time(@season.loads, @season.day, [route[0]])
-    route.remove(0)
+    proof if @plan is some(plan) { rest_works(morning(@season), in_hand.route, plan.aim) }
+    proof routes.on_time_today_or_later(@season.loads, @season.day, in_hand.route)
+    proof same_are_left_out(@season.loads, in_hand.route)
+    prove season.kept
+      == @season.kept + routes.on_time(@season.loads, @season.day, [in_hand.route[0]])
+    in_hand.route.remove(0)
   }
 
   if orders.run == season.at { orders.run = none }
-  if @season.day < clearing_day <= season.day { orders.clear_stocks() }
+  if @season.day < clearing_day <= season.day {
+    in_hand.lays_cleared_stocks = orders.has_stocks()
+    orders.clear_stocks()
+  }
+
   if season.day != @season.day { offers = todays_offers(@seed, season) }
 
-  spec stale = route
-  route = fueled_after(action, season, route, edit orders)
-  proof same_stops_serve_alike(season.loads, season.day, route, stale)
+  spec stale = in_hand.route
+  fuel_after(action, season, orders, edit in_hand)
+  proof same_stops_serve_alike(season.loads, season.day, in_hand.route, stale)
 
-  keeps_stops = is_own_step or action is :follow_plan | :refuse | :set_fuel(_) | :set_stock(_, _)
-  next = Game.from(@seed, season, offers, route, orders, keeps_stops)
+  in_hand.keeps_stops =
+    is_own_step or action is :follow_plan | :refuse | :set_fuel(_) | :set_stock(_, _)
+  next = Game.from(@seed, season, offers, in_hand, orders)
   if action is :order_run(strip) and next.orders.run is none { fail Missing.route_for_run(strip) }
   self = next
 }
@@ -333,14 +338,14 @@ pub fn Game.is_own_step(self, action: Action) -> Bool {
 
 // The steps that are left of the route. There are none if it has ended, or if no route was found.
 pub fn Game.route(self) -> [Step] {
-  if @plan is some(plan) { plan.route } else { [] }
+  if @plan is some(plan) { plan.in_hand.route } else { [] }
 }
 
 // The season as it will be when the route ends.
 pub fn Game.ending(self) -> Season {
   claim if @plan is some(plan) {
-    result.spent == @season.spent + fuel_bill(morning(@season), plan.route)
-      and result.fuel.cans == cans_left(morning(@season), plan.route)
+    result.spent == @season.spent + fuel_bill(morning(@season), plan.in_hand.route)
+      and result.fuel.cans == cans_left(morning(@season), plan.in_hand.route)
   }
 
   routes.ending(@season, @route())
@@ -355,10 +360,10 @@ spec fn makes_run(route: [Step], run: Strip?) -> Bool {
   if run is some(strip) { reach.days_to(route, strip) is not none } else { true }
 }
 
-spec fn days_left(plan: Plan?) -> Int { plan?.route.size else 0 }
+spec fn days_left(plan: Plan?) -> Int { plan?.in_hand.route.size else 0 }
 
 spec fn route_of(plan: Plan?) -> [Step] {
-  if plan is some(held) { held.route } else { [] }
+  if plan is some(held) { held.in_hand.route } else { [] }
 }
 
 // By its end, a route will have kept more promises than the earlier one, or as many with no more
@@ -404,6 +409,10 @@ spec fn promises_lost(season: Season) -> Int {
   season.broken + season.loads.count(load => load.due < season.day)
 }
 
+pub fn Game.in_hand(self) -> InHand { in_hand_of(@plan) }
+
+fn in_hand_of(plan: Plan?) -> InHand { plan?.in_hand else InHand {} }
+
 fn Game.offers(self) -> List<Load> {
   if @offer is some(offer) { [offer.load] + @queue } else { [] }
 }
@@ -416,64 +425,64 @@ fn todays_offers(seed: Int, season: Season) -> List<Load> {
   loads.offers(season.at, season.day, edit rng)
 }
 
-// The route in hand, with the fuel that it should have now that `action` has been taken.
-fn fueled_after(action: Action, season: Season, route: [Step], edit orders: Orders) -> List<Step> {
+// Gives the route in hand the fuel that it should have now that `action` has been taken.
+fn fuel_after(action: Action, season: Season, orders: Orders, edit in_hand: InHand) {
   // A route that's only followed has to spend and leave what it showed, even for cleared stocks.
-  if action is :follow_plan | :refuse { return route }
+  if action is :follow_plan | :refuse { return }
 
-  had_cleared_stocks = replace(edit orders.lays_cleared_stocks, false)
   match action {
-    :order_run(_) | :call_off_run if not had_cleared_stocks => route
-
-    // The flights keep to the same cans, so that a stock at one strip doesn't run down another.
-    :set_stock(_, _) | :order_run(_) | :call_off_run =>
-      planner.refuel(season, route, orders, routes.cans_drawn(season, route))
-    else => planner.refuel(season, route, orders)
+    :order_run(_) | :call_off_run if not in_hand.lays_cleared_stocks => {}
+    :set_stock(_, _) | :order_run(_) | :call_off_run => in_hand.refuel_on_same_cans(season, orders)
+    else => in_hand.refuel(season, orders)
   }
 }
 
-fn make_plan(season: Season, orders: Orders, known_route: [Step], keeps_stops: Bool) -> Plan? {
-  claim if result is some(plan) { works(morning(season), plan.route, plan.aim) }
+fn make_plan(season: Season, orders: Orders, in_hand: InHand) -> Plan? {
+  claim if result is some(plan) { works(morning(season), plan.in_hand.route, plan.aim) }
   claim every aim: Aim {
-    if works(morning(season), known_route, aim) { is_at_least(result, aim) }
+    if works(morning(season), in_hand.route, aim) { is_at_least(result, aim) }
   }
 
-  claim if works(morning(season), known_route, :keep_promises)
-      and makes_run(known_route, orders.run) {
-    days_left(result) <= known_route.size
+  claim if works(morning(season), in_hand.route, :keep_promises)
+      and makes_run(in_hand.route, orders.run) {
+    days_left(result) <= in_hand.route.size
   }
 
-  claim if works(morning(season), known_route, :salvage) {
-    does_as_well(season, route_of(result), season, known_route)
+  claim if works(morning(season), in_hand.route, :salvage) {
+    does_as_well(season, route_of(result), season, in_hand.route)
   }
 
-  claim if works(morning(season), known_route, :salvage)
-      and reach.same_stops(route_of(result), known_route) {
-    route_of(result) == known_route
+  claim if works(morning(season), in_hand.route, :salvage)
+      and reach.same_stops(route_of(result), in_hand.route) {
+    route_of(result) == in_hand.route
   }
 
-  claim if keeps_stops and works(morning(season), known_route, :salvage) {
-    goes_on(season, route_of(result), known_route)
+  claim if in_hand.keeps_stops and works(morning(season), in_hand.route, :salvage) {
+    goes_on(season, route_of(result), in_hand.route)
   }
 
-  stands = keeps_stops and not known_route.is_empty() and achieves(season, known_route, :salvage)
+  stands = in_hand.keeps_stops
+    and not in_hand.route.is_empty()
+    and achieves(season, in_hand.route, :salvage)
   for aim in Aim.all {
-    is_known_good = achieves(season, known_route, aim)
-    if planner.find_route(season, aim, orders) is some(route) {
-      proof none_beats_keeping_all(season, route, known_route)
-      proof if reach.same_stops(route, known_route) {
-        same_stops_serve_alike(season.loads, season.day, route, known_route)
+    is_known_good = achieves(season, in_hand.route, aim)
+    if planner.find_route(season, aim, orders, in_hand.stashes) is some(route) {
+      proof none_beats_keeping_all(season, route, in_hand.route)
+      proof if reach.same_stops(route, in_hand.route) {
+        same_stops_serve_alike(season.loads, season.day, route, in_hand.route)
       }
 
       // The fresh route wins a tie, unless it would only change the fuel that the pilot was shown.
-      is_setback = is_known_good and is_worse(season, orders, aim, route, known_route)
-      is_repeat = is_known_good and routes.have_same_stops(route, known_route)
-      is_needless =
-        stands and routes.promises_kept(season, route) <= routes.promises_kept(season, known_route)
-      if not is_setback and not is_repeat and not is_needless { return Plan { aim, route } }
+      is_setback = is_known_good and is_worse(season, orders, aim, route, in_hand.route)
+      is_repeat = is_known_good and routes.have_same_stops(route, in_hand.route)
+      is_needless = stands
+        and routes.promises_kept(season, route) <= routes.promises_kept(season, in_hand.route)
+      if not is_setback and not is_repeat and not is_needless {
+        return in_hand.plan_for(route, season.at, aim)
+      }
     }
 
-    if is_known_good { return Plan { aim, route: known_route } }
+    if is_known_good { return in_hand.plan_for(in_hand.route, season.at, aim) }
   }
 
   none

@@ -34,14 +34,14 @@ test "the plan settles for less as things go wrong" {
   game.act(:accept)
   expect game.plan?.aim == :keep_promises
   game.act(:wait)
-  expect game.plan?.aim == :salvage and game.plan?.route.size == 4
+  expect game.plan?.aim == :salvage and game.route().size == 4
   game.act(:set_fuel(90))
   game.act(:fly(:brant_spit))
   expect game.plan is none
 
   game = Game.from(1, fair_season(), [flour(600, :kettle_ridge, due: 9)])
   game.act(:accept)
-  expect game.plan == Plan { aim: :salvage, route: [] }
+  expect game.plan == Plan { aim: :salvage, in_hand: InHand { route: [] } }
 }
 
 test "tomorrow's offers don't depend on today's answers" (seed: Int) {
@@ -83,17 +83,18 @@ test "a reachable offer's route outlives its acceptance, even if the search can'
 test "a known route isn't given up for a slower one" {
   (season, offer) = offer_with_shortcut()
   var game = Game.from(1, season, [offer])
-  expect game.plan?.route.size == 9
+  expect game.route().size == 9
   game.act(:accept)
   game.act(:abandon(1))
-  expect game.plan?.route.size == 7
+  expect game.route().size == 7
 }
 
 test "beside a hopeless load, a known route isn't given up for one that does less" {
   loads = [flour(190, :jawbone, due: each(0, 5)), flour(10, :last_lantern, due: 9)]
   season = carrying(stormy_season(:last_lantern, 1, 20), loads)
-  expect Game.from(1, season, []).plan == Plan { aim: :salvage, route: [] }
-  expect Game.from(1, season, [], ferry_route).plan == Plan { aim: :salvage, route: ferry_route }
+  expect Game.from(1, season, []).plan == Plan { aim: :salvage, in_hand: InHand { route: [] } }
+  expect Game.from(1, season, [], InHand { route: ferry_route }).plan
+    == Plan { aim: :salvage, in_hand: InHand { route: ferry_route } }
 }
 
 // This route needs every pound of the cans at Fiddler Bar.
@@ -109,7 +110,7 @@ const thrifty_route: List<Step> = [
 test "a known route is dropped once its fuel isn't there" {
   loads = [flour(500, :cinder_town, due: 10), flour(10, :icebox_pass, due: 7)]
   cans = each(249, 250)
-  game = Game.from(1, carrying(stocked_season(cans), loads), [], thrifty_route)
+  game = Game.from(1, carrying(stocked_season(cans), loads), [], InHand { route: thrifty_route })
   expect (game.plan?.aim == :keep_promises) == (cans == 250)
 }
 
@@ -143,7 +144,7 @@ fn Game.stops(self) -> List<Strip> { routes.stops(@season.at, @route()) }
 
 test "a route that the search can't find again still lays stocks" {
   season = carrying(fair_season(), [flour(190, :jawbone, due: 5)])
-  var game = Game.from(1, season, [], ferry_route)
+  var game = Game.from(1, season, [], InHand { route: ferry_route })
   game.act(:set_stock(:grubstake, 100))
   game.act(:set_fuel(each(0, 500)))
   expect game.stops() == routes.stops(:anvil_bay, ferry_route)
@@ -153,7 +154,7 @@ test "a route that the search can't find again still lays stocks" {
 
 test "with stocks or without, such a route survives a load that it has room for" {
   season = carrying(fair_season(), [flour(190, :jawbone, due: 5)])
-  var game = Game.from(1, season, [flour(30, :last_lantern, due: 1)], ferry_route)
+  var game = Game.from(1, season, [flour(30, :last_lantern, due: 1)], InHand { route: ferry_route })
   if each(false, true) { game.act(:set_stock(:grubstake, 2000)) }
   game.act(:accept)
   expect game.stops() == routes.stops(:anvil_bay, ferry_route)
@@ -211,7 +212,7 @@ test "a route that doubled back for a run outlives it, and may serve for another
 
 test "a route that the search can't find again keeps its stops, and buys nothing for cleared stocks" {
   season = carrying(on_day(40, fair_season()), [flour(190, :jawbone, due: 50)])
-  var game = Game.from(1, season, [], ferry_route)
+  var game = Game.from(1, season, [], InHand { route: ferry_route })
   game.act(:set_stock(:grubstake, 100))
   expect game.ending().fuel.stored_in_bush() == 100
   game.act(each(Action.wait, Action.call_for_fuel))

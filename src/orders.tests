@@ -1,10 +1,11 @@
 // Plays the game, to see what becomes of the cans.
 import random
 import ./game { Action, Game }
+import ./plans { InHand }
 import ./samples {
   carrying, drawn_loads, drawn_season, drawn_stocks, fair_season, flour, on_day, stocked_season,
 }
-import ./season { with_cans }
+import ./season { Season, with_cans }
 import ./strips { bush }
 import ./verdicts
 
@@ -40,7 +41,7 @@ test "a route picks up its stash, though it passes a pump first" {
 
 test "a stash is still picked up after the pilot has moved fuel, or flown by number" {
   var game = played(game_with_stash(), [:follow_plan])
-  some([:fly(to, fuel), ..]) = game.plan?.route else panic("it doesn't fly on")
+  some([:fly(to, fuel), ..]) = game.plan?.in_hand.route else panic("it doesn't fly on")
   game.act(:set_fuel(fuel))
   if each(false, true) { game.act(:fly(to)) }
   season = at_route_end(game).season
@@ -64,14 +65,14 @@ test "a stash that the route doesn't go back for becomes the pilot's" {
   var game = played(game_at_eider_lake(), [:call_for_fuel, :set_fuel(300), :fly(:fiddler_bar)])
   game = at_route_end(game)
   season = carrying(game.season, [flour(10, :brant_spit, due: 60)])
-  game = at_route_end(Game.from(1, season, [], orders: game.orders))
+  game = at_route_end(Game.from(1, season, [], game.in_hand(), game.orders))
   expect cans_of(game.season) == [(:brant_spit, 50)]
 }
 
 test "cans that are taken by hand come out of the stash, and those that are left are the pilot's" {
   game = played(game_at_eider_lake(), [:follow_plan, :set_fuel(70), :set_fuel(10)])
   expect cans_of(game.season) == [(:brant_spit, 80)]
-  expect game.orders.stash_at(:brant_spit) == 20
+  expect game.in_hand().stashes.at(:brant_spit) == 20
 }
 
 fn ending_with(season: Season, stocks: [(Strip, Stock)]) -> Season {
@@ -139,7 +140,7 @@ fn game_under_way(edit rng: random.Rng, first_day: Int? = none) -> Game {
 }
 
 fn stops_of(game: Game) -> List<Strip>? {
-  game.plan.map(plan => routes.stops(game.season.at, plan.route))
+  game.plan.map(plan => routes.stops(game.season.at, game.route()))
 }
 
 // How things would stand after the route, as it is now.
@@ -159,7 +160,7 @@ test "a stock changes no stops, and costs no cans that the pilot already had" (s
     expect (stocked.offer?.verdict is some(:reachable(_)))
       == (bare.offer?.verdict is some(:reachable(_)))
     for strip in bush {
-      had = game.season.fuel.stored_at(strip) - game.orders.stash_at(strip)
+      had = game.season.fuel.stored_at(strip) - game.in_hand().stashes.at(strip)
       without = promised_end(bare).fuel.stored_at(strip)
       expect promised_end(stocked).fuel.stored_at(strip) >= min(had, without)
     }
@@ -173,7 +174,7 @@ test "a stock that's changed and put back leaves the route's figures as they wer
   strip = bush[rng.below(bush.size)]
 
   // Fuel for stocks that winter has cleared doesn't come back.
-  if game.orders.lays_cleared_stocks { game.act(:set_stock(strip, 0)) }
+  if game.in_hand().lays_cleared_stocks { game.act(:set_stock(strip, 0)) }
 
   again = played(game, [
     :set_stock(strip, 100 * rng.below(21)),
@@ -290,14 +291,16 @@ test "after Enter, clearing changes the offer's fuel, but not the route or the r
   var rng = random.new(seed)
   game = game_before_clearing(edit rng)
   cleared = played(game, [:follow_plan]) catch :route { return }
-  route = game.plan?.route else panic("it was followed")
+  route = game.plan?.in_hand.route else panic("it was followed")
   season = routes.ending(game.season, route[..1])
-  var orders = Orders { ..game.orders, stashes: cleared.orders.stashes }
+  var orders = copy game.orders
   if orders.run == season.at { orders.run = none }
-  uncleared = Game.from(1, season, [], route[1..], orders, keeps_stops: true)
+  stashes = cleared.in_hand().stashes
+  rest = InHand { route: route[1..], keeps_stops: true, stashes }
+  uncleared = Game.from(1, season, [], rest, orders)
   expect cleared.season == season and not cleared.orders.has_stocks()
   expect stops_of(cleared) == stops_of(uncleared) and cleared.orders.run == uncleared.orders.run
   if cleared.offer is some(offer) {
-    expect offer.verdict == verdicts.judge(season, offer.load, cleared.orders)
+    expect offer.verdict == verdicts.judge(season, offer.load, cleared.orders, stashes)
   }
 }

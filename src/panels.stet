@@ -212,11 +212,11 @@ pub fn plan(game: Game, note: Str) {
     ui.label(note)
   })
 
-  route = game.plan?.route else return ui.label(
-    "Wait for the weather (w), radio for fuel (r), or leave a load behind (l)."
-  )
+  if game.plan is none {
+    return ui.label("Wait for the weather (w), radio for fuel (r), or leave a load behind (l).")
+  }
 
-  step = route.first() else return
+  step = game.route().first() else return
 
   // The first line may be full, so the cans go on the second.
   cans = outlook.change_in_cans(game)
@@ -231,7 +231,8 @@ pub fn plan(game: Game, note: Str) {
 pub fn route_columns(game: Game) -> Int { route_summary(game).sum(run => run.text.char_count()) }
 
 fn route_summary(game: Game) -> List<Run> {
-  route = game.plan?.route else return [styled("No route to a pump was found.", styles.bad)]
+  if game.plan is none { return [styled("No route to a pump was found.", styles.bad)] }
+  route = game.route()
   stops = if route.is_empty() { "none" } else { wording.route(game.season.at, route) }
   warning = wording.shortfall(outlook.late_count(game), outlook.strips_left_out(game))
   [styled("Route ", styles.strong), styled("{stops}  "), styled(warning, styles.bad)]

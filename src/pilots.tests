@@ -5,7 +5,7 @@ import ./strips { Strip }
 
 // Takes each reachable offer that pays `wage` for every day that it adds, and follows the plan.
 fn haul(game: Game, wage: Int) -> Action {
-  route = game.plan?.route else panic("stranded")
+  route = game.plan?.in_hand.route else panic("stranded")
   offer = game.offer else return if route.is_empty() { :wait } else { :follow_plan }
   :reachable(longer) = offer.verdict else return :refuse
   if offer.load.pay >= wage * (longer.size - route.size) { :accept } else { :refuse }

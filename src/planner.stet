@@ -8,18 +8,24 @@ import ./orders { Orders }
 import ./reach { morning, works }
 import ./routes { Aim, Step, achieves }
 import ./season { Season }
+import ./stashes { Stashes }
 import ./strips { Pounds, Strip, strip_count }
 import ./weather { Weather, forecast_days }
 
 // Finds the route that keeps the most promises, then delivers the most loads, then makes the run,
 // and then takes the fewest days and miles. Stocks and stashes have no say in its stops.
-pub fn find_route(season: Season, aim: Aim, orders: Orders = Orders {}) -> List<Step>? {
+pub fn find_route(
+  season: Season,
+  aim: Aim,
+  orders: Orders = Orders {},
+  stashes: Stashes = Stashes {},
+) -> List<Step>? {
   claim if result is some(route) { works(morning(season), route, aim) }
 
   var search = Search(season.weather, season.day, aim)
   stops = try search.run(Trip(season, orders.run), way => has_fuel(season, way))
   :enough(route) =
-    fueling.fuel(season, stops, orders) else panic("the search had the fuel for its stops")
+    fueling.fuel(season, stops, orders, stashes) else panic("the search had the fuel for its stops")
   if not achieves(season, route, aim) { panic("the planner keeps to the season's rules") }
   route
 }
@@ -30,6 +36,7 @@ pub fn refuel(
   season: Season,
   route: [Step],
   orders: Orders,
+  stashes: Stashes,
   allotted: [Pounds; strip_count] = [0; strip_count],
 ) -> List<Step> {
   claim reach.same_stops(result, route)
@@ -37,7 +44,7 @@ pub fn refuel(
 
   if not fueling.has_room(season, route) { return route }
   stops = routes.stops(season.at, route)
-  :enough(refueled) = fueling.fuel(season, stops, orders, allotted) else return route
+  :enough(refueled) = fueling.fuel(season, stops, orders, stashes, allotted) else return route
   is_spoiled = achieves(season, route, :salvage) and not achieves(season, refueled, :salvage)
   if is_spoiled or not routes.have_same_stops(refueled, route) { panic("only the fuel changes") }
   refueled

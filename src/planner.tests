@@ -98,7 +98,7 @@ test "the game works out the largest route in under a second, and it delivers so
   season = each_largest_season()
   limits = tasks.Limits { cpu: :total(1s) }
   plan = tasks.isolated(limits: limits, () => Game.from(1, season, []).plan) else panic("no route")
-  expect season.loads.any(load => routes.delivers(plan.route, load))
+  expect season.loads.any(load => routes.delivers(plan.in_hand.route, load))
 }
 
 test "with every stock wanted, a run in place of a load is ordered in under a second too" {
@@ -108,7 +108,7 @@ test "with every stock wanted, a run in place of a load is ordered in under a se
   orders = Orders { stocks: [2000; 12], run }
   limits = tasks.Limits { cpu: :total(1s) }
   plan = tasks.isolated(limits: limits, () => Game.from(1, season, [], orders: orders).plan)
-  expect plan?.route is some([_, ..])
+  expect plan?.in_hand.route is some([_, ..])
 }
 
 test "one doomed load doesn't make another late" {

@@ -101,8 +101,8 @@ fn check_route(game: Game, run: Strip?) {
     return
   }
 
-  given = rank(season, stops_of(season, plan.route), run)
-  if plan.route.size <= 7 { expect best == given }
+  given = rank(season, stops_of(season, game.route()), run)
+  if game.route().size <= 7 { expect best == given }
   if best is some(other) { expect given <= other }
 }
 
@@ -146,8 +146,8 @@ test "stocks and a run cost no promise, and put no offer out of reach" (seed: In
 test "following the route keeps as many promises as it showed on any day" (seed: Int) {
   set_time_limit(120s)
   var game = troubled_game(seed), shown = 0
-  while game.plan is some(plan) and not plan.route.is_empty() {
-    shown = max(shown, game.season.kept - rank(game.season, stops_of(game.season, plan.route)).0)
+  while game.plan is some(plan) and not game.route().is_empty() {
+    shown = max(shown, game.season.kept - rank(game.season, stops_of(game.season, game.route())).0)
     game.act(:follow_plan)
   }
 

@@ -21,8 +21,8 @@ pub fn risk_of(game: Game, action: Action) -> Risk? {
   after.act(action) catch _ { return none }
 
   // Nor does the route's own step by hand, as long as there's still fuel for its stops.
-  if game.is_own_step(action) and game.plan is some(plan) {
-    rest = routes.stops(after.season.at, plan.route[1..])
+  if game.is_own_step(action) {
+    rest = routes.stops(after.season.at, game.route()[1..])
     if planner.has_fuel(after.season, rest) { return none }
   }
 

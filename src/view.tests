@@ -339,12 +339,12 @@ fn check_screen(screen: Str, game: Game) {
     expect lines[19].starts_with("Calls off the run.") == calls_off
   }
 
-  if game.plan is some(plan) and not plan.route.is_empty() {
-    expect stops_shown(lines[20].trim_prefix("Route ")) == stops_flown(season, plan.route)
+  if game.plan is some(plan) and not game.route().is_empty() {
+    expect stops_shown(lines[20].trim_prefix("Route ")) == stops_flown(season, game.route())
   }
 
   if game.plan is some(plan) {
-    visited = stops_flown(season, plan.route)
+    visited = stops_flown(season, game.route())
     left_out = season.loads.filter(load => not visited.contains(load.to.initial()))
     missed = season.promised - broken_or_overdue(season) - kept_in_the_end(game)
     late = missed - left_out.count(load => season.day <= load.due)
