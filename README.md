@@ -143,7 +143,7 @@ a chain of cans beats plain hauling.
 | routes, planner, search, fueling, obstacles, verdicts | Checking a route, finding one, working out its fuel, explaining why there's none, and judging an offer |
 | orders, stashes | The stocks and the run, and the fuel that a route has left for itself |
 | plans | The route in hand, and when it gives way to a fresh one |
-| reach, proofs/ | What it means for a route to work, and lemmas about that. Only claims use these |
+| reach, terms, proofs/ | What it means for a route to work, the other terms that claims are written in, and lemmas. Only claims use these |
 | game, risks | The player's actions, and which of them deserve a warning |
 | outlook | What a route will come to, for the screen to show |
 | app, view, panels, chart, dialogs, wording, styles, main | The interface |

@@ -4,14 +4,17 @@ part proofs/game
 import random
 import ./loads { Load }
 import ./orders { Orders, Stock, clearing_day }
-import ./planner
-import ./plans { InHand, Plan }
+import ./plans { InHand, Plan, make_plan }
 import ./reach {
   Morning, can_deliver, cans_left, fuel_bill, gets_to_pump, morning, next_morning, works,
 }
-import ./routes { Aim, Step, achieves }
+import ./routes { Aim, Step }
 import ./season { Season }
 import ./strips { Pounds, Strip, strip_count }
+import ./terms {
+  days_left, does_as_well, ends_alike, goes_on, is_at_least, is_by_hand, is_just_step, left_out,
+  makes_run, promises_lost, route_of,
+}
 import ./verdicts { Verdict, judge }
 import ./weather { Weather, has_usual_winter, starts_fair }
 
@@ -318,7 +321,7 @@ pub fn Game.act(edit self, action: Action) {
 
   spec stale = in_hand.route
   fuel_after(action, season, orders, edit in_hand)
-  proof same_stops_serve_alike(season.loads, season.day, in_hand.route, stale)
+  proof plans.same_stops_serve_alike(season.loads, season.day, in_hand.route, stale)
 
   in_hand.keeps_stops =
     is_own_step or action is :follow_plan | :refuse | :set_fuel(_) | :set_stock(_, _)
@@ -351,64 +354,6 @@ pub fn Game.ending(self) -> Season {
   routes.ending(@season, @route())
 }
 
-// The aims are declared from best to worst.
-spec fn is_at_least(plan: Plan?, aim: Aim) -> Bool {
-  plan is some(held) and Int(held.aim) <= Int(aim)
-}
-
-spec fn makes_run(route: [Step], run: Strip?) -> Bool {
-  if run is some(strip) { reach.days_to(route, strip) is not none } else { true }
-}
-
-spec fn days_left(plan: Plan?) -> Int { plan?.in_hand.route.size else 0 }
-
-spec fn route_of(plan: Plan?) -> [Step] {
-  if plan is some(held) { held.in_hand.route } else { [] }
-}
-
-// By its end, a route will have kept more promises than the earlier one, or as many with no more
-// loads left out.
-spec fn does_as_well(now: Season, route: [Step], then: Season, earlier: [Step]) -> Bool {
-  kept = now.kept + routes.on_time(now.loads, now.day, route)
-  shown = then.kept + routes.on_time(then.loads, then.day, earlier)
-  kept > shown or (kept == shown and left_out(now.loads, route) <= left_out(then.loads, earlier))
-}
-
-// The route has the same stops as the `rest` of the one in hand, unless that has ended or this
-// keeps more promises.
-spec fn goes_on(season: Season, route: [Step], rest: [Step]) -> Bool {
-  rest.size == 0
-    or reach.same_stops(route, rest)
-    or routes.on_time(season.loads, season.day, route)
-      > routes.on_time(season.loads, season.day, rest)
-}
-
-spec fn is_by_hand(action: Action, step: Step, season: Season) -> Bool {
-  match step {
-    :wait => action is :wait
-    :fly(to, fuel) => action is :fly(chosen) and chosen == to and fuel == season.fuel.aboard
-  }
-}
-
-spec fn ends_alike(now: Season, route: [Step], then: Season, earlier: [Step]) -> Bool {
-  now.spent + fuel_bill(morning(now), route) == then.spent + fuel_bill(morning(then), earlier)
-    and cans_left(morning(now), route) == cans_left(morning(then), earlier)
-}
-
-// The plane, its fuel, the cans and the costs have changed by the step, and by nothing else.
-spec fn is_just_step(now: Season, then: Season, step: Step) -> Bool {
-  identical(morning(now), next_morning(morning(then), step))
-    and now.spent == then.spent + reach.step_bill(morning(then), step)
-}
-
-spec fn left_out(loads: [Load], route: [Step]) -> Int {
-  loads.count(load => reach.days_to(route, load.to) is none)
-}
-
-spec fn promises_lost(season: Season) -> Int {
-  season.broken + season.loads.count(load => load.due < season.day)
-}
-
 pub fn Game.in_hand(self) -> InHand { in_hand_of(@plan) }
 
 fn in_hand_of(plan: Plan?) -> InHand { plan?.in_hand else InHand {} }
@@ -435,83 +380,4 @@ fn fuel_after(action: Action, season: Season, orders: Orders, edit in_hand: InHa
     :set_stock(_, _) | :order_run(_) | :call_off_run => in_hand.refuel_on_same_cans(season, orders)
     else => in_hand.refuel(season, orders)
   }
-}
-
-fn make_plan(season: Season, orders: Orders, in_hand: InHand) -> Plan? {
-  claim if result is some(plan) { works(morning(season), plan.in_hand.route, plan.aim) }
-  claim every aim: Aim {
-    if works(morning(season), in_hand.route, aim) { is_at_least(result, aim) }
-  }
-
-  claim if works(morning(season), in_hand.route, :keep_promises)
-      and makes_run(in_hand.route, orders.run) {
-    days_left(result) <= in_hand.route.size
-  }
-
-  claim if works(morning(season), in_hand.route, :salvage) {
-    does_as_well(season, route_of(result), season, in_hand.route)
-  }
-
-  claim if works(morning(season), in_hand.route, :salvage)
-      and reach.same_stops(route_of(result), in_hand.route) {
-    route_of(result) == in_hand.route
-  }
-
-  claim if in_hand.keeps_stops and works(morning(season), in_hand.route, :salvage) {
-    goes_on(season, route_of(result), in_hand.route)
-  }
-
-  stands = in_hand.keeps_stops
-    and not in_hand.route.is_empty()
-    and achieves(season, in_hand.route, :salvage)
-  for aim in Aim.all {
-    is_known_good = achieves(season, in_hand.route, aim)
-    if planner.find_route(season, aim, orders, in_hand.stashes) is some(route) {
-      proof none_beats_keeping_all(season, route, in_hand.route)
-      proof if reach.same_stops(route, in_hand.route) {
-        same_stops_serve_alike(season.loads, season.day, route, in_hand.route)
-      }
-
-      // The fresh route wins a tie, unless it would only change the fuel that the pilot was shown.
-      is_setback = is_known_good and is_worse(season, orders, aim, route, in_hand.route)
-      is_repeat = is_known_good and routes.have_same_stops(route, in_hand.route)
-      is_needless = stands
-        and routes.promises_kept(season, route) <= routes.promises_kept(season, in_hand.route)
-      if not is_setback and not is_repeat and not is_needless {
-        return in_hand.plan_for(route, season.at, aim)
-      }
-    }
-
-    if is_known_good { return in_hand.plan_for(in_hand.route, season.at, aim) }
-  }
-
-  none
-}
-
-// This is only for routes that both achieve `aim`.
-fn is_worse(season: Season, orders: Orders, aim: Aim, route: [Step], other: [Step]) -> Bool {
-  claim if aim is :salvage
-      and works(morning(season), route, aim)
-      and works(morning(season), other, aim) {
-    result or does_as_well(season, route, season, other)
-  }
-
-  claim if aim is :keep_promises and makes_run(other, orders.run) {
-    result or route.size <= other.size
-  }
-
-  (misses_run, other_misses_run) = (orders.is_run_missed_by(route), orders.is_run_missed_by(other))
-  match aim {
-    :keep_promises => (misses_run, route.size) > (other_misses_run, other.size)
-    :salvage =>
-      (salvaged(season, route), not misses_run) < (salvaged(season, other), not other_misses_run)
-  }
-}
-
-// More is better: the most promises kept, and then the fewest loads left out.
-fn salvaged(season: Season, route: [Step]) -> (Int, Int) {
-  (
-    routes.promises_kept(season, route),
-    -season.loads.count(load => not routes.delivers(route, load)),
-  )
 }

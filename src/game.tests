@@ -1,3 +1,4 @@
+import ./planner
 import ./risks
 import ./samples {
   carrying, fair_season, fickle_games, flour, offer_with_shortcut, on_day, stocked_season,

@@ -1,10 +1,15 @@
 // The route in hand, and when it gives way to a fresh one.
+part proofs/plans
+
+import ./loads { Load }
 import ./orders { Orders }
 import ./planner
-import ./routes { Aim, Step }
+import ./reach { morning, works }
+import ./routes { Aim, Step, achieves }
 import ./season { Season }
 import ./stashes { Stashes }
 import ./strips { Strip }
+import ./terms { days_left, does_as_well, goes_on, is_at_least, left_out, makes_run, route_of }
 
 // The route that the pilot has, with all that's known of it. After an action it may no longer work.
 pub data InHand {
@@ -33,8 +38,87 @@ pub fn InHand.refuel_on_same_cans(edit self, season: Season, orders: Orders) {
 }
 
 // A plan for `route`, which takes over the stashes that are on its way from `start`.
-pub fn InHand.plan_for(self, route: [Step], start: Strip, aim: Aim) -> Plan {
+fn InHand.plan_for(self, route: [Step], start: Strip, aim: Aim) -> Plan {
   var in_hand = InHand { ..self, route }
   in_hand.stashes.fit_to(start, route)
   Plan { aim, in_hand }
+}
+
+pub fn make_plan(season: Season, orders: Orders, in_hand: InHand) -> Plan? {
+  claim if result is some(plan) { works(morning(season), plan.in_hand.route, plan.aim) }
+  claim every aim: Aim {
+    if works(morning(season), in_hand.route, aim) { is_at_least(result, aim) }
+  }
+
+  claim if works(morning(season), in_hand.route, :keep_promises)
+      and makes_run(in_hand.route, orders.run) {
+    days_left(result) <= in_hand.route.size
+  }
+
+  claim if works(morning(season), in_hand.route, :salvage) {
+    does_as_well(season, route_of(result), season, in_hand.route)
+  }
+
+  claim if works(morning(season), in_hand.route, :salvage)
+      and reach.same_stops(route_of(result), in_hand.route) {
+    route_of(result) == in_hand.route
+  }
+
+  claim if in_hand.keeps_stops and works(morning(season), in_hand.route, :salvage) {
+    goes_on(season, route_of(result), in_hand.route)
+  }
+
+  stands = in_hand.keeps_stops
+    and not in_hand.route.is_empty()
+    and achieves(season, in_hand.route, :salvage)
+  for aim in Aim.all {
+    is_known_good = achieves(season, in_hand.route, aim)
+    if planner.find_route(season, aim, orders, in_hand.stashes) is some(route) {
+      proof none_beats_keeping_all(season, route, in_hand.route)
+      proof if reach.same_stops(route, in_hand.route) {
+        same_stops_serve_alike(season.loads, season.day, route, in_hand.route)
+      }
+
+      // The fresh route wins a tie, unless it would only change the fuel that the pilot was shown.
+      is_setback = is_known_good and is_worse(season, orders, aim, route, in_hand.route)
+      is_repeat = is_known_good and routes.have_same_stops(route, in_hand.route)
+      is_needless = stands
+        and routes.promises_kept(season, route) <= routes.promises_kept(season, in_hand.route)
+      if not is_setback and not is_repeat and not is_needless {
+        return in_hand.plan_for(route, season.at, aim)
+      }
+    }
+
+    if is_known_good { return in_hand.plan_for(in_hand.route, season.at, aim) }
+  }
+
+  none
+}
+
+// This is only for routes that both achieve `aim`.
+fn is_worse(season: Season, orders: Orders, aim: Aim, route: [Step], other: [Step]) -> Bool {
+  claim if aim is :salvage
+      and works(morning(season), route, aim)
+      and works(morning(season), other, aim) {
+    result or does_as_well(season, route, season, other)
+  }
+
+  claim if aim is :keep_promises and makes_run(other, orders.run) {
+    result or route.size <= other.size
+  }
+
+  (misses_run, other_misses_run) = (orders.is_run_missed_by(route), orders.is_run_missed_by(other))
+  match aim {
+    :keep_promises => (misses_run, route.size) > (other_misses_run, other.size)
+    :salvage =>
+      (salvaged(season, route), not misses_run) < (salvaged(season, other), not other_misses_run)
+  }
+}
+
+// More is better: the most promises kept, and then the fewest loads left out.
+fn salvaged(season: Season, route: [Step]) -> (Int, Int) {
+  (
+    routes.promises_kept(season, route),
+    -season.loads.count(load => not routes.delivers(route, load)),
+  )
 }

@@ -38,12 +38,6 @@ proof fn none_is_missed(loads: [Load], today: Int, route: [Step]) {
   if loads.size > 0 { none_is_missed(loads[..loads.size - 1], today, route) }
 }
 
-proof fn none_beats_keeping_all(season: Season, route: [Step], other: [Step]) {
-  claim if works(morning(season), route, :keep_promises) {
-    does_as_well(season, route, season, other)
-  }
-}
-
 proof fn same_are_left_out(loads: [Load], route: [Step]) {
   require route.size > 0
 
@@ -70,16 +64,4 @@ proof fn moving_fuel_keeps_route(before: Morning, after: Morning, route: [Step])
 
 spec fn fuel_at(now: Morning, strip: Strip) -> Int {
   now.cans[Int(strip)] + if strip == now.at { now.aboard } else { 0 }
-}
-
-// Fuel has no say in when a route lands where.
-proof fn same_stops_serve_alike(loads: [Load], today: Int, route: [Step], other: [Step]) {
-  require reach.same_stops(route, other)
-  claim every strip: Strip { reach.days_to(route, strip) == reach.days_to(other, strip) }
-  claim routes.on_time(loads, today, route) == routes.on_time(loads, today, other)
-  claim left_out(loads, route) == left_out(loads, other)
-
-  if loads.size > 0 {
-    same_stops_serve_alike(loads[..loads.size - 1], today, route, other)
-  }
 }
