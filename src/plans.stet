@@ -37,13 +37,8 @@ pub fn InHand.refuel_on_same_cans(edit self, season: Season, orders: Orders) {
   @lays_cleared_stocks = false
 }
 
-// A plan for `route`, which takes over the stashes that are on its way from `start`.
-fn InHand.plan_for(self, route: [Step], start: Strip, aim: Aim) -> Plan {
-  var in_hand = InHand { ..self, route }
-  in_hand.stashes.fit_to(start, route)
-  Plan { aim, in_hand }
-}
-
+// Plans for the best aim that either a fresh route or the one in hand achieves. The one in hand may
+// be a route that the search would never find.
 pub fn make_plan(season: Season, orders: Orders, in_hand: InHand) -> Plan? {
   claim if result is some(plan) { works(morning(season), plan.in_hand.route, plan.aim) }
   claim every aim: Aim {
@@ -68,34 +63,41 @@ pub fn make_plan(season: Season, orders: Orders, in_hand: InHand) -> Plan? {
     goes_on(season, route_of(result), in_hand.route)
   }
 
-  stands = in_hand.keeps_stops
-    and not in_hand.route.is_empty()
-    and achieves(season, in_hand.route, :salvage)
   for aim in Aim.all {
-    is_known_good = achieves(season, in_hand.route, aim)
-    if planner.find_route(season, aim, orders, in_hand.stashes) is some(route) {
-      proof none_beats_keeping_all(season, route, in_hand.route)
-      proof if reach.same_stops(route, in_hand.route) {
-        same_stops_serve_alike(season.loads, season.day, route, in_hand.route)
+    if planner.find_route(season, aim, orders, in_hand.stashes) is some(fresh) {
+      proof none_beats_keeping_all(season, fresh, in_hand.route)
+      proof if reach.same_stops(fresh, in_hand.route) {
+        same_stops_serve_alike(season.loads, season.day, fresh, in_hand.route)
       }
 
-      // The fresh route wins a tie, unless it would only change the fuel that the pilot was shown.
-      is_setback = is_known_good and is_worse(season, orders, aim, route, in_hand.route)
-      is_repeat = is_known_good and routes.have_same_stops(route, in_hand.route)
-      is_needless = stands
-        and routes.promises_kept(season, route) <= routes.promises_kept(season, in_hand.route)
-      if not is_setback and not is_repeat and not is_needless {
-        return in_hand.plan_for(route, season.at, aim)
+      if in_hand.gives_way_to(fresh, season, orders, aim) {
+        return in_hand.plan_for(fresh, season.at, aim)
       }
     }
 
-    if is_known_good { return in_hand.plan_for(in_hand.route, season.at, aim) }
+    if achieves(season, in_hand.route, aim) {
+      return in_hand.plan_for(in_hand.route, season.at, aim)
+    }
   }
 
   none
 }
 
-// This is only for routes that both achieve `aim`.
+// **When the route in hand gives way** to a `fresh` one that achieves `aim`.
+fn InHand.gives_way_to(self, fresh: [Step], season: Season, orders: Orders, aim: Aim) -> Bool {
+  // If it keeps its stops, hasn't ended and can still be flown, it only gives way to more promises.
+  if @keeps_stops and not @route.is_empty() and achieves(season, @route, :salvage) {
+    return routes.promises_kept(season, fresh) > routes.promises_kept(season, @route)
+  }
+
+  // Otherwise it gives way if it falls short of the aim, or to other stops that are at least as
+  // good. The same stops would only change the fuel that the pilot was shown.
+  if not achieves(season, @route, aim) { return true }
+  not routes.have_same_stops(fresh, @route) and not is_worse(season, orders, aim, fresh, @route)
+}
+
+// Whether `route` is worse than `other`, where both achieve `aim`. If they keep every promise, the
+// run decides, and then the days. If not, the promises decide, then the loads, and then the run.
 fn is_worse(season: Season, orders: Orders, aim: Aim, route: [Step], other: [Step]) -> Bool {
   claim if aim is :salvage
       and works(morning(season), route, aim)
@@ -110,15 +112,22 @@ fn is_worse(season: Season, orders: Orders, aim: Aim, route: [Step], other: [Ste
   (misses_run, other_misses_run) = (orders.is_run_missed_by(route), orders.is_run_missed_by(other))
   match aim {
     :keep_promises => (misses_run, route.size) > (other_misses_run, other.size)
-    :salvage =>
-      (salvaged(season, route), not misses_run) < (salvaged(season, other), not other_misses_run)
+    :salvage => (promises_and_loads(season, route), not misses_run)
+      < (promises_and_loads(season, other), not other_misses_run)
   }
 }
 
 // More is better: the most promises kept, and then the fewest loads left out.
-fn salvaged(season: Season, route: [Step]) -> (Int, Int) {
+fn promises_and_loads(season: Season, route: [Step]) -> (Int, Int) {
   (
     routes.promises_kept(season, route),
     -season.loads.count(load => not routes.delivers(route, load)),
   )
+}
+
+// A plan for `route`, which takes over the stashes that are on its way from `start`.
+fn InHand.plan_for(self, route: [Step], start: Strip, aim: Aim) -> Plan {
+  var in_hand = InHand { ..self, route }
+  in_hand.stashes.fit_to(start, route)
+  Plan { aim, in_hand }
 }
