@@ -4,6 +4,7 @@ part proofs/game
 import random
 import ./loads { Load }
 import ./orders { Orders, Stock, clearing_day }
+import ./planner
 import ./plans { InHand, Plan, make_plan }
 import ./reach {
   Morning, can_deliver, cans_left, fuel_bill, gets_to_pump, morning, next_morning, works,
@@ -110,7 +111,9 @@ pub fn Game.from(
   Game { seed, season, offer, queue: offers, plan, orders }
 }
 
-// Offers that haven't been answered lapse when the day ends.
+// Takes one of the player's actions, or fails and changes nothing. The action changes the season,
+// the offers or the orders, and `in_hand_after` says what it does to the route. `Game.from` then
+// plans from the new position, and judges the next offer.
 pub fn Game.act(edit self, action: Action) {
   claim if fails { identical(self, old self) }
 
@@ -250,18 +253,13 @@ pub fn Game.act(edit self, action: Action) {
     }
   }
 
-  var season = @season, orders = @orders
-  var offers = @offers()
-  var in_hand = @in_hand()
+  var season = @season, offers = @offers(), orders = @orders
   match action {
     :accept => {
       offer = @offer else fail Missing.offer
       proof if offer.verdict is :reachable(found) { can_be_accepted(season, offer.load, found) }
       season.accept(offers.remove(0))
-      if offer.verdict is :reachable(found) {
-        in_hand.route = copy found
-        orders.fit_to(found)
-      }
+      if offer.verdict is :reachable(found) { orders.fit_to(found) }
     }
     :refuse => {
       if offers.is_empty() { fail Missing.offer }
@@ -269,19 +267,14 @@ pub fn Game.act(edit self, action: Action) {
     }
     :set_fuel(amount) => {
       season.set_fuel(amount)
-      proof moving_fuel_keeps_route(morning(@season), morning(season), in_hand.route)
-      in_hand.stashes.note_fuel_moved(@season, season)
+      proof moving_fuel_keeps_route(morning(@season), morning(season), route_of(@plan))
     }
     :follow_plan => {
-      if in_hand.route.is_empty() { fail Missing.route }
-      proof if @plan is some(plan) { rest_works(morning(season), in_hand.route, plan.aim) }
-      proof routes.on_time_today_or_later(season.loads, season.day, in_hand.route)
-      proof same_are_left_out(season.loads, in_hand.route)
-      routes.follow(edit season, in_hand.route.remove(0))
-      in_hand.stashes.note_step(@season, season, in_hand.route)
+      step = @route().first() else fail Missing.route
+      routes.follow(edit season, step)
       proof if @plan is some(plan) and plan.aim is :keep_promises {
-        none_is_missed(@season.loads, @season.day, plan.in_hand.route)
-        prove season.loads == next_morning(morning(@season), plan.in_hand.route[0]).loads
+        none_is_missed(@season.loads, @season.day, route_of(@plan))
+        prove season.loads == next_morning(morning(@season), step).loads
         prove season.promised == @season.promised
         prove promises_lost(season) == promises_lost(@season)
       }
@@ -301,37 +294,76 @@ pub fn Game.act(edit self, action: Action) {
     }
   }
 
-  is_own_step = @is_own_step(action)
-  if is_own_step {
-    proof if @plan is some(plan) { rest_works(morning(@season), in_hand.route, plan.aim) }
-    proof routes.on_time_today_or_later(@season.loads, @season.day, in_hand.route)
-    proof same_are_left_out(@season.loads, in_hand.route)
+  // Whether by Enter or by hand, the route's next step leaves the rest of it as good as it was.
+  proof if @plan is some(plan) and (action is :follow_plan or @is_next_step(action)) {
+    rest_does_as_well(morning(@season), route_of(@plan), plan.aim)
     prove season.kept
-      == @season.kept + routes.on_time(@season.loads, @season.day, [in_hand.route[0]])
-    in_hand.route.remove(0)
+      == @season.kept + routes.on_time(@season.loads, @season.day, [route_of(@plan)[0]])
   }
 
+  // Landing ends a run, winter clears the stocks, and offers lapse when the day ends.
   if orders.run == season.at { orders.run = none }
-  if @season.day < clearing_day <= season.day {
-    in_hand.lays_cleared_stocks = orders.has_stocks()
-    orders.clear_stocks()
-  }
-
+  if @season.day < clearing_day <= season.day { orders.clear_stocks() }
   if season.day != @season.day { offers = todays_offers(@seed, season) }
 
-  spec stale = in_hand.route
-  fuel_after(action, season, orders, edit in_hand)
-  proof plans.same_stops_serve_alike(season.loads, season.day, in_hand.route, stale)
-
-  in_hand.keeps_stops =
-    is_own_step or action is :follow_plan | :refuse | :set_fuel(_) | :set_stock(_, _)
-  next = Game.from(@seed, season, offers, in_hand, orders)
+  next = Game.from(@seed, season, offers, @in_hand_after(action, season, orders), orders)
   if action is :order_run(strip) and next.orders.run is none { fail Missing.route_for_run(strip) }
   self = next
 }
 
+// **What each action does to the route in hand,** once it has led to this `season` and `orders`.
+fn Game.in_hand_after(self, action: Action, season: Season, orders: Orders) -> InHand {
+  var in_hand = InHand { ..@in_hand(), keeps_stops: false }
+  match action {
+    // A route that's only followed has to spend and leave what it showed, even for stocks that
+    // winter has just cleared. So these two don't refuel it.
+    :follow_plan => {
+      in_hand.route.remove(0)
+      in_hand.stashes.note_step(@season, season, in_hand.route)
+      if @orders.has_stocks() and not orders.has_stocks() { in_hand.lays_cleared_stocks = true }
+      in_hand.keeps_stops = true
+    }
+    :refuse => in_hand.keeps_stops = true
+
+    // These keep its stops, and refuel it.
+    :fly(_) | :wait if @is_next_step(action) => {
+      in_hand.route.remove(0)
+      in_hand.refuel(season, orders)
+      in_hand.keeps_stops = true
+    }
+    :set_fuel(_) => {
+      in_hand.stashes.note_fuel_moved(@season, season)
+      in_hand.refuel(season, orders)
+      in_hand.keeps_stops = true
+    }
+    :set_stock(_, _) => {
+      in_hand.refuel_on_same_cans(season, orders)
+      in_hand.keeps_stops = true
+    }
+
+    // After the rest, any route that's as good may take its place.
+    :accept => {
+      if @offer?.verdict is some(:reachable(found)) { in_hand.route = copy found }
+      in_hand.refuel(season, orders)
+    }
+    :order_run(_) | :call_off_run => if in_hand.lays_cleared_stocks {
+      in_hand.refuel_on_same_cans(season, orders)
+    }
+    :fly(_) | :wait | :abandon(_) | :call_for_fuel => in_hand.refuel(season, orders)
+  }
+
+  in_hand
+}
+
+// Whether an action that led to `after` counts as following the route. It has to take the next
+// step, and leave fuel for the other stops. With less, the rest of the route can't be flown, so
+// `make_plan` drops it.
+pub fn Game.is_followed_by_hand(self, action: Action, after: Season) -> Bool {
+  @is_next_step(action) and planner.has_fuel(after, routes.stops(after.at, @route()[1..]))
+}
+
 // Whether the action takes the route's next step by hand, with whatever fuel is aboard.
-pub fn Game.is_own_step(self, action: Action) -> Bool {
+fn Game.is_next_step(self, action: Action) -> Bool {
   match @route().first() {
     some(:wait) => action is :wait
     some(:fly(to, _)) => action == :fly(to)
@@ -368,16 +400,4 @@ fn todays_offers(seed: Int, season: Season) -> List<Load> {
   if season.is_over() { return [] }
   var rng = random.stream(seed, season.day * strip_count + Int(season.at))
   loads.offers(season.at, season.day, edit rng)
-}
-
-// Gives the route in hand the fuel that it should have now that `action` has been taken.
-fn fuel_after(action: Action, season: Season, orders: Orders, edit in_hand: InHand) {
-  // A route that's only followed has to spend and leave what it showed, even for cleared stocks.
-  if action is :follow_plan | :refuse { return }
-
-  match action {
-    :order_run(_) | :call_off_run if not in_hand.lays_cleared_stocks => {}
-    :set_stock(_, _) | :order_run(_) | :call_off_run => in_hand.refuel_on_same_cans(season, orders)
-    else => in_hand.refuel(season, orders)
-  }
 }

@@ -1,4 +1,3 @@
-import ./planner
 import ./risks
 import ./samples {
   carrying, fair_season, fickle_games, flour, offer_with_shortcut, on_day, stocked_season,

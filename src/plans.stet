@@ -26,15 +26,19 @@ pub data Plan { aim: Aim, in_hand: InHand }
 
 // Works out the route's fuel afresh, for the stocks as they now are.
 pub fn InHand.refuel(edit self, season: Season, orders: Orders) {
+  spec stale = @route
   @route = planner.refuel(season, @route, orders, @stashes)
   @lays_cleared_stocks = false
+  proof same_stops_serve_alike(season.loads, season.day, @route, stale)
 }
 
 // Refuels the route, but keeps its flights to the same cans, so that a stock at one strip doesn't
 // run down another.
 pub fn InHand.refuel_on_same_cans(edit self, season: Season, orders: Orders) {
+  spec stale = @route
   @route = planner.refuel(season, @route, orders, @stashes, routes.cans_drawn(season, @route))
   @lays_cleared_stocks = false
+  proof same_stops_serve_alike(season.loads, season.day, @route, stale)
 }
 
 // Plans for the best aim that either a fresh route or the one in hand achieves. The one in hand may

@@ -1,7 +1,6 @@
 // Spots an action that the player might regret, by trying it on a copy of the game.
 import ./game { Action, Game }
 import ./loads { Load }
-import ./planner
 import ./routes
 
 pub table Risk   | warning: Str {
@@ -20,11 +19,8 @@ pub fn risk_of(game: Game, action: Action) -> Risk? {
   // An action that's refused does no harm.
   after.act(action) catch _ { return none }
 
-  // Nor does the route's own step by hand, as long as there's still fuel for its stops.
-  if game.is_own_step(action) {
-    rest = routes.stops(after.season.at, game.route()[1..])
-    if planner.has_fuel(after.season, rest) { return none }
-  }
+  // Following the route by hand is no riskier than pressing Enter.
+  if game.is_followed_by_hand(action, after.season) { return none }
 
   if action is :accept and game.offer?.verdict is not some(:reachable(_)) { return :out_of_reach }
   if after.plan is none and (game.plan is not none or after.season.is_over()) { return :stranding }

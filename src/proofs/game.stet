@@ -19,9 +19,19 @@ proof fn freight_can_take_off(now: Morning, route: [Step], to: Strip) {
   }
 }
 
-proof fn rest_works(now: Morning, route: [Step], aim: Aim) {
+// After a route's first step, the rest works, and lands the other loads just as it would have.
+proof fn rest_does_as_well(now: Morning, route: [Step], aim: Aim) {
   require works(now, route, aim), route.size > 0
-  claim works(next_morning(now, route[0]), route[1..], aim)
+
+  spec next = next_morning(now, route[0])
+  claim works(next, route[1..], aim)
+  claim routes.on_time(now.loads, now.day, route)
+    == routes.on_time(now.loads, now.day, [route[0]])
+      + routes.on_time(next.loads, next.day, route[1..])
+  claim left_out(next.loads, route[1..]) == left_out(now.loads, route)
+
+  routes.on_time_today_or_later(now.loads, now.day, route)
+  same_are_left_out(now.loads, route)
 }
 
 // Each load that isn't overdue today either lands on time, or still isn't overdue tomorrow.

@@ -8,7 +8,7 @@ proof fn none_beats_keeping_all(season: Season, route: [Step], other: [Step]) {
 }
 
 // Fuel has no say in when a route lands where.
-pub proof fn same_stops_serve_alike(loads: [Load], today: Int, route: [Step], other: [Step]) {
+proof fn same_stops_serve_alike(loads: [Load], today: Int, route: [Step], other: [Step]) {
   require reach.same_stops(route, other)
   claim every strip: Strip { reach.days_to(route, strip) == reach.days_to(other, strip) }
   claim routes.on_time(loads, today, route) == routes.on_time(loads, today, other)
