@@ -115,11 +115,20 @@ pub fn Game.from(
 // the offers or the orders, and `in_hand_after` says what it does to the route. `Game.from` then
 // plans from the new position, and judges the next offer.
 pub fn Game.act(edit self, action: Action) {
+  // The claims are in five groups: the season's rules, accepting an offer, following the route,
+  // the route's stops and figures, and stocks and runs.
+  spec before = old @season
+  spec shown = route_of(old @plan)
+
+  // **1. No action gets around the season's rules.**
   claim if fails { identical(self, old self) }
 
-  // No action gets around the season's rules. If the plane has moved, what it landed with and what
-  // it burned were within the limit of the strip that it left, and both strips were open.
-  spec before = old @season
+  // The forecast is never wrong, and time never runs back.
+  claim identical(@season.weather, before.weather)
+  claim @season.day >= before.day
+
+  // If the plane has moved, what it landed with and what it burned were within the limit of the
+  // strip that it left, and both strips were open.
   claim if @season.at != before.at {
     takeoff_fuel = @season.fuel.aboard + @season.fuel.burned - before.fuel.burned
     takeoff_fuel + before.loads.sum(load => load.weight) <= before.at.limit
@@ -140,9 +149,6 @@ pub fn Game.act(edit self, action: Action) {
       and (before.at.has_pump() or @season.fuel.bought == before.fuel.bought)
   }
 
-  // The forecast is never wrong.
-  claim identical(@season.weather, before.weather)
-
   // Nobody is stuck for lack of fuel, whatever the weather.
   claim if action is :call_for_fuel and not before.is_over() {
     succeeds
@@ -151,70 +157,82 @@ pub fn Game.act(edit self, action: Action) {
         or (@season.spent == before.spent + 750 and @season.day == before.day + 2))
   }
 
-  // **A reachable offer can be accepted, and there's still a route afterward.**
+  // **2. A reachable offer can be accepted, and there's still a route afterward.**
   claim if action is :accept
-      and old @offer is some(shown)
-      and shown.verdict is :reachable(shown_route) {
+      and old @offer is some(offered)
+      and offered.verdict is :reachable(offered_route) {
     succeeds
-      and @season.loads == old @season.loads + [shown.load]
+      and @season.loads == old @season.loads + [offered.load]
       and is_at_least(@plan, :keep_promises)
-      and days_left(@plan) <= shown_route.size
+      and days_left(@plan) <= offered_route.size
   }
 
-  // **The route lasts to its end.** Its next step is never refused, and neither taking that step,
-  // moving fuel nor refusing an offer leaves the pilot with a worse one.
-  claim if action is :follow_plan and old @plan is some(plan) {
-    succeeds == (plan.in_hand.route.size > 0)
-  }
+  // **3. A pilot who follows the route keeps the promises that it showed.** Its next step is never
+  // refused.
+  claim if action is :follow_plan and old @plan is not none { succeeds == (shown.size > 0) }
 
+  // Neither that step, moving fuel nor refusing an offer leaves the pilot with a worse route, even
+  // if it has late loads or leaves some out. When it has no steps left, its promises are kept.
   claim if action is :follow_plan | :set_fuel(_) | :refuse and old @plan is some(plan) {
     is_at_least(@plan, plan.aim)
   }
 
-  // **A route keeps at least the promises that it showed,** even if it has late loads or leaves
-  // some out. When it has no steps left, they've all been kept.
-  claim if action is :follow_plan | :set_fuel(_) | :refuse and old @plan is some(plan) {
-    does_as_well(@season, route_of(@plan), before, plan.in_hand.route)
+  claim if action is :follow_plan | :set_fuel(_) | :refuse and old @plan is not none {
+    does_as_well(@season, route_of(@plan), before, shown)
   }
 
-  // **A route keeps its stops to its end,** unless other stops keep more promises.
-  claim if succeeds
-      and action is :follow_plan | :refuse | :set_fuel(_) | :set_stock(_, _)
-      and old @plan is some(plan) {
-    rest = if action is :follow_plan { plan.in_hand.route[1..] } else { plan.in_hand.route[..] }
-    goes_on(@season, route_of(@plan), rest)
+  // A route that's meant to keep every promise doesn't lose one. It never grows, and each step
+  // shortens it.
+  claim if action is :follow_plan and is_at_least(old @plan, :keep_promises) {
+    promises_lost(@season) == promises_lost(old @season)
   }
 
-  // **So does its own step by hand,** with the fuel that Enter would take.
-  claim if old @plan is some(plan)
-      and plan.in_hand.route.size > 0
-      and is_by_hand(action, plan.in_hand.route[0], before) {
-    succeeds
-      and goes_on(@season, route_of(@plan), plan.in_hand.route[1..])
-      and does_as_well(@season, route_of(@plan), before, plan.in_hand.route)
-  }
-
-  // **While its stops stand, a route spends and leaves just what it showed.** When it has no steps
-  // left, that's what has been spent and left.
-  claim if succeeds and action is :follow_plan | :refuse and old @plan is some(plan) {
-    rest = if action is :follow_plan { plan.in_hand.route[1..] } else { plan.in_hand.route[..] }
-    if reach.same_stops(route_of(@plan), rest) {
-      ends_alike(@season, route_of(@plan), before, plan.in_hand.route)
+  claim if succeeds and is_at_least(old @plan, :keep_promises) {
+    match action {
+      :follow_plan => days_left(@plan) < days_left(old @plan)
+      :set_fuel(_) | :refuse => days_left(@plan) <= days_left(old @plan)
+      else => true
     }
   }
 
-  // **Stocks and runs cost no promise,** take no time and move no fuel.
+  // **4. A route keeps its stops to its end,** unless other stops keep more promises.
+  claim if succeeds
+      and action is :follow_plan | :refuse | :set_fuel(_) | :set_stock(_, _)
+      and old @plan is not none {
+    rest = if action is :follow_plan { shown[1..] } else { shown }
+    goes_on(@season, route_of(@plan), rest)
+  }
+
+  // Its next step by hand, with the fuel that Enter would take, keeps its stops and its promises.
+  claim if shown.size > 0 and is_by_hand(action, shown[0], before) {
+    succeeds
+      and goes_on(@season, route_of(@plan), shown[1..])
+      and does_as_well(@season, route_of(@plan), before, shown)
+  }
+
+  // While its stops stand, it spends and leaves just what it showed. When it has no steps left,
+  // that's what has been spent and left.
+  claim if succeeds and action is :follow_plan | :refuse and old @plan is not none {
+    rest = if action is :follow_plan { shown[1..] } else { shown }
+    if reach.same_stops(route_of(@plan), rest) {
+      ends_alike(@season, route_of(@plan), before, shown)
+    }
+  }
+
+  // **5. Stocks and runs cost no promise,** take no time and move no fuel.
   claim if action is :set_stock(_, _) | :order_run(_) | :call_off_run {
     identical(@season, before)
       and if old @plan is some(plan) {
-        is_at_least(@plan, plan.aim)
-          and does_as_well(@season, route_of(@plan), before, plan.in_hand.route)
+        is_at_least(@plan, plan.aim) and does_as_well(@season, route_of(@plan), before, shown)
       }
   }
 
-  // **Stocks are cleared just once,** as day 41 is reached, since time never runs back. Apart from
-  // that, only the pilot changes one.
-  claim @season.day >= before.day
+  // An order for a run that's taken stands, and landing there ends it.
+  claim if succeeds and action is :order_run(strip) { @orders.run == strip }
+  claim if succeeds { @orders.run != @season.at }
+
+  // Stocks are cleared as day 41 is reached, which happens just once. Apart from that, only the
+  // pilot changes one.
   claim every strip: Strip {
     @orders.stock_at(strip) == match action {
       :set_stock(chosen, stock) if chosen == strip => stock
@@ -222,33 +240,15 @@ pub fn Game.act(edit self, action: Action) {
     }
   }
 
-  // **Clearing them moves no fuel and costs nothing.** That day ends as any other would.
+  // Clearing them moves no fuel and costs nothing. That day ends as any other would.
   claim if succeeds and not @season.is_over() {
     match action {
       :wait => is_just_step(@season, before, :wait)
       :fly(to) => is_just_step(@season, before, :fly(to, before.fuel.aboard))
-      :follow_plan => is_just_step(@season, before, route_of(old @plan)[0])
+      :follow_plan => is_just_step(@season, before, shown[0])
       :call_for_fuel => @season.fuel.aboard == before.fuel.aboard and every strip: Strip {
         strip == before.at or @season.fuel.stored_at(strip) == before.fuel.stored_at(strip)
       }
-      else => true
-    }
-  }
-
-  // An order that's taken stands, and landing there ends it.
-  claim if succeeds and action is :order_run(strip) { @orders.run == strip }
-  claim if succeeds { @orders.run != @season.at }
-
-  // A pilot who trusts a route that's meant to keep every promise doesn't lose one.
-  claim if action is :follow_plan and is_at_least(old @plan, :keep_promises) {
-    promises_lost(@season) == promises_lost(old @season)
-  }
-
-  // Such a route never grows, and each step shortens it.
-  claim if succeeds and is_at_least(old @plan, :keep_promises) {
-    match action {
-      :follow_plan => days_left(@plan) < days_left(old @plan)
-      :set_fuel(_) | :refuse => days_left(@plan) <= days_left(old @plan)
       else => true
     }
   }
@@ -267,13 +267,13 @@ pub fn Game.act(edit self, action: Action) {
     }
     :set_fuel(amount) => {
       season.set_fuel(amount)
-      proof moving_fuel_keeps_route(morning(@season), morning(season), route_of(@plan))
+      proof moving_fuel_keeps_route(morning(@season), morning(season), shown)
     }
     :follow_plan => {
       step = @route().first() else fail Missing.route
       routes.follow(edit season, step)
       proof if @plan is some(plan) and plan.aim is :keep_promises {
-        none_is_missed(@season.loads, @season.day, route_of(@plan))
+        none_is_missed(@season.loads, @season.day, shown)
         prove season.loads == next_morning(morning(@season), step).loads
         prove season.promised == @season.promised
         prove promises_lost(season) == promises_lost(@season)
@@ -296,9 +296,8 @@ pub fn Game.act(edit self, action: Action) {
 
   // Whether by Enter or by hand, the route's next step leaves the rest of it as good as it was.
   proof if @plan is some(plan) and (action is :follow_plan or @is_next_step(action)) {
-    rest_does_as_well(morning(@season), route_of(@plan), plan.aim)
-    prove season.kept
-      == @season.kept + routes.on_time(@season.loads, @season.day, [route_of(@plan)[0]])
+    rest_does_as_well(morning(@season), shown, plan.aim)
+    prove season.kept == @season.kept + routes.on_time(@season.loads, @season.day, [shown[0]])
   }
 
   // Landing ends a run, winter clears the stocks, and offers lapse when the day ends.
@@ -386,6 +385,7 @@ pub fn Game.ending(self) -> Season {
   routes.ending(@season, @route())
 }
 
+// The route with all that's known of it. It's empty if no route was found.
 pub fn Game.in_hand(self) -> InHand { in_hand_of(@plan) }
 
 fn in_hand_of(plan: Plan?) -> InHand { plan?.in_hand else InHand {} }
