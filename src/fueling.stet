@@ -27,7 +27,7 @@ pub fn fuel(
   stashes: Stashes = Stashes {},
   allotted: [Pounds; strip_count] = [0; strip_count],
 ) -> Fueling {
-  flights = flights_along(season, stops)
+  flights = flights_along(season, stops) else panic("each flight has a lane, and room for its fuel")
   var flow = Flow(flights), sources = sources_along(season, flights, stashes, allotted)
   for edit source in sources { flow.draw_on(edit source) }
   if flow.lacking.any(pounds => pounds > 0) { return :short(shortages(flights, flow)) }
@@ -95,28 +95,26 @@ fn shortages(flights: [Flight], flow: Flow) -> List<Shortage> {
 }
 
 // Whether each flight follows a lane, and has room for the fuel that it burns. `fuel` is only for
-// such stops.
+// the stops of such a route.
 pub fn has_room(season: Season, route: [Step]) -> Bool {
-  var from = season.at, loads = season.loads
-  for to in route.filter_map(step => step.destination()) {
-    miles = from.miles_to(to) else return false
-    if miles + loads.sum(load => load.weight) > from.limit { return false }
-    loads.retain(load => load.to != to)
-    from = to
-  }
+  flights = flights_along(season, routes.stops(season.at, route)) else return false
 
-  true
+  // If the pilot has flown off the route, it may have a flight to where the plane already is. Its
+  // stops show that as a wait.
+  flights.size == route.count(step => step is :fly(_, _))
 }
 
 // `room` is the most fuel that can take off beside the freight.
 data Flight { days_ahead: Size, from: Strip, miles: Int, room: Int } where miles <= room
 
-fn flights_along(season: Season, stops: [Strip]) -> List<Flight> {
+// Returns none if a flight has no lane, or no room for the fuel that it burns.
+fn flights_along(season: Season, stops: [Strip]) -> List<Flight>? {
   var from = season.at, loads = season.loads, flights = List<Flight>()
   for days_ahead, to in stops {
     if to == from { continue }
-    miles = from.miles_to(to) else panic("a route keeps to the lanes")
+    miles = try from.miles_to(to)
     room = from.limit - loads.sum(load => load.weight)
+    if miles > room { return none }
     flights.push(Flight { days_ahead, from, miles, room })
     loads.retain(load => load.to != to)
     from = to
