@@ -3,9 +3,7 @@
 // Fuel gets from one takeoff to a later one either aboard the plane, as far as the limits allow, or
 // in cans that wait for the plane to come back. That makes it a maximum flow problem. Each source
 // gives all that it can before a dearer one is opened, so the route costs as little as it could.
-// Stocks are then added to the same flow, one at a time, as if each were more fuel to burn. That
-// settles what the route spends and leaves. Last, fuel that would wait in cans is kept aboard
-// instead.
+// Stocks are then added to the same flow, one at a time, as if each were more fuel to burn.
 import ./orders { Orders }
 import ./routes { Step }
 import ./season { Season }
@@ -29,9 +27,48 @@ pub fn fuel(
 ) -> Fueling {
   flights = flights_along(season, stops) else panic("each flight has a lane, and room for its fuel")
   var flow = Flow(flights), sources = sources_along(season, flights, stashes, allotted)
-  for edit source in sources { flow.draw_on(edit source) }
-  if flow.lacking.any(pounds => pounds > 0) { return :short(shortages(flights, flow)) }
 
+  // These three settle what the route spends, and what cans it leaves in the end.
+  gaps = fuel_flights(flights, edit flow, edit sources)
+  if not gaps.is_empty() { return :short(gaps) }
+  laid = lay_stocks(orders, flights, edit flow, edit sources)
+  carry_unneeded(season.at, flights, sources, edit flow)
+
+  // Only a stock's fuel has to stay aboard as long as it can. The flow can't tell it from fuel that
+  // the route leaves for its own use, so `keep_aboard` would change the steps of a route that lays
+  // nothing, too.
+  reserves = if laid > 0 {
+    keep_aboard(season.fuel.aboard, flights, edit flow)
+  } else {
+    List.filled_by(flights.size, index => flow.carried_beyond(index))
+  }
+
+  :enough(steps_for(stops, flights, reserves))
+}
+
+// Finds the fuel that the flights burn, and returns where there's too little.
+fn fuel_flights(flights: [Flight], edit flow: Flow, edit sources: List<Source>) -> List<Shortage> {
+  var lacking = List.filled(flow.size(), 0)
+  for index, flight in flights { lacking[index] = flight.miles }
+  for edit source in sources {
+    source.pounds -= flow.supply(source.flight, source.pounds, edit lacking)
+  }
+
+  var missing = Map<Strip, Int>()
+  for index, pounds in lacking {
+    if pounds > 0 { missing.get_or_insert(flights[index].from, 0) += pounds }
+  }
+
+  missing.map((strip, pounds) => Shortage { strip, pounds }).sorted_by(gap => Int(gap.strip))
+}
+
+// Tops up the stocks from the north down, and returns how much that adds to them.
+fn lay_stocks(
+  orders: Orders,
+  flights: [Flight],
+  edit flow: Flow,
+  edit sources: List<Source>,
+) -> Int {
   var laid = 0
   for strip in bush {
     left = pounds_left(sources, :allotted_cans, strip) + pounds_left(sources, :bush_cans, strip)
@@ -39,33 +76,14 @@ pub fn fuel(
     if wanted > 0 { laid += lay(strip, wanted, flights, edit flow, edit sources) }
   }
 
-  // Fuel that the route doesn't need stays aboard, until a strip is too short to lift it. So does
-  // what's left of a stash, from the last chance to pick it up.
-  var unneeded = pounds_left(sources, :aboard, season.at)
-  for index, flight in flights {
-    if flights[index + 1..].all(later => later.from != flight.from) {
-      unneeded += pounds_left(sources, :stash, flight.from)
-    }
-
-    unneeded = min(unneeded, flow.spare_lift(index))
-    flow.pass(index, index + 1, unneeded)
-  }
-
-  var route = List.filled(stops.size, Step.wait), aboard: Int = season.fuel.aboard
-  for index, flight in flights {
-    var carried = flow.carried_beyond(index)
-    left = aboard - flight.miles - carried
-    if laid > 0 { carried += flow.carry_on(index, max(left, 0)) }
-    route[flight.days_ahead] = :fly(stops[flight.days_ahead], flight.miles + carried)
-    aboard = carried
-  }
-
-  :enough(route)
+  laid
 }
 
-// Gets as much of `pounds` to `strip` as there's still lift for, and returns how much. It tries the
-// first visit first, so that this fuel doesn't take the place of any that's only along for the
-// ride.
+// Gets as much of `pounds` to `strip` as there's still lift for, and returns how much.
+//
+// This settles how much is left, and not when. It tries the first visit first, which leaves the
+// later flights' lift for `carry_unneeded`. Then `keep_aboard` puts off leaving it until the last
+// takeoff from the strip, as far as there's lift to spare.
 fn lay(
   strip: Strip,
   pounds: Int,
@@ -85,13 +103,42 @@ fn lay(
   laid
 }
 
-fn shortages(flights: [Flight], flow: Flow) -> List<Shortage> {
-  var missing = Map<Strip, Int>()
-  for index, pounds in flow.lacking {
-    if pounds > 0 { missing.get_or_insert(flights[index].from, 0) += pounds }
+// Fuel that the route doesn't need stays aboard, until a strip is too short to lift it. So does
+// what's left of a stash, from the last chance to pick it up.
+fn carry_unneeded(start: Strip, flights: [Flight], sources: [Source], edit flow: Flow) {
+  var unneeded = pounds_left(sources, :aboard, start)
+  for index, flight in flights {
+    if flights[index + 1..].all(later => later.from != flight.from) {
+      unneeded += pounds_left(sources, :stash, flight.from)
+    }
+
+    unneeded = min(unneeded, flow.spare_lift(index))
+    flow.pass(index, index + 1, unneeded)
+  }
+}
+
+// Has each flight in turn carry on what it would have left in cans, and returns the fuel that each
+// lands with. This uses up the flow.
+fn keep_aboard(at_start: Pounds, flights: [Flight], edit flow: Flow) -> List<Int> {
+  var reserves = List<Int>(), aboard: Int = at_start
+  for index, flight in flights {
+    carried = flow.carried_beyond(index)
+    unloaded = max(aboard - flight.miles - carried, 0)
+    aboard = carried + flow.carry_on(index, unloaded)
+    reserves.push(aboard)
   }
 
-  missing.map((strip, pounds) => Shortage { strip, pounds }).sorted_by(gap => Int(gap.strip))
+  reserves
+}
+
+// `reserves` has the fuel that each flight lands with.
+fn steps_for(stops: [Strip], flights: [Flight], reserves: [Int]) -> List<Step> {
+  var route = List.filled(stops.size, Step.wait)
+  for index, flight in flights {
+    route[flight.days_ahead] = :fly(stops[flight.days_ahead], flight.miles + reserves[index])
+  }
+
+  route
 }
 
 // Whether each flight follows a lane, and has room for the fuel that it burns. `fuel` is only for
@@ -178,10 +225,8 @@ fn pounds_left(sources: [Source], origin: Origin, strip: Strip) -> Int {
 // A pump never runs dry, and a strip holds any number of cans. No route could use this much.
 const plenty = 1_000_000
 
-// Both lists have a place for each takeoff, and then one for the route's end.
+// This has a place for each takeoff, and then one for the route's end.
 type Flow {
-  // How much of what each flight burns, or leaves behind as stock, has no source yet.
-  lacking: List<Int>,
   // `movable[a][b]` is how much more fuel could be passed from takeoff a to takeoff b. Passing fuel
   // backward undoes passing it forward.
   movable: List<List<Int>>,
@@ -196,8 +241,10 @@ fn Flow.new(flights: [Flight]) -> Flow {
     }
   }
 
-  Flow { lacking: flights.map(flight => flight.miles) + [0], movable }
+  Flow { movable }
 }
+
+fn Flow.size(self) -> Size { @movable.size }
 
 // The fuel that a flight lands with.
 fn Flow.carried_beyond(self, flight: Size) -> Int { @movable[flight + 1][flight] }
@@ -209,57 +256,56 @@ fn Flow.pass(edit self, from: Size, to: Size, pounds: Int) {
   @movable[to][from] += pounds
 }
 
-// Takes as much from a source as the route can use.
-fn Flow.draw_on(edit self, edit source: Source) {
-  source.pounds -= @supply(source.flight, source.pounds)
-}
-
-// Offers `pounds` at one takeoff, and returns how much is used.
-fn Flow.supply(edit self, flight: Size, pounds: Int) -> Int {
-  var used = 0
-  loop {
-    var visited = Set<Int>()
-    sent = @send(flight, pounds - used, edit visited)
-    if sent == 0 { return used }
-    used += sent
-  }
-}
-
 // Has a flight carry on up to `pounds` that it would have left, and returns how much. It only takes
-// what later flights can bring back, so each strip ends with the same cans. The flight is then
-// taken out of the flow, so that a later one can't undo this.
+// what later flights can bring back, so each strip ends with the same cans. The flight is taken out
+// of the flow, so that neither this nor a later call can undo what it carries.
 fn Flow.carry_on(edit self, flight: Size, pounds: Int) -> Int {
-  @lacking[flight] = min(pounds, @spare_lift(flight))
+  most = min(pounds, @spare_lift(flight))
   @movable[flight][flight + 1] = 0
   @movable[flight + 1][flight] = 0
-  carried = @supply(flight + 1, @lacking[flight])
-  @lacking[flight] = 0
-  carried
+  @deliver(flight + 1, flight, most)
 }
 
 // Leaves up to `pounds` for good before a flight, and returns how much. It counts as waiting in
 // cans until the `last` takeoff from that strip, so it can still be put off.
 fn Flow.leave(edit self, flight: Size, last: Size, pounds: Int, edit source: Source) -> Int {
-  @lacking[flight] = pounds
-  @draw_on(edit source)
-  left = pounds - replace(edit @lacking[flight], 0)
+  left = @deliver(source.flight, flight, min(pounds, source.pounds))
+  source.pounds -= left
   if flight < last { @movable[last][flight] += left }
   left
 }
 
-// A depth-first search for flights that lack fuel. It tries the next flight first, so that fuel is
+// Gets up to `pounds` from one takeoff to another, by any ways there are, and returns how much.
+fn Flow.deliver(edit self, from: Size, to: Size, pounds: Int) -> Int {
+  var lacking = List.filled(@size(), 0)
+  lacking[to] = pounds
+  @supply(from, pounds, edit lacking)
+}
+
+// Offers `pounds` at one takeoff, toward what each takeoff is `lacking`. Returns how much is used.
+fn Flow.supply(edit self, from: Size, pounds: Int, edit lacking: [Int]) -> Int {
+  var used = 0
+  loop {
+    var visited = Set<Int>()
+    sent = @send(from, pounds - used, edit lacking, edit visited)
+    if sent == 0 { return used }
+    used += sent
+  }
+}
+
+// A depth-first search for takeoffs that lack fuel. It tries the next flight first, so that fuel is
 // only left in cans if it can't be carried.
-fn Flow.send(edit self, from: Size, most: Int, edit visited: Set<Int>) -> Int {
+fn Flow.send(edit self, from: Size, most: Int, edit lacking: [Int], edit visited: Set<Int>) -> Int {
   visited.add(from)
-  var sent = min(most, @lacking[from])
-  @lacking[from] -= sent
-  count = @lacking.size
+  var sent = min(most, lacking[from])
+  lacking[from] -= sent
+  count = @size()
   for ahead in 1..count {
     to = (from + ahead) % count
     offered = min(most - sent, @movable[from][to])
     if offered == 0 or visited.has(to) { continue }
 
-    taken = @send(to, offered, edit visited)
+    taken = @send(to, offered, edit lacking, edit visited)
     @pass(from, to, taken)
     sent += taken
   }
