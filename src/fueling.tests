@@ -3,8 +3,7 @@
 import random
 import ./game { Game }
 import ./planner
-import ./samples { carrying, drawn_loads, drawn_season, drawn_stocks, fickle_games }
-import ./season { with_cans }
+import ./samples { drawn_job, fickle_games }
 
 // `lift` is how much fuel it can take beyond what it burns.
 data Takeoff { from: Strip, miles: Int, lift: Int }
@@ -74,15 +73,9 @@ fn least_bill(takeoffs: [Takeoff], supply: Supply, laid: [Int]) -> Int {
   (cheap - free) + 2 * (used - cheap)
 }
 
-fn drawn_job(seed: Int) -> (Season, Orders) {
-  var rng = random.new(seed)
-  empty = with_cans(drawn_season(edit rng), Strip.all.map(_ => 10 * max(rng.between(-30, 30), 0)))
-  season = carrying(empty, drawn_loads(empty, rng.between(1, 4), edit rng))
-  (season, drawn_stocks(edit rng))
-}
-
 fn check_stocks(seed: Int) {
-  (season, orders) = drawn_job(seed)
+  var rng = random.new(seed)
+  (season, orders) = drawn_job(edit rng)
   plain = planner.find_route(season, :salvage) else return
   stocked = planner.find_route(season, :salvage, orders) else panic("stocks cost the route")
   expect routes.stops(season.at, stocked) == routes.stops(season.at, plain)
@@ -206,7 +199,7 @@ fn leaves_fuel_early(take season: Season, orders: Orders, route: [Step]) -> Bool
       takeoff = later.remove(0)
       comes_back = not season.at.has_pump() and later.any(other => other.from == season.at)
       if comes_back and fuel < min(season.fuel.aboard, takeoff.miles + takeoff.lift) {
-        fuller = flown(season, :fly(to, fuel + 1))
+        fuller = after_step(season, :fly(to, fuel + 1))
         if can_end_like(goal, fuller, later, lowest) { return true }
       }
     }
@@ -217,14 +210,15 @@ fn leaves_fuel_early(take season: Season, orders: Orders, route: [Step]) -> Bool
   false
 }
 
-fn flown(take season: Season, step: Step) -> Season {
+fn after_step(take season: Season, step: Step) -> Season {
   routes.follow(edit season, step)
   season
 }
 
 test "a stock is left before the last takeoff only if the figures depend on it" (seed: Int) {
   set_time_limit(120s)
-  (season, orders) = drawn_job(seed)
+  var rng = random.new(seed)
+  (season, orders) = drawn_job(edit rng)
   route = planner.find_route(season, :salvage, orders) else return
   expect not leaves_fuel_early(season, orders, route)
 }

@@ -1,6 +1,6 @@
 import ./risks
 import ./samples {
-  carrying, fair_season, fickle_games, flour, offer_with_shortcut, on_day, stocked_season,
+  carrying, fair_season, fickle_games, flour, offer_with_shortcut, on_day, stocked_season, stops_of,
   stormy_season,
 }
 
@@ -73,7 +73,7 @@ test "a reachable offer's route outlives its acceptance, even if the search can'
   for action in [Action.accept, :refuse, :set_fuel(900), :set_fuel(0)] {
     game.act(action)
     expect game.plan?.aim == :keep_promises
-    expect game.stops() == routes.stops(:anvil_bay, ferry_route)
+    expect stops_of(game) == routes.stops(:anvil_bay, ferry_route)
   }
 
   for _ in ferry_route { game.act(:follow_plan) }
@@ -140,14 +140,12 @@ test "nothing is offered once winter has reached the plane" {
   expect game.offer is none
 }
 
-fn Game.stops(self) -> List<Strip> { routes.stops(@season.at, @route()) }
-
 test "a route that the search can't find again still lays stocks" {
   season = carrying(fair_season(), [flour(190, :jawbone, due: 5)])
   var game = Game.from(1, season, [], InHand { route: ferry_route })
   game.act(:set_stock(:grubstake, 100))
   game.act(:set_fuel(each(0, 500)))
-  expect game.stops() == routes.stops(:anvil_bay, ferry_route)
+  expect stops_of(game) == routes.stops(:anvil_bay, ferry_route)
   for _ in ferry_route { game.act(:follow_plan) }
   expect game.season.fuel.cans.sum() == 100 and game.season.fuel.stored_at(:grubstake) == 100
 }
@@ -157,7 +155,7 @@ test "with stocks or without, such a route survives a load that it has room for"
   var game = Game.from(1, season, [flour(30, :last_lantern, due: 1)], InHand { route: ferry_route })
   if each(false, true) { game.act(:set_stock(:grubstake, 2000)) }
   game.act(:accept)
-  expect game.stops() == routes.stops(:anvil_bay, ferry_route)
+  expect stops_of(game) == routes.stops(:anvil_bay, ferry_route)
 }
 
 test "landing ends a run, even by hand, and it's no promise" {
@@ -166,7 +164,7 @@ test "landing ends a run, even by hand, and it's no promise" {
   game.act(:set_fuel(900))
   expect game.orders.run == :dogleg
   game.act(each(Action.follow_plan, Action.fly(:dogleg)))
-  expect game.orders.run is none and game.stops() == [:anvil_bay]
+  expect game.orders.run is none and stops_of(game) == [:anvil_bay]
   expect (game.season.promised, game.season.earned) == (0, 0)
 }
 
@@ -184,9 +182,9 @@ test "a new run replaces the old one, unless the plane is there or no route woul
   before = copy game
   strip = each(Strip.dogleg, Strip.hardtack)
   expect game.act(:order_run(strip)) fails :route_for_run(_)
-  expect game == before and game.stops() == [:brant_spit, :anvil_bay]
+  expect game == before and stops_of(game) == [:brant_spit, :anvil_bay]
   game.act(:call_off_run)
-  expect game.stops() == [:anvil_bay]
+  expect stops_of(game) == [:anvil_bay]
   expect game.act(:call_off_run) fails Missing.run
 }
 
@@ -196,7 +194,7 @@ test "a run is called off once no route makes it, and doesn't come back" {
   game.act(:wait)
   expect game.orders.run is none
   while game.season.day < 15 { game.act(:wait) }
-  expect game.stops() == []
+  expect stops_of(game) is some([])
 }
 
 test "a route that doubled back for a run outlives it, and may serve for another" {
@@ -204,7 +202,7 @@ test "a route that doubled back for a run outlives it, and may serve for another
   game.act(:order_run(:dogleg))
   game.act(:accept)
   shown = game.plan
-  expect game.stops()[..3] == [:dogleg, :anvil_bay, :dogleg]
+  expect stops_of(game) is some([:dogleg, :anvil_bay, :dogleg, ..])
   game.act(each(Action.call_off_run, Action.order_run(:icebox_pass)))
   expect game.plan == shown
   expect game.act(:order_run(:jawbone)) fails :route_for_run(_)
@@ -216,7 +214,7 @@ test "a route that the search can't find again keeps its stops, and buys nothing
   game.act(:set_stock(:grubstake, 100))
   expect game.ending().fuel.stored_in_bush() == 100
   game.act(each(Action.wait, Action.call_for_fuel))
-  expect game.stops() == routes.stops(:anvil_bay, ferry_route)
+  expect stops_of(game) == routes.stops(:anvil_bay, ferry_route)
   expect game.ending().fuel.bought == game.ending().fuel.burned
 }
 
@@ -224,9 +222,9 @@ test "a load that a route left out waits for that route to end, if it would only
   loads = [flour(10, :dogleg, due: 9), flour(10, :cinder_town, due: 1)]
   var game = Game.from(1, carrying(stormy_season(:cinder_town, 1, 12), loads), [])
   game.act(:follow_plan)
-  expect game.stops() == [:anvil_bay]
+  expect stops_of(game) == [:anvil_bay]
   game.act(:follow_plan)
-  expect game.stops().last() == :cinder_town
+  expect stops_of(game)?.last() == :cinder_town
 }
 
 // Takes the route's next step by `w`, or by number with the fuel that Enter would take.
@@ -243,7 +241,7 @@ fn check_step_by_hand(take game: Game) {
 
   expect risks.risk_of(game, action) is none
   game.act(action)
-  expect game.stops() == entered.stops() and game.orders.run == entered.orders.run
+  expect stops_of(game) == stops_of(entered) and game.orders.run == entered.orders.run
 }
 
 test "the route's own step by hand asks nothing, and leaves the same stops as Enter" (seed: Int) {

@@ -3,9 +3,9 @@ import random
 import ./game { Action, Game }
 import ./plans { InHand }
 import ./samples {
-  carrying, drawn_loads, drawn_season, drawn_stocks, fair_season, flour, on_day, stocked_season,
+  carrying, drawn_job, drawn_stocks, fair_season, flour, on_day, stocked_season, stops_of,
 }
-import ./season { Season, with_cans }
+import ./season { Season, with_conjured_cans }
 import ./strips { bush }
 import ./verdicts
 
@@ -120,7 +120,7 @@ test "only as much of a stock as can't be carried on is left on the way out" {
 
 test "changing a stock on the way doesn't shift the flights onto other cans" {
   cans = Strip.all.map(strip => if strip is :dogleg | :fiddler_bar { 300 } else { 0 })
-  season = carrying(with_cans(fair_season(), cans), [flour(200, :kettle_ridge, due: 9)])
+  season = carrying(with_conjured_cans(fair_season(), cans), [flour(200, :kettle_ridge, due: 9)])
   game = played(Game.from(1, season, []), List.filled(each(0..8), Action.follow_plan))
   after = at_route_end(played(game, [:set_stock(:icebox_pass, 500)])).season
   expect cans_of(after) == [(:dogleg, 150), (:fiddler_bar, 290)]
@@ -128,24 +128,13 @@ test "changing a stock on the way doesn't shift the flights onto other cans" {
 
 // A game that's some way along its route, with stocks, and often with cans on the way.
 fn game_under_way(edit rng: random.Rng, first_day: Int? = none) -> Game {
-  cans = Strip.all.map(_ => 10 * max(rng.between(-30, 30), 0))
-  empty = with_cans(drawn_season(edit rng, first_day), cans)
-  season = carrying(empty, drawn_loads(empty, rng.between(1, 4), edit rng))
-  var game = Game.from(1, season, [], orders: drawn_stocks(edit rng))
+  (season, orders) = drawn_job(edit rng, first_day)
+  var game = Game.from(1, season, [], orders: orders)
   for _ in 0..rng.below(6) {
     game.act(:follow_plan) catch _ { break }
   }
 
   game
-}
-
-fn stops_of(game: Game) -> List<Strip>? {
-  game.plan.map(plan => routes.stops(game.season.at, game.route()))
-}
-
-// How things would stand after the route, as it is now.
-fn promised_end(game: Game) -> Season {
-  routes.rehearse(game.season, game.route()) else panic("refused")
 }
 
 test "a stock changes no stops, and costs no cans that the pilot already had" (seed: Int) {
@@ -161,8 +150,8 @@ test "a stock changes no stops, and costs no cans that the pilot already had" (s
       == (bare.offer?.verdict is some(:reachable(_)))
     for strip in bush {
       had = game.season.fuel.stored_at(strip) - game.in_hand().stashes.at(strip)
-      without = promised_end(bare).fuel.stored_at(strip)
-      expect promised_end(stocked).fuel.stored_at(strip) >= min(had, without)
+      without = bare.ending().fuel.stored_at(strip)
+      expect stocked.ending().fuel.stored_at(strip) >= min(had, without)
     }
   }
 }
@@ -180,7 +169,7 @@ test "a stock that's changed and put back leaves the route's figures as they wer
     :set_stock(strip, 100 * rng.below(21)),
     :set_stock(strip, game.orders.stock_at(strip)),
   ])
-  (first, second) = (promised_end(game), promised_end(again))
+  (first, second) = (game.ending(), again.ending())
   expect (first.spent, first.fuel.cans.sum()) == (second.spent, second.fuel.cans.sum())
 
   // It may take one town's cans in place of the other's.
@@ -191,7 +180,7 @@ test "while its stops stand, a route spends and leaves just what it said" (seed:
   set_time_limit(120s)
   var rng = random.new(seed)
   var game = game_under_way(edit rng)
-  var shown = promised_end(game)
+  var shown = game.ending()
   while stops_of(game) is some([_, ..]) {
     stops = stops_of(game) else []
     action: Action = if game.offer is not none and rng.below(2) == 0 {
@@ -202,7 +191,7 @@ test "while its stops stand, a route spends and leaves just what it said" (seed:
 
     game.act(action)
     rest = if action is :refuse { stops } else { copy stops[1..] }
-    if stops_of(game) != rest { shown = promised_end(game) }
+    if stops_of(game) != rest { shown = game.ending() }
   }
 
   expect (game.season.spent, cans_of(game.season)) == (shown.spent, cans_of(shown))

@@ -4,7 +4,7 @@ import ./game { Game }
 import ./samples {
   carrying, drawn_loads, drawn_season, fair_season, flour, stocked_season, stormy_season,
 }
-import ./season { with_cans }
+import ./season { with_conjured_cans }
 
 fn route_for(season: Season, loads: [Load]) -> List<Step>? {
   find_route(carrying(season, loads), :keep_promises)
@@ -79,7 +79,7 @@ fn each_largest_season() -> Season {
   (first, more) = each((0, 0), (100, 0), (370, 70))
   cans = Strip.all.map(strip => first + more * Int(strip))
   loads = Strip.all[1..].map(to => flour(20 + 10 * (Int(to) % 3), to, due: 1))
-  carrying(with_cans(stormy_season(:cinder_town, 1, 20), cans), loads)
+  carrying(with_conjured_cans(stormy_season(:cinder_town, 1, 20), cans), loads)
 }
 
 test "the largest search ends, and never flies on once the fuel has run out" {

@@ -8,8 +8,9 @@ import ./samples { carrying, drawn_loads, drawn_season, drawn_stocks, fickle_gam
 import ./season { Season }
 import ./strips { Strip, bush }
 
-// In these helpers, `stops` has where the plane is at the end of each day.
-fn stops_of(season: Season, route: [Step]) -> List<Strip> {
+// In these helpers, `stops` has where the plane is at the end of each day. This one is the model's
+// own, so that a slip in `routes.stops` can't hide.
+fn model_stops(season: Season, route: [Step]) -> List<Strip> {
   var stops = List<Strip>()
   for step in route {
     stops.push(if step is :fly(to, _) { to } else { stops.last() else season.at })
@@ -101,7 +102,7 @@ fn check_route(game: Game, run: Strip?) {
     return
   }
 
-  given = rank(season, stops_of(season, game.route()), run)
+  given = rank(season, model_stops(season, game.route()), run)
   if game.route().size <= 7 { expect best == given }
   if best is some(other) { expect given <= other }
 }
@@ -136,8 +137,8 @@ test "stocks and a run cost no promise, and put no offer out of reach" (seed: In
   orders = drawn_orders(season, edit rng)
   (plain, busy) = (Game.from(seed, season, offers), Game.from(seed, season, offers, orders: orders))
   expect (plain.plan is none) == (busy.plan is none)
-  expect rank(season, stops_of(season, busy.route())).0
-    <= rank(season, stops_of(season, plain.route())).0
+  expect rank(season, model_stops(season, busy.route())).0
+    <= rank(season, model_stops(season, plain.route())).0
 
   // An offer that's still out of reach is so for the same reason.
   if busy.offer?.verdict is not some(:reachable(_)) { expect busy.offer == plain.offer }
@@ -147,7 +148,8 @@ test "following the route keeps as many promises as it showed on any day" (seed:
   set_time_limit(120s)
   var game = troubled_game(seed), shown = 0
   while game.plan is some(plan) and not game.route().is_empty() {
-    shown = max(shown, game.season.kept - rank(game.season, stops_of(game.season, game.route())).0)
+    shown =
+      max(shown, game.season.kept - rank(game.season, model_stops(game.season, game.route())).0)
     game.act(:follow_plan)
   }
 
@@ -159,7 +161,7 @@ test "a route in hand gives way as soon as another would keep more promises" (se
   for game in fickle_games(seed) {
     season = game.season
     fresh = Game.from(seed, season, [])
-    expect rank(season, stops_of(season, game.route())).0
-      <= rank(season, stops_of(season, fresh.route())).0
+    expect rank(season, model_stops(season, game.route())).0
+      <= rank(season, model_stops(season, fresh.route())).0
   }
 }

@@ -1,9 +1,10 @@
-// Situations that the tests of several modules start from.
+// Situations that the tests of several modules start from, and helpers that they share.
 import random
 import ./game { Action, Game }
 import ./loads { Load }
 import ./orders { Orders }
-import ./season { Season, with_cans }
+import ./routes
+import ./season { Season, season_after_tour, with_conjured_cans }
 import ./strips { Pounds, Strip, bush }
 import ./weather { Weather }
 
@@ -32,36 +33,6 @@ pub fn stocked_season(pounds: Pounds = 500) -> Season {
   season
 }
 
-// Day 49 at Anvil Bay, after a tour that left just these cans in the bush. The weather has to be
-// fair until then.
-pub fn season_with_cans(take weather: Weather, cans: [(Strip, Int)]) -> Season {
-  tour: List<Strip> = [
-    :brant_spit,
-    :eider_lake,
-    :hardtack,
-    :kettle_ridge,
-    :icebox_pass,
-    :last_lantern,
-    :jawbone,
-    :grubstake,
-    :fiddler_bar,
-    :dogleg,
-    :anvil_bay,
-  ]
-  var season = Season(weather)
-  season.set_fuel(840)
-  for to in tour {
-    left = cans.filter(((strip, _)) => strip == season.at).sum(((_, pounds)) => pounds)
-    while season.fuel_at_hand() < left + 150 { season.call_for_fuel() }
-    season.set_fuel(season.fuel_at_hand() - left)
-    season.fly(to)
-  }
-
-  while season.day < 49 { season.wait() }
-  expect season.day == 49
-  season
-}
-
 pub fn on_day(day: Int, take season: Season) -> Season {
   while season.day < day { season.wait() }
   season
@@ -72,12 +43,17 @@ pub fn carrying(take season: Season, loads: [Load]) -> Season {
   season
 }
 
+// Where the route has the plane at the end of each day, or none if no route was found.
+pub fn stops_of(game: Game) -> List<Strip>? {
+  game.plan.map(_ => routes.stops(game.season.at, game.route()))
+}
+
 // The load aboard takes 9 days, waiting for the cans at Fiddler Bar. The offer is a reason to fly
 // to Grubstake and leave fuel there first, and that way takes 7.
 pub fn offer_with_shortcut() -> (Season, Load) {
   var weather = Weather.fair()
   weather.close(:fiddler_bar, 49, 4, :storm)
-  season = season_with_cans(weather, [(:fiddler_bar, 200)])
+  season = season_after_tour(weather, [(:fiddler_bar, 200)])
   (carrying(season, [flour(200, :jawbone, due: 60)]), flour(10, :grubstake, due: 60))
 }
 
@@ -124,12 +100,23 @@ pub fn drawn_stocks(edit rng: random.Rng) -> Orders {
   orders
 }
 
+// A season with loads aboard, and often with cans on the way, and the stocks that the pilot wants.
+pub fn drawn_job(edit rng: random.Rng, day: Int? = none) -> (Season, Orders) {
+  empty = with_conjured_cans(
+    drawn_season(edit rng, day),
+    Strip.all.map(_ => 10 * max(rng.between(-30, 30), 0)),
+  )
+  season = carrying(empty, drawn_loads(empty, rng.between(1, 4), edit rng))
+  (season, drawn_stocks(edit rng))
+}
+
 // The route goes a long way for one load, and only has the fuel because it first doubles back for
 // another, which is listed first. The search won't find that route again once the errand is over.
 fn game_with_errand(seed: Int, edit rng: random.Rng) -> Game {
   loop {
     cans = Strip.all.map(_ => 10 * max(rng.between(-40, 20), 0))
-    season = with_cans(on_day(rng.between(1, 45), Season(Weather.generate(edit rng))), cans)
+    season =
+      with_conjured_cans(on_day(rng.between(1, 45), Season(Weather.generate(edit rng))), cans)
     due = season.day + 11
     far = flour(10 * rng.between(10, 30), bush[rng.below(5)], due)
     errand = flour(10 * rng.between(1, 15), bush[rng.between(5, 9)], due)

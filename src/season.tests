@@ -1,9 +1,40 @@
 import ./samples { carrying, fair_season, flour, stormy_season }
 import ./weather { Sky, last_day }
 
-// Adds cans without flying them out. `pounds` is in the order of `Strip.all`.
-pub fn with_cans(take season: Season, pounds: [Int]) -> Season {
+// Adds cans out of thin air, which only this module's tests can do. `pounds` is in the order of
+// `Strip.all`.
+pub fn with_conjured_cans(take season: Season, pounds: [Int]) -> Season {
   for strip in Strip.all { season.fuel.buy(strip, pounds[Int(strip)]) }
+  season
+}
+
+// Day 49 at Anvil Bay, after a tour that left just these cans in the bush. The weather has to be
+// fair until then.
+pub fn season_after_tour(take weather: Weather, cans: [(Strip, Int)]) -> Season {
+  tour: List<Strip> = [
+    :brant_spit,
+    :eider_lake,
+    :hardtack,
+    :kettle_ridge,
+    :icebox_pass,
+    :last_lantern,
+    :jawbone,
+    :grubstake,
+    :fiddler_bar,
+    :dogleg,
+    :anvil_bay,
+  ]
+  var season = Season(weather)
+  season.set_fuel(840)
+  for to in tour {
+    left = cans.filter(((strip, _)) => strip == season.at).sum(((_, pounds)) => pounds)
+    while season.fuel_at_hand() < left + 150 { season.call_for_fuel() }
+    season.set_fuel(season.fuel_at_hand() - left)
+    season.fly(to)
+  }
+
+  while season.day < 49 { season.wait() }
+  expect season.day == 49
   season
 }
 

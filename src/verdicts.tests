@@ -1,8 +1,7 @@
 import random
 import ./fueling { Shortage }
-import ./samples {
-  carrying, drawn_loads, fair_season, flour, season_with_cans, stocked_season, stormy_season,
-}
+import ./samples { carrying, drawn_loads, fair_season, flour, stocked_season, stormy_season }
+import ./season { season_after_tour }
 import ./strips { Strip }
 import ./weather { Weather }
 
@@ -31,9 +30,9 @@ test "the other obstacles are told apart" {
 
 test "a job is reachable with the cans that it asked for, though it could lift them too soon" {
   (aboard, offer) = ([flour(500, :cinder_town, due: 54)], flour(10, :icebox_pass, due: 51))
-  bare = carrying(season_with_cans(Weather.fair(), []), aboard)
+  bare = carrying(season_after_tour(Weather.fair(), []), aboard)
   :out_of_reach(:fuel(gaps)) = judge(bare, offer) else panic("it doesn't ask for fuel")
-  stocked = season_with_cans(Weather.fair(), gaps.map(gap => (gap.strip, gap.pounds)))
+  stocked = season_after_tour(Weather.fair(), gaps.map(gap => (gap.strip, gap.pounds)))
   expect judge(carrying(stocked, aboard), offer) is :reachable(_)
 }
 
@@ -45,12 +44,12 @@ test "any job that asks for cans is reachable once they're there" (seed: Int) {
   }
 
   cans: List<(Strip, Int)> = List.filled_by(3, _ => (Strip.all[rng.below(12)], 10 * rng.below(20)))
-  bare = season_with_cans(weather, cans)
+  bare = season_after_tour(weather, cans)
   aboard = drawn_loads(bare, rng.below(3), edit rng)
   for to in Strip.all[1..] {
     offer = flour(10 * rng.between(2, 30), to, due: rng.between(52, 58))
     :out_of_reach(:fuel(gaps)) = judge(carrying(copy bare, aboard), offer) else continue
-    stocked = season_with_cans(copy weather, cans + gaps.map(gap => (gap.strip, gap.pounds)))
+    stocked = season_after_tour(copy weather, cans + gaps.map(gap => (gap.strip, gap.pounds)))
     expect judge(carrying(stocked, aboard), offer) is :reachable(_)
   }
 }
