@@ -1,4 +1,3 @@
-// A Session runs the view with no terminal.
 import random
 import ./fueling
 import ./game { Game }
@@ -9,23 +8,9 @@ import ./samples {
   on_day, stormy_season,
 }
 import ./season { Season }
+import ./sessions { Session, after_each_key, down, escape, screen_after, up, waits }
 import ./strips { Strip, bush }
 import ./weather { Weather }
-
-const up = "\x1b[A"
-const down = "\x1b[B"
-const escape = "\x1b"
-
-fn render(edit session: ui.Session, edit app: App) -> Text {
-  session.render((edit provider) => with ui.View = edit provider { show(edit app) }).text()
-}
-
-// The text on the screen after these keys are typed.
-fn screen_after(keys: Str, offers: [Load] = [], season: Season = fair_season()) -> Text {
-  var app = App { game: Game.from(1, season, offers) }, session = ui.Session.new((80, 24))
-  session.send_keys(keys, uses_alt: false)
-  render(edit session, edit app)
-}
 
 test "an offer is shown with its route, or with what it lacks" {
   offers = [flour(200, :fiddler_bar, due: 3), flour(240, :kettle_ridge, due: 9)]
@@ -228,7 +213,7 @@ test "the help fits the screen, and so do the keys below it" {
 
 test "the season ends with its score, and another can be played" {
   offers = [flour(200, :dogleg, due: 3)]
-  keys = "y\r\r" + "w".repeat(58)
+  keys = "y\r\r" + waits(58)
   summary = screen_after(keys, offers).words().list().join(" ")
   for line in ["Earnings 500", "Costs -200", "1 promise kept 100", "Score 400", "a cheechako"] {
     expect summary.contains(line)
@@ -261,15 +246,15 @@ test "a season that ends in the bush accounts for its fee, its promises and its 
 
 test "quitting can be called off" {
   key = each("q", escape)
-  var app = App(1), session = ui.Session.new((80, 24))
-  session.send_keys("\rq{key}", uses_alt: false)
-  _ = render(edit session, edit app)
-  expect session.has_quit() == (key == "q")
+  var session = Session(App(1))
+  _ = session.press("\rq{key}")
+  expect session.terminal.has_quit() == (key == "q")
 }
 
 test "a terminal that's too small is told so" {
-  var app = App(1), session = ui.Session.new(each((79, 24), (80, 23)))
-  expect render(edit session, edit app).contains("at least 80 by 24")
+  (columns, rows) = each((79, 24), (80, 23))
+  var session = Session(App(1), columns, rows)
+  expect session.screen().contains("at least 80 by 24")
 }
 
 // Reads a route such as A··›B›A, and returns where the plane is each morning.
@@ -374,13 +359,13 @@ fn check_app(screen: Str, app: App) {
 
 // Presses the keys that `choices` picks, and checks each screen.
 fn explore(take app: App, choices: [u8]) {
-  var session = ui.Session.new((80, 24))
+  var session = Session(app)
   for choice in choices {
-    screen = render(edit session, edit app)
-    if session.has_quit() { break }
-    check_app(screen, app)
-    events = session.active_events()
-    session.send_event(events[choice % events.size])
+    screen = session.screen()
+    if session.terminal.has_quit() { break }
+    check_app(screen, session.app)
+    events = session.terminal.active_events()
+    session.terminal.send_event(events[choice % events.size])
   }
 }
 
@@ -475,20 +460,6 @@ fn check_no_harm(before: Game, after: Game) {
   }
 }
 
-// What each key that the screen listens for would do.
-fn after_each_key(start: App) -> List<App> {
-  var app = copy start, session = ui.Session.new((80, 24)), results = List<App>()
-  _ = render(edit session, edit app)
-  for event in session.active_events() {
-    (app, session) = (copy start, ui.Session.new((80, 24)))
-    session.send_event(event)
-    _ = render(edit session, edit app)
-    results.push(copy app)
-  }
-
-  results
-}
-
 // The middle of a season, with an offer waiting, and often with a promise in trouble.
 fn drawn_game(seed: Int, day: Int? = none) -> Game {
   var rng = random.new(seed)
@@ -525,31 +496,30 @@ test "the route says how many loads will be late" {
 
 test "the screen is true in the middle of a season" (seed: Int) {
   set_time_limit(120s)
-  var app = App { game: drawn_game(seed) }, session = ui.Session.new((80, 24))
-  screen = render(edit session, edit app)
+  var session = Session(App { game: drawn_game(seed) })
+  screen = session.screen()
   expect not screen.contains("…")
-  check_screen(screen, app.game)
+  check_screen(screen, session.app.game)
 }
 
 test "the screen is true for as many cans as a season can pile up" {
   set_time_limit(120s)
-  var season = fair_season(), session = ui.Session.new((80, 24))
+  var season = fair_season()
   while not season.is_over() {
     season.set_fuel(900)
     season.fly(:brant_spit)
     season.set_fuel(90)
-    var app = App { game: Game.from(1, copy season, []) }
-    check_screen(render(edit session, edit app), app.game)
+    var session = Session(App { game: Game.from(1, season, []) })
+    check_screen(session.screen(), session.app.game)
     season.fly(:anvil_bay)
   }
 }
 
 // The screen after these keys are typed on the first day of a season, with the rules closed.
 fn screen_in_season(seed: Int, keys: Str) -> Text {
-  var app = App { game: Game(seed) }, session = ui.Session.new((80, 24))
-  session.send_keys(keys, uses_alt: false)
-  screen = render(edit session, edit app)
-  check_app(screen, app)
+  var session = Session(App { game: Game(seed) })
+  screen = session.press(keys)
+  check_app(screen, session.app)
   screen
 }
 
@@ -838,8 +808,6 @@ test "there's room to say that a run is off, after the longest report of a landi
 
 const winter_news = "Winter clears the stocks."
 
-fn waits(days: Size) -> Text { "w".repeat(days) }
-
 fn notice_line(screen: Str) -> Text { screen.lines()[22] }
 
 // The stocks that are above 0, as the box shows them after these keys.
@@ -937,9 +905,8 @@ test "winter's news lasts as long as the day's report, and isn't given for the p
 fn lines_after_delivery(stock: Str, others: [Load], columns: Size = 80) -> List<Text> {
   load = Load { ..flour(10, :cinder_town, due: 40), cargo: :coffee, pay: 12_345 }
   season = carrying(on_day(40, stormy_season(:last_lantern, 40, 20)), [load] + others)
-  var app = App { game: Game.from(1, season, []) }, session = ui.Session.new((columns, 24))
-  session.send_keys("cl{stock}f\r\r", uses_alt: false)
-  render(edit session, edit app).lines().map(line => "{line}")
+  var session = Session(App { game: Game.from(1, season, []) }, columns)
+  session.press("cl{stock}f\r\r").lines().map(line => "{line}")
 }
 
 test "after a long report, winter's news ends the route's line, unless the terminal is wider" {
@@ -984,9 +951,9 @@ fn check_keys_on_day_40(seed: Int) {
   var results = after_each_key(App { game }) + after_each_key(App { game, dialog: :radio })
   for edit app in results {
     if app.dialog is some(:warning(_, _)) { app.go_ahead() }
-    var session = ui.Session.new((80, 24))
-    screen = render(edit session, edit app)
-    check_app(screen, app)
+    var session = Session(app)
+    screen = session.screen()
+    check_app(screen, session.app)
     is_due = game.orders.has_stocks() and app.game.season.day > 40
     expect screen.count(winter_news) == if is_due { 1 } else { 0 }
   }
