@@ -7,6 +7,10 @@ import ./samples {
   carrying, drawn_loads, drawn_season, drawn_stocks, fair_season, flour, offer_with_shortcut,
   on_day, stormy_season,
 }
+import ./screens {
+  BoxColumn, Line, box_column, box_row, expect_texts, line_of, offer_lines, shows_no_cans,
+  winter_news,
+}
 import ./season { Season }
 import ./sessions { Session, after_each_key, down, escape, screen_after, up, waits }
 import ./strips { Strip, bush }
@@ -85,13 +89,13 @@ test "loads are listed by deadline, with what they'd pay today" {
   loads = [flour(10, :dogleg, due: 9), flour(20, :fiddler_bar, due: 2), flour(30, :dogleg, due: 1)]
   var season = carrying(fair_season(), loads)
   season.wait()
-  lines = screen_after("", [], season).lines()
-  expect lines[17..20].map(line => line.trim()) == [
+  screen = screen_after("", [], season)
+  expect screen.lines()[Line.first_load.row..Line.route.row].map(line => line.trim()) == [
     "30 Sacks of flour   to D late      $250",
     "20 Sacks of flour   to F day 2     $500",
     "10 Sacks of flour   to D day 9     $500",
   ]
-  expect lines[20].ends_with("A load will be late.")
+  expect line_of(screen, :route).ends_with("A load will be late.")
 }
 
 test "an offer says what it adds to the route" {
@@ -111,13 +115,13 @@ test "an offer that turns a detour into a wait saves fuel" {
   // to sit it out, which takes 8 days and 500 miles.
   offers = [flour(10, :fiddler_bar, due: 9), flour(10, :dogleg, due: 9)]
   screen = screen_after("y", offers, stormy_season(:dogleg, 1, 6))
-  expect screen.lines()[19] == "Adds 3 days, saves 60 lb of fuel."
+  expect line_of(screen, :detour) == "Adds 3 days, saves 60 lb of fuel."
 }
 
 test "an offer whose route is quicker than the plan saves days" {
   (season, offer) = offer_with_shortcut()
   screen = screen_after("", [offer], season)
-  expect screen.lines()[19] == "Saves 2 days, adds 260 lb of fuel."
+  expect line_of(screen, :detour) == "Saves 2 days, adds 260 lb of fuel."
 }
 
 test "freight takes the place of fuel" {
@@ -207,7 +211,7 @@ test "the help fits the screen, and so do the keys below it" {
   expect screen_after("?").contains("Press c") and screen_after("?").contains("order a run")
   expect_texts(screen_after("?"), ["day 41", "clears the stocks.", "one broken."])
   expect screen_after("?").contains("enter play")
-  expect screen_after("").lines()[23]
+  expect line_of(screen_after(""), :key_hints)
     == "+/- fuel f fill e empty  1-4 fly w wait  l loads c cans r radio  ? help  q quit"
 }
 
@@ -292,15 +296,16 @@ fn change_shown(line: Str, label: Str) -> Int {
 // Checks the figures that a pilot decides by against the game itself.
 fn check_screen(screen: Str, game: Game) {
   season = game.season
-  lines = screen.lines()
   freight = season.loads.sum(load => load.weight)
-  expect lines[0].contains("Day {season.day}/60")
-  expect lines[0].contains("Kept {season.kept}  Broken {season.broken} ")
+  expect line_of(screen, :header).contains("Day {season.day}/60")
+  expect line_of(screen, :header).contains("Kept {season.kept}  Broken {season.broken} ")
   expect screen.contains("Plane: {freight + season.fuel.aboard} of {season.at.limit} lb")
   expect screen.contains("freight {freight}  ▒ fuel {season.fuel.aboard} ")
 
   for strip in Strip.all {
-    row = lines[13 - Int(strip)].cut_text(strip.title).1 else panic("{strip.title} has no row")
+    row = screen.lines()[Line.first_strip.row + Int(Strip.last_lantern) - Int(strip)]
+        .cut_text(strip.title).1
+      else panic("{strip.title} has no row")
     [limit, cans, .., forecast] = row.words().list() else panic("a row is too short")
     expect limit.to_int() == strip.limit
     stored = season.fuel.cans[Int(strip)]
@@ -312,20 +317,24 @@ fn check_screen(screen: Str, game: Game) {
 
   run = game.orders.run
   expect screen.contains("Run to") == (run is not none)
-  if run is some(strip) { expect lines[14].ends_with(" Run to {strip.initial()}.") }
+  if run is some(strip) {
+    expect line_of(screen, :headings).ends_with(" Run to {strip.initial()}.")
+  }
 
-  cans_at_end = cans_in_bush(flown(season, game.route()))
-  expect change_shown(lines[21], "Cans ") == cans_at_end - cans_in_bush(season)
+  cans_at_end = cans_in_bush(after_route(season, game.route()))
+  expect change_shown(line_of(screen, :step), "Cans ") == cans_at_end - cans_in_bush(season)
   if game.offer is some(offer) and offer.verdict is :reachable(route) {
-    expect stops_shown(lines[18]) == stops_flown(season, route)
-    loaded = flown(carrying(season, [offer.load]), route)
-    expect change_shown(lines[18], " cans ") == cans_in_bush(loaded) - cans_at_end
+    expect stops_shown(line_of(screen, :offer_route)) == stops_flown(season, route)
+    loaded = after_route(carrying(season, [offer.load]), route)
+    expect change_shown(line_of(screen, :offer_route), " cans ")
+      == cans_in_bush(loaded) - cans_at_end
     calls_off = run is some(strip) and not stops_flown(season, route).contains(strip.initial())
-    expect lines[19].starts_with("Calls off the run.") == calls_off
+    expect line_of(screen, :detour).starts_with("Calls off the run.") == calls_off
   }
 
   if game.plan is some(plan) and not game.route().is_empty() {
-    expect stops_shown(lines[20].trim_prefix("Route ")) == stops_flown(season, game.route())
+    expect stops_shown(line_of(screen, :route).trim_prefix("Route "))
+      == stops_flown(season, game.route())
   }
 
   if game.plan is some(plan) {
@@ -333,12 +342,13 @@ fn check_screen(screen: Str, game: Game) {
     left_out = season.loads.filter(load => not visited.contains(load.to.initial()))
     missed = season.promised - broken_or_overdue(season) - kept_in_the_end(game)
     late = missed - left_out.count(load => season.day <= load.due)
-    expect lines[20].contains("late") == (late > 0)
+    expect line_of(screen, :route).contains("late") == (late > 0)
     expect late == 0
-      or lines[20].contains(if late == 1 { " A load will" } else { " {late} loads will" })
+      or line_of(screen, :route)
+        .contains(if late == 1 { " A load will" } else { " {late} loads will" })
     var initials = left_out.map(load => load.to.initial()).sorted()
     initials.dedup()
-    about_route = lines[20].trim_suffix(" {winter_news}").trim_end()
+    about_route = line_of(screen, :route).trim_suffix(" {winter_news}").trim_end()
     expect (about_route.cut_text("Leaves out ").1 else "") == match initials.size {
       0 => ""
       1..=4 => "{initials.join(", ")}."
@@ -417,13 +427,13 @@ test "a stranded pilot is warned before winter takes the plane" {
   expect screen_after(each("ww", "r\r"), [], season).contains("Are you sure?")
 }
 
-fn flown(take season: Season, route: [Step]) -> Season {
+fn after_route(take season: Season, route: [Step]) -> Season {
   for step in route { follow(edit season, step) }
   season
 }
 
 // How many promises a pilot has kept by the end of the route.
-fn kept_in_the_end(game: Game) -> Int { flown(game.season, game.route()).kept }
+fn kept_in_the_end(game: Game) -> Int { after_route(game.season, game.route()).kept }
 
 fn broken_or_overdue(season: Season) -> Int {
   season.broken + season.loads.count(load => load.due < season.day)
@@ -523,17 +533,15 @@ fn screen_in_season(seed: Int, keys: Str) -> Text {
   screen
 }
 
-fn route_line(screen: Str) -> Text { screen.lines()[20] }
-
 test "books that are out of reach don't make the nurse and the ballot box late" {
-  expect route_line(screen_in_season(4, "ynnyy\r")) == "Route A›C›G›J›G›C  Leaves out L."
+  expect line_of(screen_in_season(4, "ynnyy\r"), :route) == "Route A›C›G›J›G›C  Leaves out L."
   list = screen_in_season(4, "ynnyy\rl")
   [marked] = list.lines().filter(line => line.contains("left out")) else panic("not just one")
   expect marked.contains("Library books")
 }
 
 test "prospectors who are out of reach don't ground the letters" {
-  expect route_line(screen_in_season(19, "y\ry\r")) == "Route A›B›A  Leaves out J."
+  expect line_of(screen_in_season(19, "y\ry\r"), :route) == "Route A›B›A  Leaves out J."
 }
 
 test "beside a load that's left out, waiting asks only when it would cost the letters" {
@@ -551,17 +559,17 @@ test "there's a warning before a flight trades the route's promise for another" 
 
 test "a route that has done what it can still says what it leaves out" {
   start = screen_in_season(4, "ynnny\r")
-  expect route_line(start) == "Route A›C  Leaves out L."
+  expect line_of(start, :route) == "Route A›C  Leaves out L."
   expect start.contains("Enter load 120 lb of fuel for $120,")
 
   landed = screen_in_season(4, "ynnny\r\r")
   expect landed.contains("Day 2/60") and landed.contains("Kept 1  Broken 0  Score 220")
-  expect route_line(landed) == "Route none  Leaves out L."
+  expect line_of(landed, :route) == "Route none  Leaves out L."
 }
 
 test "a load that's left out is still aboard when the route ends" {
   keys = "y\ry\rny\r"
-  expect route_line(screen_in_season(19, keys)) == "Route A›B›E›B›A  Leaves out J."
+  expect line_of(screen_in_season(19, keys), :route) == "Route A›B›E›B›A  Leaves out J."
   ended = screen_in_season(19, keys + "\r".repeat(4))
   for text in ["Day 5/60", "> Anvil Bay", "Kept 2  Broken 0  Score -5\n", "360 Two prospectors"] {
     expect ended.contains(text)
@@ -570,36 +578,36 @@ test "a load that's left out is still aboard when the route ends" {
 
 test "Enter doesn't ask as the deadline of a load that's left out goes by" {
   keys = "yny\r"
-  expect route_line(screen_in_season(17, keys)) == "Route A›B›E›H›E›B›A  Leaves out L."
+  expect line_of(screen_in_season(17, keys), :route) == "Route A›B›E›H›E›B›A  Leaves out L."
   ended = screen_in_season(17, keys + "\r".repeat(6))
   expect ended.contains("Day 7/60") and ended.contains("Kept 1  Broken 0  Score -285")
 }
 
 test "a route of twelve days has room to say what's late and what's left out" {
-  expect route_line(screen_in_season(10, "y\ry\ry\r"))
+  expect line_of(screen_in_season(10, "y\ry\ry\r"), :route)
     == "Route A›B›E›B›A›D›F›I›K›H›E›B›A  A load will be late. Leaves out L."
 }
 
 test "a load that's left out crowds out fuel, until it's left behind" {
-  expect route_line(screen_in_season(17, "yy\r")) == "Route none  Leaves out H, K."
+  expect line_of(screen_in_season(17, "yy\r"), :route) == "Route none  Leaves out H, K."
   lighter = screen_in_season(17, "yy\rl{down}x")
   expect lighter.contains("Musher and dogs left behind.")
-  expect route_line(lighter) == "Route A›B›E›H›E›B›A"
+  expect line_of(lighter, :route) == "Route A›B›E›H›E›B›A"
 }
 
 test "a later route takes up a load that was left out" {
   season = carrying(stormy_season(:cinder_town, 1, 12), [flour(10, :cinder_town, due: 13)])
-  expect route_line(screen_after("", [], season)) == "Route none  Leaves out C."
-  expect route_line(screen_after("w", [], season)) == "Route A···········›C"
+  expect line_of(screen_after("", [], season), :route) == "Route none  Leaves out C."
+  expect line_of(screen_after("w", [], season), :route) == "Route A···········›C"
   expect not screen_after("wl", [], season).contains("left out")
 }
 
 test "up to four strips that are left out are named, once each, and more are counted" {
   strips: List<Strip> = [:last_lantern, :hardtack, :last_lantern, :jawbone, :icebox_pass]
   four = carrying(fair_season(), strips.map(to => flour(170, to, due: 9)))
-  expect route_line(screen_after("", [], four)) == "Route none  Leaves out H, I, J, L."
+  expect line_of(screen_after("", [], four), :route) == "Route none  Leaves out H, I, J, L."
   five = carrying(four, [flour(10, :dogleg, due: 9)])
-  expect route_line(screen_after("", [], five)) == "Route none  Leaves out 5 strips."
+  expect line_of(screen_after("", [], five), :route) == "Route none  Leaves out 5 strips."
 }
 
 test "the mark fits a list that's long enough to scroll" {
@@ -608,15 +616,8 @@ test "the mark fits a list that's long enough to scroll" {
   expect screen.count("$12,345  left out") == 12
 }
 
-// A strip's row in the box: its cans now, its stock, and its cans when the route ends.
-fn box_row(screen: Str, strip: Strip) -> List<Int> {
-  label = "│ {strip.initial().lower_ascii()} {strip.title}"
-  row = screen.cut_text(label).1 else panic("{strip.title} isn't in the box")
-  row.cut_text("│").0.words().filter_map(word => word.to_int())
-}
-
 fn check_box(screen: Str, game: Game) {
-  (now, after) = (game.season, flown(game.season, game.route()))
+  (now, after) = (game.season, after_route(game.season, game.route()))
   for strip in bush {
     index = Int(strip)
     expect box_row(screen, strip)
@@ -638,14 +639,14 @@ test "the box lists the bush from the north down, and a letter or an arrow selec
     ("eac", Strip.eider_lake),
   )
   changed = screen_in_season(5, "c{keys}+")
-  expect bush.all(other => box_row(changed, other)[1] == if other == strip { 100 } else { 0 })
+  expect box_column(changed, :stock) == [(strip, 100)]
 }
 
 test "a stock stops at 0 and 2,000, and takes no time or fuel" {
   expect box_row(screen_in_season(5, "cf--+"), :fiddler_bar) == [0, 100, 0]
   expect box_row(screen_in_season(5, "cf{"+".repeat(22)}-"), :fiddler_bar) == [0, 1900, 0]
   closed = screen_in_season(5, "cf=={escape}")
-  expect closed.lines()[..22] == screen_in_season(5, "").lines()[..22]
+  expect closed.lines()[..Line.notice.row] == screen_in_season(5, "").lines()[..Line.notice.row]
   expect box_row(screen_in_season(5, "cf=={escape}wwc"), :fiddler_bar) == [0, 200, 0]
 }
 
@@ -655,7 +656,7 @@ test "the box's figures follow a stock at once" {
 }
 
 test "x closes the box, whether or not there's a run" {
-  expect route_line(screen_in_season(5, "cf\rcx")) == "Route none"
+  expect line_of(screen_in_season(5, "cf\rcx"), :route) == "Route none"
   expect screen_in_season(5, "cx").contains("There's no run to call off.")
 }
 
@@ -692,14 +693,9 @@ test "with stocks and a run, no key costs a promise or the plane without a warni
   }
 }
 
-fn expect_texts(screen: Str, texts: [Str]) {
-  for text in texts { expect screen.contains(text) }
-}
-
-// The strips' cans, as the box shows them after these keys.
-fn cans_after(seed: Int, keys: Str) -> List<(Strip, Int)> {
-  box = screen_in_season(seed, keys + "c")
-  bush.map(strip => (strip, box_row(box, strip)[0])).filter(((_, pounds)) => pounds > 0)
+// One column of the cans box, when it's opened after these keys.
+fn box_after(seed: Int, keys: Str, column: BoxColumn) -> List<(Strip, Int)> {
+  box_column(screen_in_season(seed, keys + "c"), column)
 }
 
 test "two runs lay a chain, and the second leaves the first one's cans alone" {
@@ -711,20 +707,20 @@ test "two runs lay a chain, and the second leaves the first one's cans alone" {
   home = first + "\r".repeat(4)
   expect_texts(screen_in_season(5, home), ["Day 5/60", "Score -900", "Route none"])
   expect not screen_in_season(5, home).contains("Run to")
-  expect cans_after(5, home) == [(:fiddler_bar, 500)]
+  expect box_after(5, home, :cans) == [(:fiddler_bar, 500)]
 
   second = home + "ci+++++\r"
   expect_texts(screen_in_season(5, second), ["Route A›D›F›I›F›D›A\n", "Cans +260."])
   end = second + "\r".repeat(6)
   expect screen_in_season(5, end).contains("Score -1,800")
-  expect cans_after(5, end) == [(:icebox_pass, 260), (:fiddler_bar, 500)]
+  expect box_after(5, end, :cans) == [(:icebox_pass, 260), (:fiddler_bar, 500)]
 }
 
 test "an offer says what it does to the cans" {
   nurse = "cf+++++\rn"
-  expect screen_in_season(5, nurse).lines()[18..20]
+  expect offer_lines(screen_in_season(5, nurse))
     == ["A›B›E›H›E›B›A›D›F›D›A", "Adds 6 days and 640 lb of fuel."]
-  expect screen_in_season(5, nurse + "nn").lines()[18..20]
+  expect offer_lines(screen_in_season(5, nurse + "nn"))
     == ["A›D›F›D›A cans -250", "It's on your way."]
   expect screen_in_season(5, nurse + "nny").contains("Cans +250.")
   expect screen_in_season(5, nurse + "nnyc").contains("$650 on fuel")
@@ -732,11 +728,11 @@ test "an offer says what it does to the cans" {
 
 test "stocks send the plane nowhere, but a load's route lays them" {
   stocks = "cf++d++g+{escape}"
-  expect route_line(screen_in_season(5, stocks)) == "Route none"
-  expect screen_in_season(5, stocks + "nnn").lines()[18] == "A›D›F›D›A cans +250"
+  expect line_of(screen_in_season(5, stocks), :route) == "Route none"
+  expect line_of(screen_in_season(5, stocks + "nnn"), :offer_route) == "A›D›F›D›A cans +250"
   end = stocks + "nnny" + "\r".repeat(4)
   expect screen_in_season(5, end).contains("Kept 1  Broken 0  Score -145")
-  expect cans_after(5, end) == [(:fiddler_bar, 200), (:dogleg, 50)]
+  expect box_after(5, end, :cans) == [(:fiddler_bar, 200), (:dogleg, 50)]
 }
 
 test "a run that's flown by hand lays nothing, until the route takes off again" {
@@ -751,9 +747,9 @@ test "a run that's flown by hand lays nothing, until the route takes off again" 
 
 test "an offer calls off a run without a question, and a run that can't be made changes nothing" {
   expect_texts(screen_in_season(5, "cl\r"), ["Route A›D›F›I›L›J›G›C\n", "Run to L."])
-  expect screen_in_season(5, "cl\rn").lines()[18..20] == ["A›B›E›H›E›B›A", "Calls off the run."]
+  expect offer_lines(screen_in_season(5, "cl\rn")) == ["A›B›E›H›E›B›A", "Calls off the run."]
   accepted = screen_in_season(5, "cl\rny")
-  expect accepted.lines()[22] == "You've given your word. The run to L is off."
+  expect line_of(accepted, :notice) == "You've given your word. The run to L is off."
   expect not accepted.contains("Are you sure?")
 
   both = "Route A›B›E›H›E›B›A›D›F›D›A\n"
@@ -777,23 +773,23 @@ test "a run brings an offer within reach" {
   expect screen_in_season(7, "ncd\ryc").contains("$1,060 on fuel")
   end = "ncd\ry" + "\r".repeat(11)
   expect_texts(screen_in_season(7, end), ["Day 12/60", "Kept 1  Broken 0  Score 2,150"])
-  expect screen_in_season(7, end).count("▮") == 1
+  expect shows_no_cans(screen_in_season(7, end))
 }
 
 test "with no stocks, a route takes just the cans that it said" {
   offered = "f34e\r\rnn"
-  expect screen_in_season(10, offered).lines()[18] == "A›D›F›I›L›I›F›D›A cans -170"
+  expect line_of(screen_in_season(10, offered), :offer_route) == "A›D›F›I›L›I›F›D›A cans -170"
   expect screen_in_season(10, offered + "y").contains("Cans -170.")
   end = offered + "y" + "\r".repeat(8)
   expect screen_in_season(10, end).contains("Score 1,270")
-  expect cans_after(10, end) == [(:fiddler_bar, 330)]
+  expect box_after(10, end, :cans) == [(:fiddler_bar, 330)]
 }
 
 test "with no stocks, a route spends just what the box showed" {
-  expect route_line(screen_in_season(76, "nynny")) == "Route A›B›D›A›D›F›I›K›H›E›B›A"
+  expect line_of(screen_in_season(76, "nynny"), :route) == "Route A›B›D›A›D›F›I›K›H›E›B›A"
   expect screen_in_season(76, "nynnyc").contains("$1,170 on fuel")
   end = screen_in_season(76, "nynny" + "\r".repeat(11))
-  expect end.contains("Kept 2  Broken 0  Score 940") and end.count("▮") == 1
+  expect end.contains("Kept 2  Broken 0  Score 940") and shows_no_cans(end)
 }
 
 test "there's room to say that a run is off, after the longest report of a landing" {
@@ -806,22 +802,12 @@ test "there's room to say that a run is off, after the longest report of a landi
   ])
 }
 
-const winter_news = "Winter clears the stocks."
-
-fn notice_line(screen: Str) -> Text { screen.lines()[22] }
-
-// The stocks that are above 0, as the box shows them after these keys.
-fn stocks_after(seed: Int, keys: Str) -> List<(Strip, Int)> {
-  box = screen_in_season(seed, keys + "c")
-  bush.map(strip => (strip, box_row(box, strip)[1])).filter(((_, pounds)) => pounds > 0)
-}
-
 test "winter clears the stocks on day 41, and one that's set again is laid" {
   eve = "cf+++++i+++{escape}" + waits(39)
   expect screen_in_season(5, eve).contains("Day 40/60")
-  expect stocks_after(5, eve) == [(:icebox_pass, 300), (:fiddler_bar, 500)]
-  expect notice_line(screen_in_season(5, eve + "w")) == "A day goes by. {winter_news}"
-  expect stocks_after(5, eve + "w") == []
+  expect box_after(5, eve, :stock) == [(:icebox_pass, 300), (:fiddler_bar, 500)]
+  expect line_of(screen_in_season(5, eve + "w"), :notice) == "A day goes by. {winter_news}"
+  expect box_after(5, eve + "w", :stock) == []
 
   again = eve + "wcf+++\r"
   expect_texts(screen_in_season(5, again), ["Route A›D›F›D›A\n", "Cans +300."])
@@ -830,17 +816,17 @@ test "winter clears the stocks on day 41, and one that's set again is laid" {
   home = again + "\r".repeat(4)
   screen = screen_in_season(5, home)
   expect_texts(screen, ["Day 45/60", "Score -700"])
-  expect notice_line(screen) == "Landed at Anvil Bay." and not screen.contains(winter_news)
-  expect cans_after(5, home) == [(:fiddler_bar, 300)]
-  expect stocks_after(5, home) == [(:fiddler_bar, 300)]
+  expect line_of(screen, :notice) == "Landed at Anvil Bay." and not screen.contains(winter_news)
+  expect box_after(5, home, :cans) == [(:fiddler_bar, 300)]
+  expect box_after(5, home, :stock) == [(:fiddler_bar, 300)]
 }
 
 test "clearing the stocks leaves the cans where they are" {
   keys = "cf+++++\r" + "\r".repeat(4) + waits(36)
   expect_texts(screen_in_season(5, keys), ["Day 41/60", winter_news, "Score -900"])
-  expect cans_after(5, keys) == [(:fiddler_bar, 500)]
+  expect box_after(5, keys, :cans) == [(:fiddler_bar, 500)]
   run = screen_in_season(5, keys + "cf\r")
-  expect route_line(run) == "Route A›D›F›D›A" and not run.lines()[21].contains("Cans")
+  expect line_of(run, :route) == "Route A›D›F›D›A" and not line_of(run, :step).contains("Cans")
   box = screen_in_season(5, keys + "cf\rc")
   expect box_row(box, :fiddler_bar) == [500, 0, 500] and box.contains("$400 on fuel")
 }
@@ -850,37 +836,38 @@ test "with no stocks, winter says nothing, and doesn't clear one that's set late
   (keys, day) = each((waits(40), 41), (later, 42))
   screen = screen_in_season(5, keys)
   expect screen.contains("Day {day}/60") and not screen.contains(winter_news)
-  expect notice_line(screen) == "A day goes by."
-  expect stocks_after(5, later) == [(:fiddler_bar, 200)]
+  expect line_of(screen, :notice) == "A day goes by."
+  expect box_after(5, later, :stock) == [(:fiddler_bar, 200)]
 }
 
 test "if a radio call skips day 41, the stocks are cleared on day 42" {
   keys = "cf+++++{escape}" + waits(39) + "r\r"
   screen = screen_in_season(5, keys)
   expect_texts(screen, ["Day 42/60", "Score -750", "> Anvil Bay    900  150"])
-  expect notice_line(screen) == "A passing Cub drops 150 lb of fuel in cans. {winter_news}"
-  expect stocks_after(5, keys) == []
+  expect line_of(screen, :notice) == "A passing Cub drops 150 lb of fuel in cans. {winter_news}"
+  expect box_after(5, keys, :stock) == []
 }
 
 test "a run outlasts its stock, and buys only the fuel that it burns" {
   screen = screen_in_season(5, waits(39) + "cf+++++\rw")
   expect_texts(screen, ["Day 41/60", winter_news, "Run to F.", "Route A›D›F›D›A\n"])
-  expect screen.lines()[21] == "Enter load 400 lb of fuel for $400, and fly to Dogleg"
+  expect line_of(screen, :step) == "Enter load 400 lb of fuel for $400, and fly to Dogleg"
 }
 
 test "fuel that's flown into day 41 by hand isn't left for a cleared stock" {
   keys = "cd++{escape}" + waits(39) + "f3"
   screen = screen_in_season(7, keys)
   expect screen.contains("Day 41/60")
-  expect screen.lines()[20..23]
-    == ["Route D›C", "Enter fly to Cinder Town", "Landed at Dogleg. {winter_news}"]
+  expect line_of(screen, :route) == "Route D›C"
+  expect line_of(screen, :step) == "Enter fly to Cinder Town"
+  expect line_of(screen, :notice) == "Landed at Dogleg. {winter_news}"
   landed = screen_in_season(7, keys + "\r")
-  expect landed.contains("fuel 700 ") and landed.count("▮") == 1
+  expect landed.contains("fuel 700 ") and shows_no_cans(landed)
 }
 
 test "the next season's stocks are cleared on its own day 41" {
   keys = "cf+{escape}" + waits(60) + "pcf+{escape}" + waits(40)
-  expect screen_in_season(5, keys).contains(winter_news) and stocks_after(5, keys) == []
+  expect screen_in_season(5, keys).contains(winter_news) and box_after(5, keys, :stock) == []
 }
 
 test "Enter ends day 40 without a question, and the route keeps to the box's figures" {
@@ -891,7 +878,7 @@ test "Enter ends day 40 without a question, and the route keeps to the box's fig
   expect box_row(screen_in_season(5, keys + "\rc"), :fiddler_bar) == [0, 0, 500]
   end = keys + "\r".repeat(6)
   expect_texts(screen_in_season(5, end), ["Score -900", "Route none"])
-  expect cans_after(5, end) == [(:fiddler_bar, 500)]
+  expect box_after(5, end, :cans) == [(:fiddler_bar, 500)]
 }
 
 test "winter's news lasts as long as the day's report, and isn't given for the pilot's own doing" {
@@ -912,37 +899,41 @@ fn lines_after_delivery(stock: Str, others: [Load], columns: Size = 80) -> List<
 test "after a long report, winter's news ends the route's line, unless the terminal is wider" {
   var expected = lines_after_delivery("", [])
   report = "Landed at Cinder Town. Coffee and sugar delivered on time, for $12,345."
-  expect expected[22] == report and expected[14].ends_with("Run to F.")
-  expected[20] = expected[20].pad_end(55) + winter_news
+  expect expected[Line.notice.row] == report and expected[Line.headings.row].ends_with("Run to F.")
+  expected[Line.route.row] = expected[Line.route.row].pad_end(55) + winter_news
   expect lines_after_delivery("+", []) == expected
-  expect lines_after_delivery("+", [], columns: 96)[22] == report
-  expect lines_after_delivery("+", [], columns: 97)[22] == "{report} {winter_news}"
+  expect lines_after_delivery("+", [], columns: 96)[Line.notice.row] == report
+  expect lines_after_delivery("+", [], columns: 97)[Line.notice.row] == "{report} {winter_news}"
 }
 
 test "if the route's line is full too, the chart makes room for winter's news" {
   others = [flour(10, :icebox_pass, due: 41), flour(10, :last_lantern, due: 50)]
   (quiet, told) = (lines_after_delivery("", others), lines_after_delivery("+", others))
-  expect quiet[20].ends_with("A load will be late. Leaves out L.")
-  expect told[2].starts_with(winter_news)
-  expect told[..2] == quiet[..2] and told[14..] == quiet[14..]
-  for row in 2..14 {
-    expect told[row].char_list()[36..] == quiet[row].char_list()[36..]
+  expect quiet[Line.route.row].ends_with("A load will be late. Leaves out L.")
+
+  (top, bottom, chart_columns) = (Line.first_strip.row, Line.headings.row, 36)
+  expect told[top].starts_with(winter_news)
+  expect told[..top] == quiet[..top] and told[bottom..] == quiet[bottom..]
+  for row in top..bottom {
+    expect told[row].char_list()[chart_columns..] == quiet[row].char_list()[chart_columns..]
   }
 
-  marks = told[3..14].flat_map(line => copy line.char_list()[..36])
+  marks = told[top + 1..bottom].flat_map(line => copy line.char_list()[..chart_columns])
   expect Strip.all.all(strip => marks.has(Char(strip.initial()[0])))
 
   // The route's line was just one column short.
-  expect lines_after_delivery("+", others, columns: 81)[20] == "{quiet[20]} {winter_news}"
+  expect lines_after_delivery("+", others, columns: 81)[Line.route.row]
+    == "{quiet[Line.route.row]} {winter_news}"
 }
 
 test "there's room for winter's news on the day that the weather calls off a run" {
   season = on_day(40, stormy_season(:dogleg, 42, 18))
-  expect notice_line(screen_after("cd+\rw", [], season))
+  expect line_of(screen_after("cd+\rw", [], season), :notice)
     == "A day goes by. The run to D is off. {winter_news}"
   radioed = screen_after("cd+\rr\r", [], season)
-  expect notice_line(radioed) == "A passing Cub drops 150 lb of fuel in cans. The run to D is off."
-  expect route_line(radioed) == "Route none".pad_end(55) + winter_news
+  expect line_of(radioed, :notice)
+    == "A passing Cub drops 150 lb of fuel in cans. The run to D is off."
+  expect line_of(radioed, :route) == "Route none".pad_end(55) + winter_news
 }
 
 fn check_keys_on_day_40(seed: Int) {
@@ -968,25 +959,23 @@ test "winter's news can share its line with a strip that's left out" {
   check_keys_on_day_40(17_179_869_188)
 }
 
-fn step_line(screen: Str) -> Text { screen.lines()[21] }
-
 test "after a load is left behind, a route that doubles back buys at the cheaper pump" {
   screen = screen_in_season(364, "nyylx")
-  expect route_line(screen) == "Route A›C›G›C›G›J›G›C"
-  expect step_line(screen).starts_with("Enter load 730 lb ")
+  expect line_of(screen, :route) == "Route A›C›G›C›G›J›G›C"
+  expect line_of(screen, :step).starts_with("Enter load 730 lb ")
   expect screen_in_season(364, "nyylxc").contains("$1,310 on fuel")
 }
 
 test "such a route flies with the fuel that the pilot has just bought" {
-  expect step_line(screen_in_season(522, "yynnlxf")) == "Enter fly to Cinder Town"
+  expect line_of(screen_in_season(522, "yynnlxf"), :step) == "Enter fly to Cinder Town"
   expect screen_in_season(522, "yynnlxfc").contains("$660 on fuel")
 }
 
 test "such a route doesn't unload in town, and then take cans from the bush" {
   keys = "f34e\r\rcd\rcg\ryce\rycxynlxyn\rnnnlxf"
-  expect route_line(screen_in_season(375, keys)) == "Route C›G›F›G›J›G›C"
-  expect step_line(screen_in_season(375, keys)).ends_with("Cans -280.")
-  expect cans_after(375, keys + "\r".repeat(6)).has((:fiddler_bar, 220))
+  expect line_of(screen_in_season(375, keys), :route) == "Route C›G›F›G›J›G›C"
+  expect line_of(screen_in_season(375, keys), :step).ends_with("Cans -280.")
+  expect box_after(375, keys + "\r".repeat(6), :cans).has((:fiddler_bar, 220))
 }
 
 // The strips that the plane is at, from now until it has taken this many steps of its route.
@@ -1002,17 +991,17 @@ fn way_flown(seed: Int, keys: Str, steps: Size) -> Text {
 
 test "Enter doesn't turn back for more fuel, to save a day" {
   accepted = "f34e\r\rny"
-  expect route_line(screen_in_season(817, accepted)) == "Route A›C›G·›F··›I›L›J›G›C"
+  expect line_of(screen_in_season(817, accepted), :route) == "Route A›C›G·›F··›I›L›J›G›C"
   expect screen_in_season(817, accepted + "c").contains("$730 on fuel")
 
   at_grubstake = accepted + "\r\r"
   for keys in ["", "n", "-", "+", "cb+{escape}", "n-+cb+{escape}"] {
-    expect route_line(screen_in_season(817, at_grubstake + keys)) == "Route G·›F··›I›L›J›G›C"
+    expect line_of(screen_in_season(817, at_grubstake + keys), :route) == "Route G·›F··›I›L›J›G›C"
   }
 
   end = at_grubstake + "\r".repeat(9)
   expect_texts(screen_in_season(817, end), ["> Cinder Town", "Day 16/60", "Kept 1 ", "Score 1,030"])
-  expect cans_after(817, end) == [(:fiddler_bar, 170)]
+  expect box_after(817, end, :cans) == [(:fiddler_bar, 170)]
 }
 
 test "Enter doesn't ferry the pilot's cans to another strip" {
@@ -1021,32 +1010,32 @@ test "Enter doesn't ferry the pilot's cans to another strip" {
   expect way_flown(200, keys, 10) == "ACGFFFILJGC"
   end = keys + "\r".repeat(10)
   expect_texts(screen_in_season(200, end), ["Day 15/60", "Kept 2 ", "Score 865"])
-  expect cans_after(200, end) == [(:fiddler_bar, 180)]
+  expect box_after(200, end, :cans) == [(:fiddler_bar, 180)]
 }
 
 test "a stock doesn't turn the route back, but one more promise does" {
   keys = "f34e\r\rnyyy\rcb+++++{escape}\r\r"
-  expect route_line(screen_in_season(2165, keys)) == "Route E›F›D›A  Leaves out K."
+  expect line_of(screen_in_season(2165, keys), :route) == "Route E›F›D›A  Leaves out K."
   landed = screen_in_season(2165, keys + "\r")
-  expect notice_line(landed).contains("delivered on time")
-  expect route_line(landed) == "Route F›D›A›D›F›I›K··›I›F›D›A"
+  expect line_of(landed, :notice).contains("delivered on time")
+  expect line_of(landed, :route) == "Route F›D›A›D›F›I›K··›I›F›D›A"
   end = keys + "\r".repeat(13)
   expect_texts(screen_in_season(2165, end), ["Day 20/60", "Kept 3  Broken 0  Score -255"])
-  expect cans_after(2165, end) == [(:fiddler_bar, 370), (:brant_spit, 60)]
+  expect box_after(2165, end, :cans) == [(:fiddler_bar, 370), (:brant_spit, 60)]
 }
 
 test "a stock doesn't send the route off to burn the cans at another strip" {
   keys = "f34e\r\rnyy\rcd++{escape}\r"
-  expect route_line(screen_in_season(133, keys)) == "Route D›A  Leaves out J."
+  expect line_of(screen_in_season(133, keys), :route) == "Route D›A  Leaves out J."
   expect_texts(screen_in_season(133, keys + "\r"), ["Day 7/60", "Score -825"])
-  expect cans_after(133, keys + "\r") == [(:fiddler_bar, 500), (:dogleg, 120)]
+  expect box_after(133, keys + "\r", :cans) == [(:fiddler_bar, 500), (:dogleg, 120)]
 }
 
 test "Enter doesn't call off a run to deliver a late load" {
   keys = "y\rnnnnnwnnnncj\r\r\r"
   screen = screen_in_season(30189, keys)
   expect_texts(screen, ["> Grubstake", "Run to J."])
-  expect route_line(screen) == "Route G›J›G›C  Leaves out K."
+  expect line_of(screen, :route) == "Route G›J›G›C  Leaves out K."
   expect_texts(screen_in_season(30189, keys + "\r\r\r"), [
     "> Cinder Town", "Day 7/60", "Score -720",
   ])
@@ -1055,19 +1044,19 @@ test "Enter doesn't call off a run to deliver a late load" {
 test "waiting by hand, as the route would, asks nothing and keeps a route that doubles back" {
   screen = screen_in_season(1, waits(5) + "cg\rycxw")
   expect not screen.contains("Are you sure?")
-  expect route_line(screen) == "Route A›C›G›C›G›J›G·›C"
+  expect line_of(screen, :route) == "Route A›C›G›C›G›J›G·›C"
 }
 
 test "so does flying the route's next step by number" {
   screen = screen_in_season(21, "cg\rycxf2")
   expect not screen.contains("Are you sure?")
-  expect route_line(screen) == "Route C›G›C›G›J·›G›C"
+  expect line_of(screen, :route) == "Route C›G›C›G›J·›G›C"
 }
 
 test "the route's own step by number needs only fuel enough for its stops, and asks if it has less" {
   season = carrying(fair_season(), [flour(10, :dogleg, due: 1), flour(10, :fiddler_bar, due: 9)])
   enough = screen_after("{"+".repeat(14)}3", [], season)
-  expect not enough.contains("Are you sure?") and route_line(enough) == "Route D›F›D›A"
+  expect not enough.contains("Are you sure?") and line_of(enough, :route) == "Route D›F›D›A"
   expect screen_after("{"+".repeat(4)}3", [], season).contains("Are you sure?")
 }
 
@@ -1079,10 +1068,10 @@ test "the route's own step by hand doesn't ask as the deadline of a load that's 
 
 test "a stock's fuel stays aboard on the way out, where it brings an offer within reach" {
   keys = "nnyycd+{escape}\r"
-  expect step_line(screen_in_season(5131, keys)).starts_with("Enter fly to Fiddler Bar ")
+  expect line_of(screen_in_season(5131, keys), :step).starts_with("Enter fly to Fiddler Bar ")
   offered = screen_in_season(5131, keys + "\r")
   expect_texts(offered, ["To Grubstake", "Reachable", "\nF›G›C›G›J›G›C cans -100\n"])
-  expect step_line(screen_in_season(5131, keys + "\r\r"))
+  expect line_of(screen_in_season(5131, keys + "\r\r"), :step)
     .starts_with("Enter leave 100 lb of fuel here, and fly to Cinder Town ")
 }
 
@@ -1094,19 +1083,19 @@ test "a stock that's carried on is left on the way back" {
     "Reachable",
     "\nF›I›F›D›A cans -240\n",
   ])
-  expect cans_after(1135, keys + "\r\r") == [(:dogleg, 380)]
+  expect box_after(1135, keys + "\r\r", :cans) == [(:dogleg, 380)]
 }
 
 test "winter doesn't clear the fuel that a route has left for its own use" {
   keys = waits(37) + "yynnyn\r\r\r"
   expect_texts(screen_in_season(43, keys), ["Day 41/60", "> Eider Lake"])
-  expect cans_after(43, keys) == [(:brant_spit, 60)]
-  expect step_line(screen_in_season(43, keys + "1"))
+  expect box_after(43, keys, :cans) == [(:brant_spit, 60)]
+  expect line_of(screen_in_season(43, keys + "1"), :step)
     .starts_with("Enter load 60 lb from the cans here, and fly to Anvil Bay")
   expect screen_in_season(43, keys + "1c").contains("$330 on fuel")
   end = screen_in_season(43, keys + "1" + "\r".repeat(4))
   expect_texts(end, ["Day 46/60", "Score 260\n"])
-  expect end.count("▮") == 1
+  expect shows_no_cans(end)
 }
 
 test "accepting a load on day 41 drops the fuel for a cleared stock" {
@@ -1114,30 +1103,30 @@ test "accepting a load on day 41 drops the fuel for a cleared stock" {
   before = screen_in_season(5, keys)
   expect_texts(before, ["Day 41/60", "Enter load 500 lb ", "Cans +100.", "Winter stores"])
   after = screen_in_season(5, keys + "y\r")
-  expect route_line(after) == "Route A›D›F›D›A  Leaves out K."
-  expect step_line(after) == "Enter load 400 lb of fuel for $400, and fly to Dogleg"
+  expect line_of(after, :route) == "Route A›D›F›D›A  Leaves out K."
+  expect line_of(after, :step) == "Enter load 400 lb of fuel for $400, and fly to Dogleg"
 }
 
 test "leaving a load behind on day 41 drops the fuel for a cleared stock" {
   keys = waits(39) + "ny\rcf+\r\r"
   expect_texts(screen_in_season(5, keys), ["Day 41/60", "Enter load 500 lb ", "Cans +100."])
   after = screen_in_season(5, keys + "lx")
-  expect route_line(after) == "Route A›D›F›D›A"
-  expect step_line(after) == "Enter load 400 lb of fuel for $400, and fly to Dogleg"
+  expect line_of(after, :route) == "Route A›D›F›D›A"
+  expect line_of(after, :step) == "Enter load 400 lb of fuel for $400, and fly to Dogleg"
   end = screen_in_season(5, keys + "lx" + "\r".repeat(4))
   expect_texts(end, ["Day 45/60", "Score -700\n"])
-  expect end.count("▮") == 1
+  expect shows_no_cans(end)
 }
 
 test "after a radio call, a route that doubles back has the same stops, and uses the new cans" {
   keys = "cg\rycx"
-  expect route_line(screen_in_season(21, keys)) == "Route A›C›G›C›G›J·›G›C"
+  expect line_of(screen_in_season(21, keys), :route) == "Route A›C›G›C›G›J·›G›C"
   expect screen_in_season(21, keys + "c").contains("$1,360 on fuel")
   expect screen_in_season(21, keys + "r\r").contains("Are you sure?")
   after = screen_in_season(21, keys + "r\r\r")
   expect after.contains("Day 3/60")
-  expect route_line(after) == "Route A›C›G›C›G›J·›G›C  A load will be late."
-  expect step_line(after).starts_with("Enter load 680 lb of fuel for $530,")
+  expect line_of(after, :route) == "Route A›C›G›C›G›J·›G›C  A load will be late."
+  expect line_of(after, :step).starts_with("Enter load 680 lb of fuel for $530,")
   expect screen_in_season(21, keys + "r\r\rc").contains("$1,210 on fuel")
 }
 
@@ -1145,11 +1134,11 @@ test "fuel for a stock waits at a strip on the way, and none stays there" {
   keys = "cf+++++{escape}ynyny"
   expect_texts(screen_in_season(112, keys), ["Route A›D›A›D›F›D›A\n", "Cans +310."])
   expect screen_in_season(112, keys + "c").contains("$910 on fuel")
-  expect step_line(screen_in_season(112, keys + "\r"))
+  expect line_of(screen_in_season(112, keys + "\r"), :step)
     .starts_with("Enter leave 150 lb of fuel here, and fly to Anvil Bay")
   end = keys + "\r".repeat(6)
   expect_texts(screen_in_season(112, end), ["Day 7/60", "Score 175\n"])
-  expect cans_after(112, end) == [(:fiddler_bar, 310)]
+  expect box_after(112, end, :cans) == [(:fiddler_bar, 310)]
 }
 
 test "an offer is out of reach, though a route in hand that doubles back would deliver it" {
@@ -1161,7 +1150,7 @@ test "an offer is out of reach, though a route in hand that doubles back would d
     "It needs more fuel: 70 at G.",
   ])
   accepted = keys + "y\r"
-  expect route_line(screen_in_season(21, accepted)) == "Route A›C›G›C›G›J·›G›C"
+  expect line_of(screen_in_season(21, accepted), :route) == "Route A›C›G›C›G›J·›G›C"
   expect screen_in_season(21, accepted + "c").contains("$1,430 on fuel")
   expect_texts(screen_in_season(21, accepted + "\r".repeat(8)), [
     "Day 9/60",
@@ -1171,12 +1160,12 @@ test "an offer is out of reach, though a route in hand that doubles back would d
 
 test "a new route delivers a late load, even if that costs more than it pays" {
   keys = "yyyy\r"
-  expect route_line(screen_in_season(30418, keys)) == "Route A›C›G›C  Leaves out H."
+  expect line_of(screen_in_season(30418, keys), :route) == "Route A›C›G›C  Leaves out H."
   in_town = keys + "\r".repeat(3)
-  expect route_line(screen_in_season(30418, in_town))
+  expect line_of(screen_in_season(30418, in_town), :route)
     == "Route C›A···›B›E›H›E›B›A  A load will be late."
   expect screen_in_season(30418, in_town + "c").contains("$880 on fuel")
-  expect notice_line(screen_in_season(30418, in_town + "\r".repeat(7)))
+  expect line_of(screen_in_season(30418, in_town + "\r".repeat(7)), :notice)
     == "Landed at Hardtack. Love letters delivered late, for $127."
   expect_texts(screen_in_season(30418, in_town + "\r".repeat(10)), [
     "Day 14/60",
