@@ -110,6 +110,23 @@ pub fn drawn_job(edit rng: random.Rng, day: Int? = none) -> (Season, Orders) {
   (season, drawn_stocks(edit rng))
 }
 
+// The middle of a season, with an offer waiting, and often with a promise in trouble.
+pub fn drawn_game(seed: Int, day: Int? = none) -> Game {
+  var rng = random.new(seed)
+  season = drawn_season(edit rng, day)
+  loads = drawn_loads(season, rng.between(1, 4), edit rng)
+  Game.from(seed, carrying(season, loads[1..]), [loads[0]])
+}
+
+// The same as `drawn_game`, with stocks, and with a run if the route would make it.
+pub fn busy_game(seed: Int, day: Int? = none) -> Game {
+  var game = drawn_game(seed, day), rng = random.new(seed)
+  stocks = drawn_stocks(edit rng)
+  for strip in bush { game.act(:set_stock(strip, stocks.stock_at(strip))) }
+  game.act(:order_run(bush[rng.below(bush.size)])) catch _ {}
+  game
+}
+
 // The route goes a long way for one load, and only has the fuel because it first doubles back for
 // another, which is listed first. The search won't find that route again once the errand is over.
 fn game_with_errand(seed: Int, edit rng: random.Rng) -> Game {

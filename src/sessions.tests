@@ -4,7 +4,10 @@ import ./app { App }
 import ./game { Game }
 import ./loads { Load }
 import ./samples { fair_season }
+import ./screen_audit { check_app }
+import ./screens { BoxColumn, box_column }
 import ./season { Season }
+import ./strips { Strip }
 import ./view
 
 pub const up = "\x1b[A"
@@ -35,6 +38,20 @@ pub fn Session.press(edit self, keys: Str) -> Text {
 pub fn screen_after(keys: Str, offers: [Load] = [], season: Season = fair_season()) -> Text {
   var session = Session(App { game: Game.from(1, season, offers) })
   session.press(keys)
+}
+
+// The screen after these keys are typed on the first day of a season, with the rules closed.
+// It has to pass the audit too.
+pub fn screen_in_season(seed: Int, keys: Str) -> Text {
+  var session = Session(App { game: Game(seed) })
+  screen = session.press(keys)
+  check_app(screen, session.app)
+  screen
+}
+
+// One column of the cans box, when it's opened after these keys.
+pub fn box_after(seed: Int, keys: Str, column: BoxColumn) -> List<(Strip, Int)> {
+  box_column(screen_in_season(seed, keys + "c"), column)
 }
 
 // What each key that the screen listens for would do.

@@ -1,20 +1,20 @@
-import random
 import ./fueling
 import ./game { Game }
 import ./loads { Load }
-import ./routes { Step, follow }
 import ./samples {
-  carrying, drawn_loads, drawn_season, drawn_stocks, fair_season, flour, offer_with_shortcut,
-  on_day, stormy_season,
+  busy_game, carrying, drawn_game, fair_season, flour, offer_with_shortcut, on_day, stormy_season,
 }
+import ./screen_audit { broken_or_overdue, check_app, check_screen, kept_in_the_end, stops_flown }
 import ./screens {
-  BoxColumn, Line, box_column, box_row, expect_texts, line_of, offer_lines, shows_no_cans,
-  winter_news,
+  Line, box_column, box_row, expect_texts, line_of, offer_lines, shows_no_cans, winter_news,
 }
 import ./season { Season }
-import ./sessions { Session, after_each_key, down, escape, screen_after, up, waits }
+import ./sessions {
+  Session, after_each_key, box_after, down, escape, screen_after, screen_in_season, up, waits,
+}
 import ./strips { Strip, bush }
 import ./weather { Weather }
+import ./routes
 
 test "an offer is shown with its route, or with what it lacks" {
   offers = [flour(200, :fiddler_bar, due: 3), flour(240, :kettle_ridge, due: 9)]
@@ -261,112 +261,6 @@ test "a terminal that's too small is told so" {
   expect session.screen().contains("at least 80 by 24")
 }
 
-// Reads a route such as A··›B›A, and returns where the plane is each morning.
-fn stops_shown(line: Str) -> Text {
-  var stops = ""
-  for leg in line.cut(' ').0.split_text("›") {
-    stops.add(leg.first_bytes(1).repeat(leg.char_count()))
-  }
-
-  stops
-}
-
-// The same, found by flying the route.
-fn stops_flown(take season: Season, route: [Step]) -> Text {
-  var stops: Text = season.at.initial()
-  for step in route {
-    follow(edit season, step)
-    stops.add(season.at.initial())
-  }
-
-  stops
-}
-
-fn cans_in_bush(season: Season) -> Int {
-  season.fuel.cans.sum() - season.fuel.stored_at(:anvil_bay) - season.fuel.stored_at(:cinder_town)
-}
-
-// Reads an amount such as "Cans +500.", which always has a sign, and is left out if it's 0.
-fn change_shown(line: Str, label: Str) -> Int {
-  amount = (line.cut_text(label).1 else return 0).cut(' ').0.trim_suffix(".")
-  expect amount[0] is '+' | '-' and amount.to_int() != 0
-  amount.to_int() else panic("{amount} isn't a number")
-}
-
-// Checks the figures that a pilot decides by against the game itself.
-fn check_screen(screen: Str, game: Game) {
-  season = game.season
-  freight = season.loads.sum(load => load.weight)
-  expect line_of(screen, :header).contains("Day {season.day}/60")
-  expect line_of(screen, :header).contains("Kept {season.kept}  Broken {season.broken} ")
-  expect screen.contains("Plane: {freight + season.fuel.aboard} of {season.at.limit} lb")
-  expect screen.contains("freight {freight}  ▒ fuel {season.fuel.aboard} ")
-
-  for strip in Strip.all {
-    row = screen.lines()[Line.first_strip.row + Int(Strip.last_lantern) - Int(strip)]
-        .cut_text(strip.title).1
-      else panic("{strip.title} has no row")
-    [limit, cans, .., forecast] = row.words().list() else panic("a row is too short")
-    expect limit.to_int() == strip.limit
-    stored = season.fuel.cans[Int(strip)]
-    rounding = if stored < 10_000 { 0 } else { stored % 1000 }
-    expect cans.replace("-", "0").replace("k", "000").to_int() == stored - rounding
-    skies = List.filled_by(12, ahead => season.weather.sky(strip, season.day + ahead))
-    expect forecast == skies.map(sky => ["·", "≡", "#", "*"][Int(sky)]).join("")
-  }
-
-  run = game.orders.run
-  expect screen.contains("Run to") == (run is not none)
-  if run is some(strip) {
-    expect line_of(screen, :headings).ends_with(" Run to {strip.initial()}.")
-  }
-
-  cans_at_end = cans_in_bush(after_route(season, game.route()))
-  expect change_shown(line_of(screen, :step), "Cans ") == cans_at_end - cans_in_bush(season)
-  if game.offer is some(offer) and offer.verdict is :reachable(route) {
-    expect stops_shown(line_of(screen, :offer_route)) == stops_flown(season, route)
-    loaded = after_route(carrying(season, [offer.load]), route)
-    expect change_shown(line_of(screen, :offer_route), " cans ")
-      == cans_in_bush(loaded) - cans_at_end
-    calls_off = run is some(strip) and not stops_flown(season, route).contains(strip.initial())
-    expect line_of(screen, :detour).starts_with("Calls off the run.") == calls_off
-  }
-
-  if game.plan is some(plan) and not game.route().is_empty() {
-    expect stops_shown(line_of(screen, :route).trim_prefix("Route "))
-      == stops_flown(season, game.route())
-  }
-
-  if game.plan is some(plan) {
-    visited = stops_flown(season, game.route())
-    left_out = season.loads.filter(load => not visited.contains(load.to.initial()))
-    missed = season.promised - broken_or_overdue(season) - kept_in_the_end(game)
-    late = missed - left_out.count(load => season.day <= load.due)
-    expect line_of(screen, :route).contains("late") == (late > 0)
-    expect late == 0
-      or line_of(screen, :route)
-        .contains(if late == 1 { " A load will" } else { " {late} loads will" })
-    var initials = left_out.map(load => load.to.initial()).sorted()
-    initials.dedup()
-    about_route = line_of(screen, :route).trim_suffix(" {winter_news}").trim_end()
-    expect (about_route.cut_text("Leaves out ").1 else "") == match initials.size {
-      0 => ""
-      1..=4 => "{initials.join(", ")}."
-      else => "{initials.size} strips."
-    }
-  }
-}
-
-fn check_app(screen: Str, app: App) {
-  if app.dialog is some(:cans(_)) and not app.game.season.is_over() { check_box(screen, app.game) }
-  if app.dialog is not none { return }
-  expect screen.contains("Reachable") == (app.game.offer?.verdict is some(:reachable(_)))
-  expect not screen.contains("…")
-
-  // Once the season is over, its summary covers the screen.
-  if not app.game.season.is_over() { check_screen(screen, app.game) }
-}
-
 // Presses the keys that `choices` picks, and checks each screen.
 fn explore(take app: App, choices: [u8]) {
   var session = Session(app)
@@ -427,18 +321,6 @@ test "a stranded pilot is warned before winter takes the plane" {
   expect screen_after(each("ww", "r\r"), [], season).contains("Are you sure?")
 }
 
-fn after_route(take season: Season, route: [Step]) -> Season {
-  for step in route { follow(edit season, step) }
-  season
-}
-
-// How many promises a pilot has kept by the end of the route.
-fn kept_in_the_end(game: Game) -> Int { after_route(game.season, game.route()).kept }
-
-fn broken_or_overdue(season: Season) -> Int {
-  season.broken + season.loads.count(load => load.due < season.day)
-}
-
 fn is_on_time(game: Game, load: Load) -> Bool {
   mornings = stops_flown(game.season, game.route())
   mornings.find_bytes(load.to.initial()) is some(days) and game.season.day + days - 1 <= load.due
@@ -468,14 +350,6 @@ fn check_no_harm(before: Game, after: Game) {
   if broken_or_overdue(after.season) != broken_or_overdue(before.season) {
     expect before.plan?.aim == :salvage and is_next_step(before, after)
   }
-}
-
-// The middle of a season, with an offer waiting, and often with a promise in trouble.
-fn drawn_game(seed: Int, day: Int? = none) -> Game {
-  var rng = random.new(seed)
-  season = drawn_season(edit rng, day)
-  loads = drawn_loads(season, rng.between(1, 4), edit rng)
-  Game.from(seed, carrying(season, loads[1..]), [loads[0]])
 }
 
 test "no key costs a promise or the plane without a warning" (seed: Int) {
@@ -523,14 +397,6 @@ test "the screen is true for as many cans as a season can pile up" {
     check_screen(session.screen(), session.app.game)
     season.fly(:anvil_bay)
   }
-}
-
-// The screen after these keys are typed on the first day of a season, with the rules closed.
-fn screen_in_season(seed: Int, keys: Str) -> Text {
-  var session = Session(App { game: Game(seed) })
-  screen = session.press(keys)
-  check_app(screen, session.app)
-  screen
 }
 
 test "books that are out of reach don't make the nurse and the ballot box late" {
@@ -616,17 +482,6 @@ test "the mark fits a list that's long enough to scroll" {
   expect screen.count("$12,345  left out") == 12
 }
 
-fn check_box(screen: Str, game: Game) {
-  (now, after) = (game.season, after_route(game.season, game.route()))
-  for strip in bush {
-    index = Int(strip)
-    expect box_row(screen, strip)
-      == [now.fuel.cans[index], game.orders.stocks[index], after.fuel.cans[index]]
-  }
-
-  expect screen.contains("spend ${(after.spent - now.spent).with_commas()} on fuel.")
-}
-
 test "the box lists the bush from the north down, and a letter or an arrow selects a strip" {
   screen = screen_in_season(5, "c")
   letters = screen.lines().filter_map(line => line.cut_text("│ ").1?.first_bytes(1))
@@ -670,15 +525,6 @@ test "there's a warning before ordering a run, or calling it off, trades a promi
   expect screen_after("ce\r\rcx", [], season).contains("Are you sure?")
 }
 
-// The same as `drawn_game`, with stocks, and with a run if the route would make it.
-fn busy_game(seed: Int, day: Int? = none) -> Game {
-  var game = drawn_game(seed, day), rng = random.new(seed)
-  stocks = drawn_stocks(edit rng)
-  for strip in bush { game.act(:set_stock(strip, stocks.stock_at(strip))) }
-  game.act(:order_run(bush[rng.below(bush.size)])) catch _ {}
-  game
-}
-
 test "the screen and the box are true with stocks and a run" (seed: Int, choices: List<u8>) {
   set_time_limit(120s)
   explore(App { game: busy_game(seed), dialog: :cans(0) }, choices)
@@ -691,11 +537,6 @@ test "with stocks and a run, no key costs a promise or the plane without a warni
   for pressed in after_each_key(App { game }) + after_each_key(box) {
     check_no_harm(game, pressed.game)
   }
-}
-
-// One column of the cans box, when it's opened after these keys.
-fn box_after(seed: Int, keys: Str, column: BoxColumn) -> List<(Strip, Int)> {
-  box_column(screen_in_season(seed, keys + "c"), column)
 }
 
 test "two runs lay a chain, and the second leaves the first one's cans alone" {
