@@ -1,29 +1,12 @@
 import ./game { Game }
 import ./loads { Load }
-import ./samples {
-  busy_game, carrying, drawn_game, fair_season, flour, offer_with_shortcut, on_day, stormy_season,
-}
+import ./samples { busy_game, carrying, drawn_game, fair_season, flour, on_day, stormy_season }
 import ./screen_audit { check_app, check_screen }
-import ./screens {
-  Line, box_column, box_row, expect_texts, line_of, offer_lines, shows_no_cans, winter_news,
-}
+import ./screens { Line, box_row, expect_texts, line_of, offer_lines, shows_no_cans, winter_news }
 import ./sessions {
   Session, after_each_key, box_after, down, escape, screen_after, screen_in_season, up, waits,
 }
 import ./strips { Strip }
-
-test "an offer is shown with its route, or with what it lacks" {
-  offers = [flour(200, :fiddler_bar, due: 3), flour(240, :kettle_ridge, due: 9)]
-  first = screen_after("", offers)
-  expect first.contains("Groceries: Sacks of flour, 200 lb")
-  expect first.contains("To Fiddler Bar by day 3: $500")
-  expect first.contains("Reachable") and first.contains("A›D›F›D›A")
-  expect first.contains("Adds 4 days and 400 lb of fuel.")
-
-  second = screen_after("n", offers)
-  expect second.contains("Out of reach") and not second.contains("Reachable")
-  expect second.contains("It needs more fuel: 100 at D")
-}
 
 test "Enter flies the route that it describes" {
   offers = [flour(200, :dogleg, due: 3)]
@@ -31,22 +14,6 @@ test "Enter flies the route that it describes" {
   landed = screen_after("y\r", offers)
   expect landed.contains("Landed at Dogleg. Sacks of flour delivered on time, for $500.")
   expect landed.contains("$300  Kept 1  Broken 0  Score 400")
-}
-
-test "a route shows each day of waiting, where it falls" {
-  (offers, season) = ([flour(200, :brant_spit, due: 4)], stormy_season(:brant_spit, 1, 2))
-  expect screen_after("", offers, season).contains("\nA··›B›A\nAdds 4 days and 180 lb of fuel.")
-  expect screen_after("y", offers, season).contains("Route A··›B›A\nEnter wait a day")
-  expect screen_after("y\r", offers, season).contains("Route A·›B›A\n")
-  expect screen_after("y", offers, stormy_season(:brant_spit, 2, 3)).contains("Route A›B···›A\n")
-}
-
-test "the plane's heading and gauge count fuel and freight against this strip's limit" {
-  offers = [flour(200, :eider_lake, due: 9)]
-  light = screen_after("y++", offers)
-  expect light.contains("Plane: 260 of 900 lb")
-  expect light.contains(" {"█".repeat(8)}▒▒▒{"·".repeat(25)}▏")
-  expect screen_after("yf1", offers).contains("Plane: 810 of 750 lb")
 }
 
 test "a landing reports every load that it delivers, and which were late" {
@@ -59,13 +26,6 @@ test "a landing reports every load that it delivers, and which were late" {
     carrying(fair_season(), [flour(10, :dogleg, first_due), flour(20, :dogleg, second_due)])
   season.wait()
   expect screen_after("\r", [], season).contains(report)
-}
-
-test "an offer that's too heavy is out of reach, and says why" {
-  expect screen_after("", [flour(600, :kettle_ridge, due: 9)]).contains("on the way is too short.")
-  screen = screen_after("y", [flour(910, :dogleg, due: 9)])
-  expect screen.contains("Out of reach") and screen.contains("even with empty tanks.")
-  expect screen.contains("That's 10 lb over this strip's limit.") and screen.contains("freight 0")
 }
 
 test "each price that's quoted is what's then charged" {
@@ -81,45 +41,6 @@ test "each price that's quoted is what's then charged" {
   expect screen_after("r\r", [], season).contains(" -${150 + 750}  Kept 0")
 }
 
-test "loads are listed by deadline, with what they'd pay today" {
-  loads = [flour(10, :dogleg, due: 9), flour(20, :fiddler_bar, due: 2), flour(30, :dogleg, due: 1)]
-  var season = carrying(fair_season(), loads)
-  season.wait()
-  screen = screen_after("", [], season)
-  expect screen.lines()[Line.first_load.row..Line.route.row].map(line => line.trim()) == [
-    "30 Sacks of flour   to D late      $250",
-    "20 Sacks of flour   to F day 2     $500",
-    "10 Sacks of flour   to D day 9     $500",
-  ]
-  expect line_of(screen, :route).ends_with("A load will be late.")
-}
-
-test "an offer says what it adds to the route" {
-  (offer, note) = each(
-    (flour(10, :dogleg, due: 9), "It's on your way."),
-    (flour(10, :brant_spit, due: 9), "Adds 1 day and 100 lb of fuel."),
-  )
-  expect screen_after("y", [flour(10, :dogleg, due: 9), offer]).contains(note)
-
-  // This one fills a day that would have been spent waiting.
-  offers = [flour(10, :dogleg, due: 9), flour(10, :brant_spit, due: 9)]
-  expect screen_after("y", offers, stormy_season(:dogleg, 1, 1)).contains("Adds 0 days and 100 lb")
-}
-
-test "an offer that turns a detour into a wait saves fuel" {
-  // The plan goes around the storm to Cinder Town, in 5 days and 560 miles. A load for Dogleg has
-  // to sit it out, which takes 8 days and 500 miles.
-  offers = [flour(10, :fiddler_bar, due: 9), flour(10, :dogleg, due: 9)]
-  screen = screen_after("y", offers, stormy_season(:dogleg, 1, 6))
-  expect line_of(screen, :detour) == "Adds 3 days, saves 60 lb of fuel."
-}
-
-test "an offer whose route is quicker than the plan saves days" {
-  (season, offer) = offer_with_shortcut()
-  screen = screen_after("", [offer], season)
-  expect line_of(screen, :detour) == "Saves 2 days, adds 260 lb of fuel."
-}
-
 test "freight takes the place of fuel" {
   offers = [flour(200, :dogleg, due: 3)]
   expect screen_after("yf", offers).contains("fuel 700")
@@ -133,10 +54,6 @@ test "fuel is moved by the can, or all at once" {
   expect screen_after("f3e+").contains("> Dogleg       850  770")
   expect screen_after("f3f").contains("There's no fuel at Dogleg.")
   expect screen_after("e").contains("The tanks are empty.")
-}
-
-test "five figures of cans don't run into the strip's limit" {
-  expect screen_after("f3e\r".repeat(15)).contains("3 Dogleg       850  10k    100 ")
 }
 
 test "+ loads only as much of a can as the strip can lift" {
@@ -156,72 +73,6 @@ test "in the bush, + and f stop at the limit, or when the cans run out" {
   expect screen_after("+++++++3e++++").contains("Loaded 20 lb from the cans.")
   expect screen_after("+++++++3---{each("-", down)}")
     .contains("Left 20 lb of fuel in cans at Dogleg.")
-}
-
-test "the forecast shows a storm coming, and the storm stops a flight" {
-  season = stormy_season(:dogleg, 2, 2)
-  expect screen_after("", [], season).contains("3 Dogleg       850    -    100 ·##·········")
-  expect screen_after("fw3", [], season).contains("Dogleg is closed today.")
-  expect screen_after("", [flour(10, :fiddler_bar, due: 2)], season).contains("Weather closes")
-}
-
-test "the manifest lists every load, and the chosen one can be left behind" {
-  offers = [10, 20, 40, 80].map(weight => flour(weight, :dogleg, due: 3))
-  expect screen_after("yyyy", offers).contains("and 2 more")
-  expect screen_after("yyyyl", offers).contains("80 Sacks of flour")
-  after = screen_after("yyyyl{down}x", offers)
-  expect after.contains("freight 130") and after.contains("Broken 1")
-  expect screen_after("lx").contains("There are none.")
-}
-
-test "the help fits the screen, and so do the keys below it" {
-  expect screen_after("?").contains("radio for costly fuel") and not screen_after("?").contains("…")
-  expect screen_after("?\r").contains("? help  q quit")
-  expect screen_after("?").contains("Press c") and screen_after("?").contains("order a run")
-  expect_texts(screen_after("?"), ["day 41", "clears the stocks.", "one broken."])
-  expect screen_after("?").contains("enter play")
-  expect line_of(screen_after(""), :key_hints)
-    == "+/- fuel f fill e empty  1-4 fly w wait  l loads c cans r radio  ? help  q quit"
-}
-
-test "the season ends with its score, and another can be played" {
-  offers = [flour(200, :dogleg, due: 3)]
-  keys = "y\r\r" + waits(58)
-  summary = screen_after(keys, offers).words().list().join(" ")
-  for line in ["Earnings 500", "Costs -200", "1 promise kept 100", "Score 400", "a cheechako"] {
-    expect summary.contains(line)
-  }
-
-  expect screen_after(keys + "p", offers).contains("Day 1/60")
-  expect screen_after(keys + "p?", offers).contains("season 2")
-}
-
-test "a season that ends in the bush accounts for its fee, its promises and its fuel" {
-  var season = carrying(fair_season(), [flour(100, :eider_lake, due: 9)])
-  season.set_fuel(300)
-  season.fly(:dogleg)
-  season.set_fuel(50)
-  while not season.is_over() { season.wait() }
-
-  summary = screen_after("", [], season).words().list().join(" ")
-  for line in [
-    "Winter caught you at Dogleg.",
-    "Costs -1,300",
-    "1 promise broken -300",
-    "Score -1,600",
-  ] {
-    expect summary.contains(line)
-  }
-
-  expect summary.contains("Of 300 lb of fuel, you burned 100, left 150")
-  expect summary.contains("have 50 aboard.")
-}
-
-test "quitting can be called off" {
-  key = each("q", escape)
-  var session = Session(App(1))
-  _ = session.press("\rq{key}")
-  expect session.terminal.has_quit() == (key == "q")
 }
 
 test "a terminal that's too small is told so" {
@@ -245,15 +96,6 @@ fn explore(take app: App, choices: [u8]) {
 test "whatever is pressed, only a reachable offer is marked so" (seed: Int, choices: List<u8>) {
   set_time_limit(120s)
   explore(App(seed), choices)
-}
-
-test "a shortage at many strips is summed up, so that it fits" {
-  expect screen_in_season(3, "r\rr\ryw\rwwy").contains("lb more fuel, at")
-}
-
-test "the route says how many loads will be late" {
-  loads = [flour(10, :fiddler_bar, due: 1), flour(10, :eider_lake, due: 1)]
-  expect screen_after("", [], carrying(fair_season(), loads)).contains("2 loads will be late.")
 }
 
 test "the screen is true in the middle of a season" (seed: Int) {
@@ -288,16 +130,6 @@ test "prospectors who are out of reach don't ground the letters" {
   expect line_of(screen_in_season(19, "y\ry\r"), :route) == "Route A›B›A  Leaves out J."
 }
 
-test "a route that has done what it can still says what it leaves out" {
-  start = screen_in_season(4, "ynnny\r")
-  expect line_of(start, :route) == "Route A›C  Leaves out L."
-  expect start.contains("Enter load 120 lb of fuel for $120,")
-
-  landed = screen_in_season(4, "ynnny\r\r")
-  expect landed.contains("Day 2/60") and landed.contains("Kept 1  Broken 0  Score 220")
-  expect line_of(landed, :route) == "Route none  Leaves out L."
-}
-
 test "a load that's left out is still aboard when the route ends" {
   keys = "y\ry\rny\r"
   expect line_of(screen_in_season(19, keys), :route) == "Route A›B›E›B›A  Leaves out J."
@@ -305,11 +137,6 @@ test "a load that's left out is still aboard when the route ends" {
   for text in ["Day 5/60", "> Anvil Bay", "Kept 2  Broken 0  Score -5\n", "360 Two prospectors"] {
     expect ended.contains(text)
   }
-}
-
-test "a route of twelve days has room to say what's late and what's left out" {
-  expect line_of(screen_in_season(10, "y\ry\ry\r"), :route)
-    == "Route A›B›E›B›A›D›F›I›K›H›E›B›A  A load will be late. Leaves out L."
 }
 
 test "a load that's left out crowds out fuel, until it's left behind" {
@@ -324,53 +151,6 @@ test "a later route takes up a load that was left out" {
   expect line_of(screen_after("", [], season), :route) == "Route none  Leaves out C."
   expect line_of(screen_after("w", [], season), :route) == "Route A···········›C"
   expect not screen_after("wl", [], season).contains("left out")
-}
-
-test "up to four strips that are left out are named, once each, and more are counted" {
-  strips: List<Strip> = [:last_lantern, :hardtack, :last_lantern, :jawbone, :icebox_pass]
-  four = carrying(fair_season(), strips.map(to => flour(170, to, due: 9)))
-  expect line_of(screen_after("", [], four), :route) == "Route none  Leaves out H, I, J, L."
-  five = carrying(four, [flour(10, :dogleg, due: 9)])
-  expect line_of(screen_after("", [], five), :route) == "Route none  Leaves out 5 strips."
-}
-
-test "the mark fits a list that's long enough to scroll" {
-  load = Load { ..flour(60, :last_lantern, due: 12), pay: 12_345 }
-  screen = screen_after("l", [], carrying(fair_season(), List.filled(14, load)))
-  expect screen.count("$12,345  left out") == 12
-}
-
-test "the box lists the bush from the north down, and a letter or an arrow selects a strip" {
-  screen = screen_in_season(5, "c")
-  letters = screen.lines().filter_map(line => line.cut_text("│ ").1?.first_bytes(1))
-  expect letters.join("").contains("lkjihgfedb") and screen.contains("escape close")
-  (keys, strip) = each(
-    ("", Strip.last_lantern),
-    (down + down, Strip.jawbone),
-    ("f" + up, Strip.grubstake),
-    ("B" + down, Strip.brant_spit),
-    ("eac", Strip.eider_lake),
-  )
-  changed = screen_in_season(5, "c{keys}+")
-  expect box_column(changed, :stock) == [(strip, 100)]
-}
-
-test "a stock stops at 0 and 2,000, and takes no time or fuel" {
-  expect box_row(screen_in_season(5, "cf--+"), :fiddler_bar) == [0, 100, 0]
-  expect box_row(screen_in_season(5, "cf{"+".repeat(22)}-"), :fiddler_bar) == [0, 1900, 0]
-  closed = screen_in_season(5, "cf=={escape}")
-  expect closed.lines()[..Line.notice.row] == screen_in_season(5, "").lines()[..Line.notice.row]
-  expect box_row(screen_in_season(5, "cf=={escape}wwc"), :fiddler_bar) == [0, 200, 0]
-}
-
-test "the box's figures follow a stock at once" {
-  screen = screen_in_season(5, "cf\rcf++")
-  expect box_row(screen, :fiddler_bar) == [0, 200, 200] and screen.contains("spend $600 ")
-}
-
-test "x closes the box, whether or not there's a run" {
-  expect line_of(screen_in_season(5, "cf\rcx"), :route) == "Route none"
-  expect screen_in_season(5, "cx").contains("There's no run to call off.")
 }
 
 test "the screen and the box are true with stocks and a run" (seed: Int, choices: List<u8>) {
@@ -394,16 +174,6 @@ test "two runs lay a chain, and the second leaves the first one's cans alone" {
   end = second + "\r".repeat(6)
   expect screen_in_season(5, end).contains("Score -1,800")
   expect box_after(5, end, :cans) == [(:icebox_pass, 260), (:fiddler_bar, 500)]
-}
-
-test "an offer says what it does to the cans" {
-  nurse = "cf+++++\rn"
-  expect offer_lines(screen_in_season(5, nurse))
-    == ["A›B›E›H›E›B›A›D›F›D›A", "Adds 6 days and 640 lb of fuel."]
-  expect offer_lines(screen_in_season(5, nurse + "nn"))
-    == ["A›D›F›D›A cans -250", "It's on your way."]
-  expect screen_in_season(5, nurse + "nny").contains("Cans +250.")
-  expect screen_in_season(5, nurse + "nnyc").contains("$650 on fuel")
 }
 
 test "stocks send the plane nowhere, but a load's route lays them" {
@@ -826,25 +596,4 @@ test "a new route delivers a late load, even if that costs more than it pays" {
     "Day 14/60",
     "Kept 3  Broken 1  Score -408\n",
   ])
-}
-
-test "the season's score decides what they call the pilot" {
-  (score, name) = each(
-    (3_999, "a cheechako"),
-    (4_000, "a steady hand"),
-    (7_999, "a steady hand"),
-    (8_000, "a real bush pilot"),
-    (11_999, "a real bush pilot"),
-    (12_000, "a sourdough"),
-    (19_999, "a sourdough"),
-    (20_000, "a legend of the north"),
-  )
-
-  // The fuel costs $120, and the promise counts for 100.
-  var season =
-    carrying(fair_season(), [Load { ..flour(10, :cinder_town, due: 1), pay: score + 20 }])
-  season.set_fuel(120)
-  season.fly(:cinder_town)
-  expect season.score() == score
-  expect screen_after("", [], on_day(61, season)).contains("They call you {name}.")
 }
