@@ -92,7 +92,7 @@ test "whatever the pilot does, the rules hold and a reachable offer can be deliv
   audit_season(seed, careless_action)
 }
 
-test "the same goes for a pilot who sets stocks and orders runs" (seed: Int) {
+test "with stocks and runs, the rules hold and a reachable offer can be delivered" (seed: Int) {
   set_time_limit(120s)
   audit_season(seed, careless_order)
 }

@@ -15,7 +15,7 @@ test "the manifest lists every load, and the chosen one can be left behind" {
   expect screen_after("lx").contains("There are none.")
 }
 
-test "the mark fits a list that's long enough to scroll" {
+test "the mark for a load that's left out fits a manifest that's long enough to scroll" {
   load = Load { ..flour(60, :last_lantern, due: 12), pay: 12_345 }
   screen = screen_after("l", [], carrying(fair_season(), List.filled(14, load)))
   expect screen.count("$12,345  left out") == 12
@@ -23,7 +23,7 @@ test "the mark fits a list that's long enough to scroll" {
 
 // The cans box.
 
-test "the box lists the bush from the north down, and a letter or an arrow selects a strip" {
+test "the cans box lists the bush from the north down, and a letter or an arrow selects a strip" {
   screen = screen_in_season(5, "c")
   letters = screen.lines().filter_map(line => line.cut_text("│ ").1?.first_bytes(1))
   expect letters.join("").contains("lkjihgfedb") and screen.contains("escape close")
@@ -46,12 +46,12 @@ test "a stock stops at 0 and 2,000, and takes no time or fuel" {
   expect box_row(screen_in_season(5, "cf=={escape}wwc"), :fiddler_bar) == [0, 200, 0]
 }
 
-test "the box's figures follow a stock at once" {
+test "the cans box's figures follow a stock at once" {
   screen = screen_in_season(5, "cf\rcf++")
   expect box_row(screen, :fiddler_bar) == [0, 200, 200] and screen.contains("spend $600 ")
 }
 
-test "x closes the box, whether or not there's a run" {
+test "x closes the cans box, whether or not there's a run" {
   expect line_of(screen_in_season(5, "cf\rcx"), :route) == "Route none"
   expect screen_in_season(5, "cx").contains("There's no run to call off.")
 }

@@ -223,7 +223,7 @@ test "a stock is left before the last takeoff only if the figures depend on it" 
   expect not leaves_fuel_early(season, orders, route)
 }
 
-test "the same goes for a route in hand, whatever the pilot has done" (seed: Int) {
+test "after any action, a stock is left early only if the figures depend on it" (seed: Int) {
   set_time_limit(120s)
   for game in fickle_games(seed) {
     expect not leaves_fuel_early(game.season, game.orders, game.route())

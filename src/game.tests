@@ -80,7 +80,7 @@ test "a reachable offer's route outlives its acceptance, even if the search can'
   expect (game.season.at, game.season.kept, game.season.broken) == (:cinder_town, 2, 0)
 }
 
-test "a known route isn't given up for a slower one" {
+test "a route in hand isn't given up for a slower one" {
   (season, offer) = offer_with_shortcut()
   var game = Game.from(1, season, [offer])
   expect game.route().size == 9
@@ -89,7 +89,7 @@ test "a known route isn't given up for a slower one" {
   expect game.route().size == 7
 }
 
-test "beside a hopeless load, a known route isn't given up for one that does less" {
+test "beside a hopeless load, a route in hand isn't given up for one that does less" {
   loads = [flour(190, :jawbone, due: each(0, 5)), flour(10, :last_lantern, due: 9)]
   season = carrying(stormy_season(:last_lantern, 1, 20), loads)
   expect Game.from(1, season, []).plan == Plan { aim: :salvage, in_hand: InHand { route: [] } }
@@ -107,7 +107,7 @@ const thrifty_route: List<Step> = [
   :fly(:cinder_town, 100),
 ]
 
-test "a known route is dropped once its fuel isn't there" {
+test "a route in hand is dropped once its fuel isn't there" {
   loads = [flour(500, :cinder_town, due: 10), flour(10, :icebox_pass, due: 7)]
   cans = each(249, 250)
   game = Game.from(1, carrying(stocked_season(cans), loads), [], InHand { route: thrifty_route })
@@ -150,7 +150,7 @@ test "a route that the search can't find again still lays stocks" {
   expect game.season.fuel.cans.sum() == 100 and game.season.fuel.stored_at(:grubstake) == 100
 }
 
-test "with stocks or without, such a route survives a load that it has room for" {
+test "a route that the search can't find again survives a load that it has room for" {
   season = carrying(fair_season(), [flour(190, :jawbone, due: 5)])
   var game = Game.from(1, season, [flour(30, :last_lantern, due: 1)], InHand { route: ferry_route })
   if each(false, true) { game.act(:set_stock(:grubstake, 2000)) }

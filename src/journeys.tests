@@ -245,12 +245,12 @@ test "after a load is left behind, a route that doubles back buys at the cheaper
   expect screen_in_season(364, "nyylxc").contains("$1,310 on fuel")
 }
 
-test "such a route flies with the fuel that the pilot has just bought" {
+test "a route that doubles back flies with the fuel that the pilot has just bought" {
   expect line_of(screen_in_season(522, "yynnlxf"), :step) == "Enter fly to Cinder Town"
   expect screen_in_season(522, "yynnlxfc").contains("$660 on fuel")
 }
 
-test "such a route doesn't unload in town, and then take cans from the bush" {
+test "a route that doubles back doesn't unload in town, and then take cans from the bush" {
   keys = "f34e\r\rcd\rcg\ryce\rycxynlxyn\rnnnlxf"
   expect line_of(screen_in_season(375, keys), :route) == "Route C›G›F›G›J›G›C"
   expect line_of(screen_in_season(375, keys), :step).ends_with("Cans -280.")

@@ -33,7 +33,7 @@ expect fare(:groceries, 300, :anvil_bay, :dogleg) == 290
 expect outback_premium(40, :kettle_ridge) == 0
 expect outback_premium(140, :kettle_ridge) == 1800
 
-test "the bush has offers too, but none of what only comes from town" {
+test "the bush has offers, but none of what only comes from town" {
   var rng = random.new(1)
   made = List.filled_by(200, _ => offers(:fiddler_bar, 1, edit rng)).flat_map(loads => loads)
   expect Cargo.all.all(cargo => made.any(load => load.cargo == cargo) != cargo.is_from_town)

@@ -222,7 +222,7 @@ test "the stocks are cleared however day 40 ends, and no sooner" {
   expect game.orders.run == :fiddler_bar
 }
 
-test "a stock that's set again stands until the season ends" {
+test "a stock that's set after the clearing stands until the season ends" {
   action: Action = each(Action.wait, Action.call_for_fuel)
   var game = played(game_with_run(40), [action, :set_stock(:dogleg, 200), :refuse, :set_fuel(30)])
   while not game.season.is_over() { game.act(action) }
@@ -237,7 +237,7 @@ test "a route that's only followed into day 41 still spends and leaves what it s
   expect season.spent == 900 and cans_of(season) == [(:fiddler_bar, 500)]
 }
 
-test "such a route stops laying the cleared stocks once the pilot does anything else" {
+test "a route that's followed into day 41 drops the cleared stocks at any other action" {
   action: Action = each(
     Action.wait,
     Action.fly(:fiddler_bar),
@@ -275,7 +275,9 @@ test "winter clears the stocks just as the pilot could have, the night before" (
   }
 }
 
-test "after Enter, clearing changes the offer's fuel, but not the route or the run" (seed: Int) {
+test "after Enter, clearing the stocks refuels the offer, and leaves the route and run" (
+  seed: Int,
+) {
   set_time_limit(120s)
   var rng = random.new(seed)
   game = game_before_clearing(edit rng)

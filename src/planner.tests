@@ -101,7 +101,7 @@ test "the game works out the largest route in under a second, and it delivers so
   expect season.loads.any(load => routes.delivers(plan.in_hand.route, load))
 }
 
-test "with every stock wanted, a run in place of a load is ordered in under a second too" {
+test "the largest route with every stock and a run is worked out in under a second" {
   var season = each_largest_season()
   run = each(Strip.dogleg, Strip.last_lantern)
   season.abandon(Int(run) - 1)

@@ -1,6 +1,6 @@
 // Which keys ask before they act, as the pilot sees it on the screen.
-import ./fueling
 import ./app { App }
+import ./fueling
 import ./samples { busy_game, carrying, drawn_game, fair_season, flour, stormy_season }
 import ./screen_audit { broken_or_overdue, kept_in_the_end, stops_flown }
 import ./screens { line_of }
@@ -140,7 +140,7 @@ test "Enter doesn't ask as the deadline of a load that's left out goes by" {
   expect ended.contains("Day 7/60") and ended.contains("Kept 1  Broken 0  Score -285")
 }
 
-test "Enter never asks" (seed: Int) {
+test "Enter never asks before it takes the route's next step" (seed: Int) {
   set_time_limit(120s)
   var app = App { game: drawn_game(seed) }
   while not app.game.route().is_empty() {
@@ -155,7 +155,7 @@ test "waiting by hand, as the route would, asks nothing and keeps a route that d
   expect line_of(screen, :route) == "Route A›C›G›C›G›J›G·›C"
 }
 
-test "so does flying the route's next step by number" {
+test "flying by number, as the route would, asks nothing and keeps a route that doubles back" {
   screen = screen_in_season(21, "cg\rycxf2")
   expect not screen.contains("Are you sure?")
   expect line_of(screen, :route) == "Route C›G›C›G›J·›G›C"

@@ -14,12 +14,12 @@ test "a job that's short of fuel says where to leave cans, and is reachable once
   expect judge(stocked_season(), load) is :reachable(_)
 }
 
-test "a heavier job needs the chain to go a strip farther" {
+test "a heavy job for Kettle Ridge needs cans at Icebox Pass, as well as Fiddler Bar" {
   expect judge(stocked_season(), flour(400, :kettle_ridge, due: 9))
     == :out_of_reach(:fuel([Shortage { strip: :icebox_pass, pounds: 60 }]))
 }
 
-test "the other obstacles are told apart" {
+test "weather, weight, deadlines and lack of room are told apart as obstacles" {
   expect judge(stormy_season(:dogleg, 1, 3), flour(100, :dogleg, due: 3)) == :out_of_reach(:weather)
   expect judge(fair_season(), flour(600, :kettle_ridge, due: 9)) == :out_of_reach(:weight)
 
