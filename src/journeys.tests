@@ -14,6 +14,31 @@ fn way_flown(seed: Int, keys: Str, steps: Size) -> Text {
     .join("")
 }
 
+// The README's example.
+
+test "the README's first trip delivers the winter stores, and lays cans with the spare lift" {
+  expect_texts(screen_in_season(16, ""), [
+    "Winter stores, 360 lb",
+    "To Fiddler Bar by day 6: $500",
+    "Reachable",
+  ])
+  expect line_of(screen_in_season(16, "y"), :route) == "Route A›D›F›D›A"
+
+  stocked = "ycf++"
+  expect box_row(screen_in_season(16, stocked), :fiddler_bar) == [0, 200, 140]
+  expect screen_in_season(16, stocked).contains("$540 on fuel")
+  expect line_of(screen_in_season(16, "{stocked}{escape}\r\r"), :notice)
+    == "Landed at Fiddler Bar. Winter stores delivered on time, for $500."
+
+  home = stocked + escape + "\r".repeat(4)
+  expect_texts(screen_in_season(16, home), [
+    "Day 5/60",
+    "> Anvil Bay",
+    "Kept 1  Broken 0  Score 60\n",
+  ])
+  expect box_after(16, home, :cans) == [(:fiddler_bar, 140)]
+}
+
 // Loads that a route leaves out.
 
 test "books that are out of reach don't make the nurse and the ballot box late" {
