@@ -50,7 +50,8 @@ earnings less your costs, plus 100 for each promise kept, less 300 for each one 
 ### Routes
 The game plans a route for the loads aboard, and Enter flies it a day at a time. You can step in with
 the other keys whenever you like. While you follow a route it keeps its stops, unless another would
-keep more promises. Once it has ended, or you change its job or leave it, it's planned afresh.
+keep more promises. It's planned afresh once it has ended, or if you change your loads or your run,
+radio for fuel, or wait or fly when it would do something else.
 
 An offer is "Reachable" if the game has found a route that delivers it and every load aboard, and ends
 at a pump within the forecast. Each load has to be on time, unless it's already overdue. You can still
@@ -160,7 +161,10 @@ gets the same answer in a simpler way.
   offers is compared with clearing them by hand, and with not clearing them.
 - A route for a load to every strip takes under a second, and the search drops a way as soon as its
   fuel runs out.
-- Fog, storms, offers and warnings come when they should, offers lapse, and each lane has its length.
+- Fog and storms can close any strip, offers are made and lapse as they should, and each
+  lane has its own length.
+- A key warns you before it costs a promise or the plane, unless you're following the route or leaving
+  a load behind.
 - The screen is true. As keys are pressed at random, the routes, what's late or left out, and the
   weights, cans, run, box and forecast are read off the screen and compared with the game.
 
