@@ -298,6 +298,9 @@ pub fn Game.act(edit self, action: Action) {
   proof if @plan is some(plan) and (action is :follow_plan or @is_next_step(action)) {
     rest_does_as_well(morning(@season), shown, plan.aim)
     prove season.kept == @season.kept + routes.on_time(@season.loads, @season.day, [shown[0]])
+    prove if action is :follow_plan or is_by_hand(action, shown[0], @season) {
+      works(morning(season), shown[1..], plan.aim)
+    }
   }
 
   // Landing ends a run, winter clears the stocks, and offers lapse when the day ends.
